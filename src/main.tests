@@ -1,0 +1,69 @@
+// These tests run the real main on a simulated network, disk and clock.
+import tasks
+import server/scenarios { checkpoint, power_loss, send_sigterm, set_disk_fault, start, write_bytes }
+
+with scenarios
+
+fn with_server(scenario: fn()) {
+  scenarios.run(main, settings: ["--listen", "127.0.0.1:8090"], scenario)
+}
+
+// Sends a line on the named connection, which stays open, and returns what comes back.
+fn send(connection: Str, line: Str) -> Text {
+  write_bytes(connection, "{line}\n", 1s).bytes().utf8_lossy().trim_end()
+}
+
+test "a name stays taken after a power failure" {
+  with_server(() => {
+    expect send("first", "join Ann").starts_with("Welcome, ann.")
+    expect send("first", "join bo") == "! You're already signed in."
+
+    power_loss()
+    start([])
+    expect send("second", "join ann") == "! That name is taken."
+  })
+}
+
+test "when three players ask for a name at once, one gets it" {
+  with_server(() => {
+    replies = simulate(only: [], () => tasks.map_index(3, i => send("client-{i}", "join ann")))
+    expect replies.count(reply => reply.starts_with("Welcome, ann.")) == 1
+    expect replies.count(reply => reply == "! That name is taken.") == 2
+  })
+}
+
+test "a join that can't be saved leaves the name free" {
+  with_server(() => {
+    set_disk_fault(:full)
+    expect send("ann", "join ann") == "! That couldn't be saved, so it didn't happen."
+    set_disk_fault(:ok)
+    expect send("ann", "join ann").starts_with("Welcome, ann.")
+  })
+}
+
+test "a typo closes the connection only if it's the first line" {
+  with_server(() => {
+    reply = write_bytes("stranger", "EHLO there\njoin ann\n", 1s)
+    expect reply.bytes().utf8_lossy().ends_with("Goodbye.\n") and reply.is_closed()
+
+    expect send("ann", "join a*n") == "! A name is 1 to 12 letters and digits."
+    expect send("ann", "jion ann").starts_with("! That isn't a command.")
+    expect send("ann", "join ann").starts_with("Welcome, ann.")
+  })
+}
+
+test "a line that's too long closes the connection" {
+  with_server(() => {
+    expect send("ann", "join {"a".repeat(600)}") == "! That line is too long. Goodbye."
+  })
+}
+
+test "a shutdown doesn't wait for an idle player" {
+  with_server(() => {
+    _ = send("ann", "join ann")
+    since = checkpoint()
+    send_sigterm()
+    expect since.exit_codes() == [0]
+    expect checkpoint().at - since.at < 1000
+  })
+}
