@@ -10,7 +10,40 @@ fn with_server(scenario: fn()) {
 
 // Sends a line on the named connection, which stays open, and returns what comes back.
 fn send(connection: Str, line: Str) -> Text {
-  write_bytes(connection, "{line}\n", 1s).bytes().utf8_lossy().trim_end()
+  text = write_bytes(connection, "{line}\n", 1s).bytes().utf8_lossy()
+  (text.cut_text("or help.\n").1 else text).trim_end()  // without the greeting
+}
+
+// Joins on a connection of the same name, and returns the line that signs that player in again.
+fn join(name: Str) -> Text {
+  "login {send(name, "join {name}").cut_text("\n  login ").1 else panic("no key")}"
+}
+
+test "a key signs in its owner, and nobody else" {
+  with_server(() => {
+    login = join("ann")
+    _ = join("bo")
+    power_loss()
+    start([])
+
+    for i, line in [login.replace("ann", "bo"), login.replace("ann", "cy"), "{login}0"] {
+      reply = write_bytes("stranger-{i}", "{line}\n{login}\n", 1s)
+      expect reply.bytes().ends_with("! That name and key don't match. Goodbye.\n")
+      expect reply.is_closed()
+    }
+
+    expect send("again", login) == "Welcome back, ann."
+    expect send("again", login) == "! You're already signed in."
+  })
+}
+
+test "a misused command is explained, and quit closes the connection" {
+  with_server(() => {
+    expect send("ann", "login ann") == "! Type it like this: login NAME KEY"
+    expect send("ann", "help").starts_with("join NAME")
+    reply = write_bytes("ann", "quit\n", 1s)
+    expect reply.bytes() == "Goodbye.\n" and reply.is_closed()
+  })
 }
 
 test "a name stays taken after a power failure" {

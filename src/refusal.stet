@@ -8,16 +8,18 @@ pub type Refusal =
   | name_taken
   | town_full
   | already_signed_in
+  | wrong_key
   | too_fast
 
 pub fn Refusal.message(self) -> Text {
   match self {
-    :unknown_command => "That isn't a command."
+    :unknown_command => "That isn't a command. Type help for the list."
     :usage(form) => "Type it like this: {form}"
     :bad_name => "A name is 1 to {max_name_size} letters and digits."
     :name_taken => "That name is taken."
     :town_full => "The town has no room for another neighbor."
     :already_signed_in => "You're already signed in."
+    :wrong_key => "That name and key don't match."
     :too_fast => "That's too much at once. Wait a little, and try again."
   }
 }

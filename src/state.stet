@@ -1,4 +1,5 @@
 // All that's saved.
+import sha256
 import server/saved_state
 import server/store
 import ./names { Name }
@@ -24,4 +25,9 @@ pub fn State.join(edit self, name: Name, key_hash: KeyHash) {
   if @neighbors.has(name) { fail Refusal.name_taken }
   if @neighbors.size() >= max_neighbors { fail Refusal.town_full }
   @neighbors.insert(name, Neighbor { key_hash })
+}
+
+pub fn State.accepts_key(self, name: Name, key_hash: KeyHash) -> Bool {
+  neighbor = @neighbors.get(name) else return false
+  sha256.constant_time_eq(neighbor.key_hash, key_hash)
 }

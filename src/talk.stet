@@ -1,18 +1,12 @@
-// Handles one connection. A command that changes the town gets its reply once that's on disk.
-import codec
+// Handles one connection: it reads each line, and sends the reply.
 import error
 import net
-import sha256
 import server/listener
-import server/rate
-import server/rules
-import ./names { Name }
-import ./protocol { Request }
+import ./protocol
 import ./refusal { Refusal }
-import ./state { database }
+import ./session { Session }
 
 const max_line_size = 512
-const joins_per_address = rate.Rate { name: "joins", n: 60, per: 1h, burst: 200 }
 
 pub const options: listener.Options = listener.Options {
   idle_timeout: 10m,
@@ -21,52 +15,53 @@ pub const options: listener.Options = listener.Options {
   files_per_connection: 0,
 }
 
-type Session { address: Text, name: Name? = none }
+const greeting = """
+  THE GIANT'S SPECTACLES
+  All winter the ridge keeps the sun off the valley floor. But a giant has left a
+  heap of spectacles up there, and the towers are tall enough to catch the light.
+  Type join NAME to move in, or help.
+
+  """
+
+// If `is_last` is set, the connection closes after this reply.
+data Reply { text: Text, is_last: Bool = false }
 
 pub fn handle_connection(edit connection: listener.Connection) {
-  var session = Session { address: "{connection.source()}" }, is_first_line = true
+  var session = Session("{connection.source()}"), is_first_line = true
+  connection.send(greeting)
   loop {
     connection.mark_idle()  // A shutdown doesn't wait for a connection that is between requests.
     line = connection.read_line(max_line_size).utf8_lossy()
     if line.is_blank() { continue }
 
-    reply = session.respond(protocol.parse(line)) catch e {
-      match e {
-        // A player's later typos are forgiven, but this client may speak some other protocol.
-        Refusal(:unknown_command) if is_first_line => {
-          return connection.send("! That isn't a command. Goodbye.\n")
-        }
-        Refusal(refusal) => "! {refusal.message()}"
-        error.Error(failure) => explain_failed_save(failure)
-      }
-    }
-
+    reply = reply_to(edit session, connection.socket, line, is_first_line)
     is_first_line = false
-    connection.send("{reply}\n")
+    connection.send("{reply.text}\n")
+    if reply.is_last { return }
   }
 }
+
+fn reply_to(edit session: Session, socket: net.Conn, line: Str, is_first_line: Bool) -> Reply {
+  {
+    request = protocol.parse(line)
+    Reply { text: session.respond(socket, request), is_last: request is :quit }
+  } catch e {
+    match e {
+      // A player's later typos are forgiven, but this client may speak some other protocol.
+      Refusal(:unknown_command) if is_first_line => farewell("That isn't a command.")
+      Refusal(:wrong_key) => farewell(Refusal.wrong_key.message())
+      Refusal(refusal) => Reply { text: "! {refusal.message()}" }
+      error.Error(failure) => Reply { text: explain_failed_save(failure) }
+    }
+  }
+}
+
+fn farewell(reason: Str) -> Reply { Reply { text: "! {reason} Goodbye.", is_last: true } }
 
 fn explain_failed_save(failure: error.Error) -> Text {
   Log.line("can't save a change: {failure}")
   if failure.had_no_effect() { return "! That couldn't be saved, so it didn't happen." }
   "! That may not have been saved. Check before you try it again."
-}
-
-fn Session.respond(edit self, request: Request) -> Text {
-  match request {
-    :join(name) => @join(name)
-  }
-}
-
-fn Session.join(edit self, name: Name) -> Text {
-  if @name is not none { fail Refusal.already_signed_in }
-  if not rate.spend(joins_per_address, @address, 1) { fail Refusal.too_fast }
-
-  key = codec.hex(Random.bytes(16))
-  key_hash = sha256.sha256(key)
-  database.change(rules.no_caller(), (state, _) => state.join(name, key_hash))
-  @name = name
-  "Welcome, {name}. Keep this line, and type it when you come back:\n  login {name} {key}"
 }
 
 // The listener calls this whenever a connection ends, unless handle_connection returned normally.

@@ -36,12 +36,12 @@ class Player:
 
 server = start_server()
 try:
-    Player().ask("join ann", "login ann")
+    login = Player().ask("join ann", "login ann")
 
     server.kill()
     server.wait()
     server = start_server()
-    Player().ask("join ann", "That name is taken")
+    Player().ask(login, "Welcome back, ann.")
 
     server.terminate()
     assert server.wait(10) == 0

@@ -1,0 +1,63 @@
+// One player's visit: who they are, and the replies to their requests. A request that changes the
+// town gets its reply once that's on disk.
+import codec
+import net
+import sha256
+import server/auth_throttle
+import server/rate
+import server/rules
+import ./names { Name }
+import ./protocol { Request }
+import ./refusal { Refusal }
+import ./state { database }
+
+const requests_per_address = rate.Rate { name: "requests", n: 50, per: 1s, burst: 2_000 }
+const joins_per_address = rate.Rate { name: "joins", n: 60, per: 1h, burst: 200 }
+
+pub type Session {
+  address: Text,
+  pub readonly name: Name? = none,  // Only joining, or the right key, sets this.
+}
+
+pub fn Session.new(address: Text) -> Session { Session { address } }
+
+pub fn Session.respond(edit self, socket: net.Conn, request: Request) -> Text {
+  if request is not :quit and not rate.spend(requests_per_address, @address, 1) {
+    fail Refusal.too_fast
+  }
+
+  match request {
+    :join(name) => @join(name)
+    :login(name, key) => @login(socket, name, key)
+    :help => protocol.help()
+    :quit => "Goodbye."
+  }
+}
+
+fn Session.join(edit self, name: Name) -> Text {
+  if @name is not none { fail Refusal.already_signed_in }
+  if not rate.spend(joins_per_address, @address, 1) { fail Refusal.too_fast }
+
+  key = codec.hex(Random.bytes(16))
+  key_hash = sha256.sha256(key)
+  database.change(rules.no_caller(), (state, _) => state.join(name, key_hash))
+  @name = name
+  "Welcome, {name}. Keep this line, and type it when you come back:\n  login {name} {key}"
+}
+
+fn Session.login(edit self, socket: net.Conn, name: Name, key: Str) -> Text {
+  if @name is not none { fail Refusal.already_signed_in }
+
+  source = auth_throttle.from_conn(socket).unless_long_token_text(key)
+  outcome = auth_throttle.attempt(source, () => {
+    if database.state().accepts_key(name, sha256.sha256(key)) { copy name } else { none }
+  })
+
+  match outcome {
+    :valid(owner) => @name = owner
+    :invalid => fail Refusal.wrong_key
+    :try_later => fail Refusal.too_fast
+  }
+
+  "Welcome back, {name}."
+}
