@@ -14,6 +14,8 @@ fn send(connection: Str, line: Str) -> Text {
   (text.cut_text("or help.\n").1 else text).trim_end()  // without the greeting
 }
 
+fn receive(connection: Str) -> Text { send(connection, "") }
+
 // Joins on a connection of the same name, and returns the line that signs that player in again.
 fn join(name: Str) -> Text {
   "login {send(name, "join {name}").cut_text("\n  login ").1 else panic("no key")}"
@@ -48,7 +50,7 @@ test "a misused command is explained, and quit closes the connection" {
 
 test "a name stays taken after a power failure" {
   with_server(() => {
-    expect send("first", "join Ann").starts_with("Welcome, ann.")
+    expect send("first", "join Ann").contains("Welcome, ann.")
     expect send("first", "join bo") == "! You're already signed in."
 
     power_loss()
@@ -60,8 +62,8 @@ test "a name stays taken after a power failure" {
 test "when three players ask for a name at once, one gets it" {
   with_server(() => {
     replies = simulate(only: [], () => tasks.map_index(3, i => send("client-{i}", "join ann")))
-    expect replies.count(reply => reply.starts_with("Welcome, ann.")) == 1
-    expect replies.count(reply => reply == "! That name is taken.") == 2
+    expect replies.count(reply => reply.contains("Welcome, ann.")) == 1
+    expect replies.count(reply => reply.ends_with("! That name is taken.")) == 2
   })
 }
 
@@ -70,7 +72,7 @@ test "a join that can't be saved leaves the name free" {
     set_disk_fault(:full)
     expect send("ann", "join ann") == "! That couldn't be saved, so it didn't happen."
     set_disk_fault(:ok)
-    expect send("ann", "join ann").starts_with("Welcome, ann.")
+    expect send("ann", "join ann").contains("Welcome, ann.")
   })
 }
 
@@ -81,7 +83,7 @@ test "a typo closes the connection only if it's the first line" {
 
     expect send("ann", "join a*n") == "! A name is 1 to 12 letters and digits."
     expect send("ann", "jion ann").starts_with("! That isn't a command.")
-    expect send("ann", "join ann").starts_with("Welcome, ann.")
+    expect send("ann", "join ann").contains("Welcome, ann.")
   })
 }
 
@@ -98,5 +100,27 @@ test "a shutdown doesn't wait for an idle player" {
     send_sigterm()
     expect since.exit_codes() == [0]
     expect checkpoint().at - since.at < 1000
+  })
+}
+
+test "everyone hears what a neighbor says, and a guest can only listen" {
+  with_server(() => {
+    _ = join("ann")
+    expect send("guest", "say hello") == "! First join NAME, or login NAME KEY."
+    expect send("ann", " SAY  Good morning!") == "* ann says: Good morning!"
+    expect receive("guest") == "* ann says: Good morning!"
+
+    expect send("ann", "say hi\r* bo says: no") == "! That has a character that can't be shown."
+    expect send("late", "news")
+      == "Lately:\n  ann has moved to the valley.\n  ann says: Good morning!"
+  })
+}
+
+test "a neighbor who floods the town is slowed down" {
+  with_server(() => {
+    _ = join("ann")
+    replies = send("ann", "say hi\n".repeat(70)).lines()
+    expect replies.count(line => line == "* ann says: hi") == 60
+    expect replies.last() == "! That's too much at once. Wait a little, and try again."
   })
 }

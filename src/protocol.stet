@@ -3,12 +3,14 @@ import unicode
 import ./names { Name }
 import ./refusal { Refusal }
 
-pub type Request = join(Name) | login(Name, key: Text) | help | quit
+pub type Request = join(Name) | login(Name, key: Text) | say(Text) | news | help | quit
 
 // Each command's form, and what it does.
 const commands: List<(Text, Text)> = [
   ("join NAME", "move to the valley, and get your key"),
   ("login NAME KEY", "come back"),
+  ("say WORDS", "talk to the whole town"),
+  ("news", "read what has happened lately"),
   ("help", "show this list"),
   ("quit", "leave"),
 ]
@@ -22,6 +24,8 @@ pub fn parse(line: Str) -> Request fails Refusal {
   match lower.words().list() {
     ["join", name] => :join(parse_name(name))
     ["login", name, key] => :login(parse_name(name), key)
+    ["say", _, ..] => :say(parse_speech(line.trim()["say".size..].trim()))
+    ["news"] => :news
     ["help"] => :help
     ["quit"] => :quit
     [verb, ..] => fail explain_misuse(verb)
@@ -38,3 +42,9 @@ fn explain_misuse(verb: Str) -> Refusal {
 }
 
 fn parse_name(word: Str) -> Name { Name.of(word) else fail Refusal.bad_name }
+
+// With a control character, such as CR, a remark could pass for a warning or for someone else's.
+fn parse_speech(words: Str) -> Text {
+  if words.chars.any(char => char.is_unsafe_to_print()) { fail Refusal.unprintable }
+  words
+}

@@ -8,7 +8,9 @@ pub type Refusal =
   | name_taken
   | town_full
   | already_signed_in
+  | not_signed_in
   | wrong_key
+  | unprintable
   | too_fast
 
 pub fn Refusal.message(self) -> Text {
@@ -19,6 +21,8 @@ pub fn Refusal.message(self) -> Text {
     :name_taken => "That name is taken."
     :town_full => "The town has no room for another neighbor."
     :already_signed_in => "You're already signed in."
+    :not_signed_in => "First join NAME, or login NAME KEY."
+    :unprintable => "That has a character that can't be shown."
     :wrong_key => "That name and key don't match."
     :too_fast => "That's too much at once. Wait a little, and try again."
   }

@@ -9,18 +9,40 @@ import server/rules
 import ./names { Name }
 import ./protocol { Request }
 import ./refusal { Refusal }
-import ./state { database }
+import ./state { database, State }
 
 const requests_per_address = rate.Rate { name: "requests", n: 50, per: 1s, burst: 2_000 }
+const changes_per_name = rate.Rate { name: "changes", n: 2, per: 1s, burst: 60 }
 const joins_per_address = rate.Rate { name: "joins", n: 60, per: 1h, burst: 200 }
+const recent_news_size = 20
 
 pub type Session {
   address: Text,
   pub readonly name: Name? = none,  // Only joining, or the right key, sets this.
+  news_sent: Int,
 }
 
-pub fn Session.new(address: Text) -> Session { Session { address } }
+pub fn Session.new(address: Text) -> Session {
+  Session { address, news_sent: database.state().news_count }
+}
 
+pub fn Session.is_behind(self, state: State) -> Bool { @news_sent < state.news_count }
+
+// Returns the lines that the player hasn't been sent yet.
+pub fn Session.catch_up(edit self, state: State) -> List<Text> {
+  items = state.news_from(@news_sent)
+  missed = state.news_count - @news_sent - items.size
+  @news_sent = state.news_count
+
+  var lines = List<Text>()
+  if missed > 0 {
+    lines.push("* You fell behind, and missed {missed.with_noun("line", "lines")}.")
+  }
+
+  lines + items.map(item => "* {item}")
+}
+
+// The reply is empty if the news says it all.
 pub fn Session.respond(edit self, socket: net.Conn, request: Request) -> Text {
   if request is not :quit and not rate.spend(requests_per_address, @address, 1) {
     fail Refusal.too_fast
@@ -29,9 +51,27 @@ pub fn Session.respond(edit self, socket: net.Conn, request: Request) -> Text {
   match request {
     :join(name) => @join(name)
     :login(name, key) => @login(socket, name, key)
+    :say(words) => {
+      name = @permit_change()
+      database.change(rules.no_caller(), (state, _) => state.say(name, words))
+      ""
+    }
+    :news => recent_news(database.state())
     :help => protocol.help()
     :quit => "Goodbye."
   }
+}
+
+// Returns who a change is made by. Everyone hears of each change, so their pace is limited.
+fn Session.permit_change(self) -> Name {
+  name = @name else fail Refusal.not_signed_in
+  if not rate.spend(changes_per_name, name, 1) { fail Refusal.too_fast }
+  name
+}
+
+fn recent_news(state: State) -> Text {
+  items = state.news_from(state.news_count - recent_news_size)
+  (["Lately:"] + items.map(item => "  {item}")).join("\n")
 }
 
 fn Session.join(edit self, name: Name) -> Text {

@@ -6,28 +6,58 @@ import ./names { Name }
 import ./refusal { Refusal }
 
 const max_neighbors = 100_000
+const max_news = 1_000
 
 pub type KeyHash = [u8; 32]
 
 pub data Neighbor { key_hash: KeyHash }
 
-pub type State { neighbors: store.Table<Name, Neighbor> = store.Table(max_rows: max_neighbors) }
+data NewsItem { text: Text }
+
+pub type State {
+  neighbors: store.Table<Name, Neighbor> = store.Table(max_rows: max_neighbors),
+
+  // The latest things that everyone was told, numbered from 0. Each is saved in the same change as
+  // what it reports, and each connection follows this table at its own pace.
+  news: store.Table<Int, NewsItem> = store.Table(max_rows: max_news),
+  pub readonly news_count: Int = 0,
+}
 
 pub State is store.Tables
 
 pub const database = saved_state.Database<State>.new()
 
+pub fn State.new() -> State { State {} }
+
 pub State is saved_state.Stored {
   fn rules(_before: State, _after: State, edit _tx: saved_state.Tx) {}
 }
+
+// ## Neighbors
 
 pub fn State.join(edit self, name: Name, key_hash: KeyHash) {
   if @neighbors.has(name) { fail Refusal.name_taken }
   if @neighbors.size() >= max_neighbors { fail Refusal.town_full }
   @neighbors.insert(name, Neighbor { key_hash })
+  @announce("{name} has moved to the valley.")
 }
 
 pub fn State.accepts_key(self, name: Name, key_hash: KeyHash) -> Bool {
   neighbor = @neighbors.get(name) else return false
   sha256.constant_time_eq(neighbor.key_hash, key_hash)
+}
+
+// ## News
+
+pub fn State.say(edit self, name: Name, words: Str) { @announce("{name} says: {words}") }
+
+fn State.announce(edit self, text: Str) {
+  @news.remove(@news_count - max_news)
+  @news.insert(@news_count, NewsItem { text })
+  @news_count += 1
+}
+
+// Returns the items from number `first` on, apart from any that are too old to have been kept.
+pub fn State.news_from(self, first: Int) -> List<Text> {
+  @news.all().from(first).values().map(item => item.text)
 }

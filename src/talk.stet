@@ -1,10 +1,11 @@
-// Handles one connection: it reads each line, and sends the reply.
+// Handles one connection: it reads each line, and sends replies and news.
 import error
 import net
 import server/listener
 import ./protocol
 import ./refusal { Refusal }
 import ./session { Session }
+import ./state { database }
 
 const max_line_size = 512
 
@@ -13,6 +14,7 @@ pub const options: listener.Options = listener.Options {
   request_read_timeout: 5m,
   shutdown_timeout: 4s,
   files_per_connection: 0,
+  memory_per_connection: 1 << 20,  // for all the news at once
 }
 
 const greeting = """
@@ -30,15 +32,36 @@ pub fn handle_connection(edit connection: listener.Connection) {
   var session = Session("{connection.source()}"), is_first_line = true
   connection.send(greeting)
   loop {
-    connection.mark_idle()  // A shutdown doesn't wait for a connection that is between requests.
-    line = connection.read_line(max_line_size).utf8_lossy()
+    send_updates(edit connection, edit session)
+    line = next_line(edit connection, session) else continue
     if line.is_blank() { continue }
 
     reply = reply_to(edit session, connection.socket, line, is_first_line)
     is_first_line = false
-    connection.send("{reply.text}\n")
+    send_updates(edit connection, edit session)
+    if not reply.text.is_empty() { connection.send("{reply.text}\n") }
     if reply.is_last { return }
+
+    // A neighbor may only listen. TCP keepalive drops one who has gone.
+    if session.name is not none { connection.idle_timeout = forever }
   }
+}
+
+fn send_updates(edit connection: listener.Connection, edit session: Session) {
+  lines = session.catch_up(database.state())
+  if not lines.is_empty() { connection.send("{lines.join("\n")}\n") }
+}
+
+// Waits for a line from the player, or returns none if there's something to send first.
+fn next_line(edit connection: listener.Connection, session: Session) -> Text? {
+  update = database.watch(state => session.is_behind(state)) catch e {
+    Log.line("can't follow the news: {e}")
+    fail listener.EndReason.aborted
+  }
+
+  connection.mark_idle()  // A shutdown doesn't wait for a connection that is between requests.
+  line = try connection.read_line_or(max_line_size, update.key, () => update.is_due())
+  line.utf8_lossy()
 }
 
 fn reply_to(edit session: Session, socket: net.Conn, line: Str, is_first_line: Bool) -> Reply {
