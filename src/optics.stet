@@ -1,0 +1,71 @@
+// Follows one ray through a scene.
+import ./geometry { Hit, is_first_hit, Ray, Segment }
+import ./homes { Home }
+import ./lenses { Glass, Lens }
+
+// Only a lens lets any light through.
+pub type Surface =
+  | lens(Glass)
+  | hood(Lens)
+  | garden(Home)
+  | roof(Home)
+  | wall(Home)
+  | ridge
+  | ground
+
+// All that a ray can meet. `surfaces` says what each segment is.
+pub type Scene {
+  pub readonly segments: List<Segment> = [],
+  pub readonly surfaces: List<Surface> = [],
+} where segments.size == surfaces.size
+
+pub fn Scene.of(parts: [(Segment, Surface)]) -> Scene {
+  Scene { segments: parts.map(part => part.0), surfaces: parts.map(part => part.1) }
+}
+
+// A straight stretch of a ray's path, with the light that it carries. It starts on the lens at the
+// index `leaving`, or else in the sky, and ends at `hit`, or else leaves the valley.
+pub data Leg { ray: Ray, power: Size, leaving: Size?, hit: Hit? }
+
+pub fn Scene.end_of(self, leg: Leg) -> Surface? { @surfaces[(try leg.hit).index] }
+
+// Whether `leg` ends on a lens, and `next` is what comes out of that lens at that point.
+spec fn leads_to(scene: Scene, leg: Leg, next: Leg) -> Bool {
+  leg.hit is some(hit)
+    and scene.surfaces.get(hit.index) is some(:lens(glass))
+    and next.leaving == hit.index
+    and next.ray.from == scene.segments[hit.index].point_at(hit.crossing)
+    and next.ray.heading == glass.bend(leg.ray)
+    and next.power == lenses.light_let_through(leg.power)
+}
+
+pub fn Scene.follow(self, ray: Ray, power: Size) -> List<Leg> {
+  claim result.size > 0
+  claim result[0].ray == ray and result[0].power == power and result[0].leaving is none
+
+  // Each leg ends at the first thing in its way, and the next starts from there.
+  claim every leg in result { is_first_hit(leg.hit, leg.ray, @segments, leg.leaving) }
+  claim every i in 1..result.size { leads_to(self, result[i - 1], result[i]) }
+
+  // The path stops at a lens only if there's no light left to pass on.
+  claim if @end_of(result[result.size - 1]) is some(:lens(_)) { result[result.size - 1].power <= 1 }
+  claim terminates
+
+  var legs = List<Leg>(), leg = @leg_from(ray, power, none)
+  loop {
+    decreases leg.power
+
+    legs.push(leg)
+    hit = leg.hit else return legs
+    :lens(glass) = @surfaces[hit.index] else return legs
+    passed = lenses.light_let_through(leg.power)
+    if passed == 0 { return legs }
+
+    from = @segments[hit.index].point_at(hit.crossing)
+    leg = @leg_from(Ray { from, heading: glass.bend(leg.ray) }, passed, hit.index)
+  }
+}
+
+fn Scene.leg_from(self, ray: Ray, power: Size, leaving: Size?) -> Leg {
+  Leg { ray, power, leaving, hit: ray.first_hit(@segments, leaving) }
+}
