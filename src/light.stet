@@ -1,0 +1,69 @@
+// Shines the sun on a scene, and keeps account of where all of its light goes.
+import ./geometry
+import ./homes { home_count }
+import ./optics { Leg, Scene, Surface }
+import ./sun { Sun }
+
+pub type Tally {
+  pub readonly entered: Size = 0,
+  pub readonly gardens: [Size; home_count] = [0; home_count],
+  pub readonly roofs: [Size; home_count] = [0; home_count],
+  pub readonly glass: Size = 0,  // lenses and their hoods
+  pub readonly stone: Size = 0,  // the ridge, walls and bare ground
+  pub readonly lost: Size = 0,   // what left the valley
+}
+  // The light delivered, absorbed and lost adds up to the light that entered.
+  claim @gardens.sum() + @roofs.sum() + @glass + @stone + @lost == @entered
+
+pub fn Tally.delivered(self) -> Int { @gardens.sum() }
+
+pub fn Tally.absorbed(self) -> Int {
+  claim @delivered() + result + @lost == @entered
+
+  @roofs.sum() + @glass + @stone
+}
+
+// Counts light that came in and ended on `surface`, or on nothing.
+fn Tally.add(edit self, surface: Surface?, power: Size) {
+  claim @entered == old @entered + power
+
+  @entered += power
+  match surface {
+    some(:garden(home)) => @gardens[Int(home)] += power
+    some(:roof(home)) => @roofs[Int(home)] += power
+    some(:lens(_) | :hood(_)) => @glass += power
+    some(:wall(_) | :ridge | :ground) => @stone += power
+    none => @lost += power
+  }
+}
+
+// What each leg ends on gets all of its light that the next leg doesn't carry on.
+fn Tally.add_path(edit self, scene: Scene, legs: [Leg]) {
+  claim @entered == old @entered + (legs.first()?.power else 0)
+
+  for i, leg in legs {
+    invariant @entered + (legs.get(i)?.power else 0) == old @entered + (legs.first()?.power else 0)
+
+    @add(scene.end_of(leg), leg.power - (legs.get(i + 1)?.power else 0))
+  }
+}
+
+// The light at one moment. There's a path for each of the sun's rays, from the lowest up.
+pub data Light { scene: Scene, paths: List<List<Leg>>, tally: Tally }
+
+pub fn shine(take scene: Scene, sun: Sun?) -> Light {
+  // All that the sun sends is counted, once, and at night nothing is.
+  claim result.tally.entered == if sun is some(up) { up.rays().size * up.power } else { 0 }
+
+  up = sun else return Light { scene, paths: [], tally: Tally {} }
+  var paths = List<List<Leg>>(), tally = Tally {}
+  for i, ray in up.rays() {
+    invariant tally.entered == i * up.power
+
+    path = scene.follow(ray, up.power)
+    tally.add_path(scene, path)
+    paths.push(path)
+  }
+
+  Light { scene, paths, tally }
+}

@@ -1,0 +1,56 @@
+// The time of day, and the rays that the sun sends over the ridge.
+import ./geometry { degree, Heading, Point, Ray, yard }
+
+// Time passes in ticks, counted from the first sunrise. By day a tick is ten minutes, and the night
+// is cut short.
+pub type Tick = Size
+pub const daylight_ticks = 48
+pub const day_ticks = daylight_ticks + 4
+pub const ticks_per_hour = 6
+pub const sunrise_hour = 8
+
+pub fn day_of(tick: Tick) -> Int { tick / day_ticks + 1 }
+
+pub fn is_night(tick: Tick) -> Bool { tick % day_ticks >= daylight_ticks }
+
+pub fn clock(tick: Tick) -> Text {
+  if is_night(tick) { return "night" }
+  minutes = sunrise_hour * 60 + tick % day_ticks * 60 / ticks_per_hour
+  "{(minutes / 60).zero_pad(2)}:{(minutes % 60).zero_pad(2)}"
+}
+
+// `heading` is also the sun's height above the horizon, and `power` is the light in each ray.
+pub data Sun { heading: Heading, power: Size }
+
+pub fn at(tick: Tick) -> Sun? {
+  if is_night(tick) { return none }
+  since_sunrise = tick % day_ticks
+  Sun {
+    heading: rise_and_fall(since_sunrise, 8 * degree, 15 * degree),
+    power: rise_and_fall(since_sunrise, 50, 100),
+  }
+}
+
+// A parabola that's `low` at sunrise and sunset, and `high` at noon.
+fn rise_and_fall(since_sunrise: Int, low: Int, high: Int) -> Int {
+  noon = daylight_ticks / 2
+  low + (high - low) * since_sunrise * (daylight_ticks - since_sunrise) / (noon * noon)
+}
+
+// The rays enter at the left edge, from just under the ridge's top to above the highest lens.
+const lowest_ray = 24 * yard
+const highest_ray = 58 * yard
+const ray_spacing = yard / 4
+const ray_count = (highest_ray - lowest_ray) / ray_spacing + 1
+
+pub fn Sun.rays(self) -> List<Ray> {
+  List.filled_by(ray_count, i => {
+    Ray { from: Point { x: 0, y: lowest_ray + i * ray_spacing }, heading: @heading }
+  })
+}
+
+expect [0, 1, 24, 47, 48, 51, 52].map(clock)
+  == ["08:00", "08:10", "12:00", "15:50", "night", "night", "08:00"]
+
+expect at(0) == Sun { heading: 80, power: 50 } and at(24) == Sun { heading: 150, power: 100 }
+expect at(48) is none and day_of(51) == 1 and day_of(52) == 2
