@@ -1,4 +1,4 @@
-// spectacles --listen HOST:PORT [--data DIR]
+// spectacles --listen HOST:PORT [--data DIR] [--tick 5s]
 //
 // The Giant's Spectacles, a game for a plain line-by-line client. README.md says how to play.
 
@@ -7,6 +7,7 @@ import net
 import system
 import tasks
 import server/listener
+import server/rules
 import server/saved_state
 import ./state { database }
 import ./talk
@@ -14,9 +15,20 @@ import ./talk
 data Options is cli.Cli {
   listen: net.Address,  // where players connect
   data: cli.File?,      // the folder that holds the town (data by default)
+  tick: Duration = 5s,  // how long ten minutes of the valley's day take
 }
 
-fn serve(address: net.Address) {
+// The sun never hurries to make up for a delay or a restart, since players need time to act on a
+// warning. So it also stands still while nothing can be saved.
+fn move_sun(tick: Duration) {
+  while tasks.sleep(tick) is :woke {
+    database.change(rules.no_caller(), (state, _) => state.advance()) catch e {
+      if not tasks.is_canceled() { Log.line("can't save the sun's move: {e}") }
+    }
+  }
+}
+
+fn serve(address: net.Address, tick: Duration) {
   has_listened = listener.serve(
     address.host,
     address.port,
@@ -24,6 +36,7 @@ fn serve(address: net.Address) {
     port => Console.line("listening on {address.line_with_port(port)}"),
     connection => talk.handle_connection(edit connection),
     talk.send_goodbye,
+    background: () => move_sun(tick),
   )
   if not has_listened { tasks.quit(1) }
 }
@@ -33,8 +46,12 @@ fn serve(address: net.Address) {
 fn main() {
   system.private_file_modes()  // so that this machine's other users can't read what it saves
   options = cli.read<Options>("spectacles")
+  if options.tick < 1ms {
+    fail cli.invalid("spectacles", "--tick has to be at least 1ms")
+  }
+
   data: Path = options.data?.path() else "data"
   with saved_state.Store = database.open_in(data) {
-    database.upkeep().run(() => serve(options.listen))
+    database.upkeep().run(() => serve(options.listen, options.tick))
   }
 }

@@ -1,11 +1,14 @@
 // These tests run the real main on a simulated network, disk and clock.
 import tasks
-import server/scenarios { checkpoint, power_loss, send_sigterm, set_disk_fault, start, write_bytes }
+import server/scenarios {
+  checkpoint, power_loss, send_sigterm, set_disk_fault, start, wait, write_bytes,
+}
 
 with scenarios
 
+// A tick takes a minute, so that the few seconds which a test's commands take don't move the sun.
 fn with_server(scenario: fn()) {
-  scenarios.run(main, settings: ["--listen", "127.0.0.1:8090"], scenario)
+  scenarios.run(main, settings: ["--listen", "127.0.0.1:8090", "--tick", "1m"], scenario)
 }
 
 // Sends a line on the named connection, which stays open, and returns what comes back.
@@ -122,5 +125,24 @@ test "a neighbor who floods the town is slowed down" {
     replies = send("ann", "say hi\n".repeat(70)).lines()
     expect replies.count(line => line == "* ann says: hi") == 60
     expect replies.last() == "! That's too much at once. Wait a little, and try again."
+  })
+}
+
+test "the sun moves by itself, and carries on from where it was after a restart" {
+  with_server(() => {
+    expect send("guest", "light") == """
+      Day 1, 08:00. Light entered: 6850
+        delivered: 0 to gardens
+        absorbed: 500 (roofs 0, lenses 0, stone 500)
+        lost: 6350
+      """
+
+    wait(3m)
+    expect send("guest", "light").starts_with("Day 1, 08:30.")
+
+    power_loss()
+    wait(5m)
+    start([])
+    expect send("later", "light").starts_with("Day 1, 08:30.")
   })
 }

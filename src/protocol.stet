@@ -3,12 +3,13 @@ import unicode
 import ./names { Name }
 import ./refusal { Refusal }
 
-pub type Request = join(Name) | login(Name, key: Text) | say(Text) | news | help | quit
+pub type Request = join(Name) | login(Name, key: Text) | light | say(Text) | news | help | quit
 
 // Each command's form, and what it does.
 const commands: List<(Text, Text)> = [
   ("join NAME", "move to the valley, and get your key"),
   ("login NAME KEY", "come back"),
+  ("light", "account for all the light that came in"),
   ("say WORDS", "talk to the whole town"),
   ("news", "read what has happened lately"),
   ("help", "show this list"),
@@ -25,6 +26,7 @@ pub fn parse(line: Str) -> Request fails Refusal {
     ["join", name] => :join(parse_name(name))
     ["login", name, key] => :login(parse_name(name), key)
     ["say", _, ..] => :say(parse_speech(line.trim()["say".size..].trim()))
+    ["light"] => :light
     ["news"] => :news
     ["help"] => :help
     ["quit"] => :quit

@@ -9,6 +9,7 @@ import server/rules
 import ./names { Name }
 import ./protocol { Request }
 import ./refusal { Refusal }
+import ./reports
 import ./state { database, State }
 
 const requests_per_address = rate.Rate { name: "requests", n: 50, per: 1s, burst: 2_000 }
@@ -51,6 +52,10 @@ pub fn Session.respond(edit self, socket: net.Conn, request: Request) -> Text {
   match request {
     :join(name) => @join(name)
     :login(name, key) => @login(socket, name, key)
+    :light => {
+      town = database.state().town
+      reports.light_account(town.tick, town.light().tally)
+    }
     :say(words) => {
       name = @permit_change()
       database.change(rules.no_caller(), (state, _) => state.say(name, words))

@@ -4,6 +4,7 @@ import server/saved_state
 import server/store
 import ./names { Name }
 import ./refusal { Refusal }
+import ./town { Town }
 
 const max_neighbors = 100_000
 const max_news = 1_000
@@ -15,6 +16,7 @@ pub data Neighbor { key_hash: KeyHash }
 data NewsItem { text: Text }
 
 pub type State {
+  pub readonly town: Town = Town.new(),
   neighbors: store.Table<Name, Neighbor> = store.Table(max_rows: max_neighbors),
 
   // The latest things that everyone was told, numbered from 0. Each is saved in the same change as
@@ -32,6 +34,10 @@ pub fn State.new() -> State { State {} }
 pub State is saved_state.Stored {
   fn rules(_before: State, _after: State, edit _tx: saved_state.Tx) {}
 }
+
+// ## The town
+
+pub fn State.advance(edit self) { @town.advance() }
 
 // ## Neighbors
 
