@@ -18,6 +18,8 @@ pub table Lens | title: Str            | width: Int | curve: Int {
   l            | "great monocle"       | 10         | -50
 }
 
+pub const lens_count = 12
+
 pub fn Lens.letter(self) -> Text { @name.upper_ascii() }
 
 pub fn Lens.effect(self) -> Str {

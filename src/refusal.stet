@@ -1,5 +1,6 @@
 // Why a command was refused. A refused command changes nothing.
-import ./names { max_name_size }
+import ./lenses { Lens }
+import ./names { max_name_size, Name }
 
 pub type Refusal =
   | unknown_command
@@ -11,6 +12,10 @@ pub type Refusal =
   | not_signed_in
   | wrong_key
   | unprintable
+  | not_mounted
+  | kept_by(Name)
+  | hands_full(limit: Int)
+  | would_touch(Lens)
   | too_fast
 
 pub fn Refusal.message(self) -> Text {
@@ -24,6 +29,10 @@ pub fn Refusal.message(self) -> Text {
     :not_signed_in => "First join NAME, or login NAME KEY."
     :unprintable => "That has a character that can't be shown."
     :wrong_key => "That name and key don't match."
+    :not_mounted => "That lens is still on the heap. Mount it first."
+    :kept_by(keeper) => "That lens is kept by {keeper}. Ask them with say."
+    :hands_full(limit) => "You already keep {limit} lenses. Unmount one first."
+    :would_touch(other) => "It would knock against lens {other.letter()}."
     :too_fast => "That's too much at once. Wait a little, and try again."
   }
 }

@@ -17,6 +17,20 @@ pub fn garden_start(home: Home) -> Int { first_plot + plot_width * Int(home) }
 
 pub fn house_start(home: Home) -> Int { garden_start(home) + garden_width }
 
+// The towers are open frames, which cast no shade. A lens's height is that of its middle.
+pub const tower_count = 6
+pub const min_height = 12
+pub const max_height = 34
+pub type Tower = Int where 1 <= it <= tower_count
+pub type Height = Int where min_height <= it <= max_height
+
+// A tower stands in the middle of the yard that begins here.
+pub fn tower_column(tower: Tower) -> Int { first_plot + plot_width * (tower - 1) - 1 }
+
+pub fn point_on(tower: Tower, height: Height) -> Point {
+  Point { x: tower_column(tower) * yard + yard / 2, y: height * yard }
+}
+
 // The ridge's outline, from left to right.
 const ridge: List<(Int, Int)> = [(0, 23), (2, 26), (3, 14), (7, 0)]
 

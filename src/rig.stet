@@ -1,0 +1,132 @@
+// Where each lens is, who keeps it, and who may change that.
+import server/store
+import ./geometry { Segment }
+import ./lenses { Glass, Lens, lens_count, Tilt }
+import ./names { Name }
+import ./optics { Surface }
+import ./refusal { Refusal }
+import ./sun { Tick }
+import ./valley { Height, Tower }
+
+pub const max_kept = 4
+pub const days_kept = 3
+
+pub data Pose { tower: Tower, height: Height, tilt: Tilt }
+
+// A lens on a tower. Its keeper is whoever last set it, which was at the tick `tended`.
+pub data Mount { pose: Pose, keeper: Name, tended: Tick, is_hooded: Bool = false }
+
+pub type Action = mount(Pose) | slide(Height) | tilt(Tilt) | hood | unhood | unmount
+
+// There's a place for each lens, which is none while the lens is on the heap.
+pub type Rig { pub readonly mounts: [Mount?; lens_count] = [none; lens_count] }
+  // Two lenses on one tower can't touch, however they're tilted.
+  claim every i in 0..lens_count {
+    every j in 0..i {
+      if @mounts[i] is some(one) and @mounts[j] is some(other) {
+        not would_touch(Lens.all[i], one.pose, Lens.all[j], other.pose)
+      }
+    }
+  }
+  // Nobody keeps more than their share.
+  // allow(slow-guard): there are only twelve lenses.
+  claim every place in @mounts {
+    if place is some(mount) {
+      @mounts.count(other => is_kept_by(other, mount.keeper)) <= max_kept
+    }
+  }
+
+pub Rig is store.Row
+
+pub fn Rig.new() -> Rig { Rig {} }
+
+pub fn Rig.mount_of(self, lens: Lens) -> Mount? { @mounts[Int(lens)] }
+
+fn is_kept_by(place: Mount?, name: Name) -> Bool { place is some(mount) and mount.keeper == name }
+
+fn would_touch(one: Lens, one_pose: Pose, other: Lens, other_pose: Pose) -> Bool {
+  one_pose.tower == other_pose.tower
+    and 2 * (one_pose.height - other_pose.height).abs() <= one.width + other.width
+}
+
+// A lens that's left alone stays where it is, but anyone may take it over.
+pub fn Mount.is_abandoned(self, now: Tick) -> Bool { now - @tended >= days_kept * sun.day_ticks }
+
+// `is_burning` says whether any of the lens's light falls on a smoking roof.
+pub fn Rig.apply(edit self, who: Name, lens: Lens, action: Action, now: Tick, is_burning: Bool) {
+  claim if fails { identical(self, old self) }
+  claim every i in 0..lens_count {
+    if i != Int(lens) { @mounts[i] == old @mounts[i] }
+  }
+
+  // For three days, the most that anyone else can do to my lens is to hood it when it burns a roof.
+  claim if old @mounts[Int(lens)] is some(mine) and mine.keeper != who {
+    if succeeds and now < mine.tended + 3 * sun.day_ticks {
+      is_burning and @mounts[Int(lens)] == Mount { ..mine, is_hooded: true }
+    }
+  }
+
+  // Anyone can hood a lens that burns a roof, and its keeper can always tilt it or take it down.
+  claim if old @mounts[Int(lens)] is some(mount) {
+    match action {
+      :hood => if is_burning { succeeds and @mounts[Int(lens)]?.is_hooded == true }
+      :tilt(tilt) => if mount.keeper == who { succeeds and @mounts[Int(lens)]?.pose.tilt == tilt }
+      :unmount => if mount.keeper == who { succeeds and @mounts[Int(lens)] is none }
+      else => true
+    }
+  }
+
+  place = @mount_of(lens)
+  if place is some(mount) and mount.keeper != who and not mount.is_abandoned(now) {
+    if not (action is :hood and is_burning) { fail Refusal.kept_by(mount.keeper) }
+  }
+
+  changed = after_action(place, action, who, now)
+  if changed is some(mount) { @check_room(lens, mount) }
+  @mounts[Int(lens)] = changed
+}
+
+fn after_action(place: Mount?, action: Action, who: Name, now: Tick) -> Mount? {
+  mount = place else {
+    :mount(pose) = action else fail Refusal.not_mounted
+    return Mount { pose, keeper: who, tended: now }
+  }
+
+  tended = Mount { ..mount, keeper: who, tended: now }
+  match action {
+    :mount(pose) => Mount { ..tended, pose }
+    :slide(height) => Mount { ..tended, pose: Pose { ..mount.pose, height } }
+    :tilt(tilt) => Mount { ..tended, pose: Pose { ..mount.pose, tilt } }
+    :hood => Mount { ..mount, is_hooded: true }
+    :unhood => Mount { ..tended, is_hooded: false }
+    :unmount => none
+  }
+}
+
+fn Rig.check_room(self, lens: Lens, mount: Mount) {
+  kept = @mounts.count(place => is_kept_by(place, mount.keeper))
+  if kept >= max_kept and not is_kept_by(@mount_of(lens), mount.keeper) {
+    fail Refusal.hands_full(max_kept)
+  }
+
+  for i, place in @mounts {
+    other = Lens.all[i]
+    if other != lens and place is some(near) and would_touch(lens, mount.pose, other, near.pose) {
+      fail Refusal.would_touch(other)
+    }
+  }
+}
+
+pub fn Pose.glass(self, lens: Lens) -> Glass {
+  Glass { lens, middle: valley.point_on(@tower, @height), tilt: @tilt }
+}
+
+// The mounted lenses, as parts of a scene.
+pub fn Rig.parts(self) -> List<(Segment, Surface)> {
+  Lens.all.filter_map(lens => {
+    mount = try @mount_of(lens)
+    glass = mount.pose.glass(lens)
+    surface: Surface = if mount.is_hooded { :hood(lens) } else { :lens(glass) }
+    (glass.segment(), surface)
+  })
+}

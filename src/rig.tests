@@ -1,0 +1,71 @@
+import ./geometry { Point, yard }
+
+const three_days = 3 * sun.day_ticks
+
+fn at(tower: Tower, height: Height) -> Action { :mount(Pose { tower, height, tilt: 40 }) }
+
+fn rig_with_anns_lens() -> Rig {
+  var rig = Rig()
+  rig.apply("ann", :a, at(1, 30), 10, false)
+  rig
+}
+
+test "a keeper slides, tilts, hoods and takes down their lens" {
+  var rig = rig_with_anns_lens()
+  for action in [Action.slide(31), :hood, :tilt(-5)] { rig.apply("ann", :a, action, 12, false) }
+  pose = Pose { tower: 1, height: 31, tilt: -5 }
+  expect rig.mount_of(:a) == Mount { pose, keeper: "ann", tended: 12, is_hooded: true }
+  expect rig.parts().map(part => part.1) == [:hood(:a)]
+
+  rig.apply("ann", :a, :unhood, 12, false)
+  expect rig.parts().map(part => part.1) == [:lens(pose.glass(:a))]
+
+  rig.apply("ann", :a, :unmount, 12, false)
+  expect rig.parts().is_empty()
+  expect rig.apply("ann", :a, :slide(20), 12, false) fails :not_mounted
+}
+
+test "a lens is its keeper's until it has been left alone for three days" {
+  var rig = rig_with_anns_lens()
+  action = each(at(2, 20), :slide(20), :tilt(0), :hood, :unhood, :unmount)
+  expect rig.apply("bo", :a, action, 10 + three_days - 1, false) fails :kept_by("ann")
+
+  rig.apply("bo", :a, action, 10 + three_days, false)
+  expect (rig.mount_of(:a)?.keeper == "bo") == (action is not (:hood | :unmount))
+}
+
+test "anyone may hood a burning lens, but it stays its keeper's" {
+  var rig = rig_with_anns_lens()
+  expect rig.apply("bo", :a, :unmount, 11, true) fails :kept_by("ann")
+  rig.apply("bo", :a, :hood, 11, true)
+  expect rig.mount_of(:a) is some(Mount { keeper: "ann", is_hooded: true, .. })
+}
+
+test "lenses on a tower need room, and a keeper has at most four" {
+  var rig = rig_with_anns_lens()
+  expect rig.apply("bo", :g, at(1, 24), 10, false) fails :would_touch(:a)
+  rig.apply("bo", :g, at(1, 23), 10, false)
+  expect rig.apply("ann", :a, :slide(29), 10, false) fails :would_touch(:g)
+
+  for i, lens in [Lens.b, :c, :d] { rig.apply("ann", lens, at(i + 2, 30), 10, false) }
+  expect rig.apply("ann", :e, at(5, 30), 10, false) fails :hands_full(4)
+  expect rig.apply("ann", :g, :tilt(0), 10 + three_days, false) fails :hands_full(4)
+  rig.apply("ann", :d, at(6, 12), 10, false)
+}
+
+fn yards_between(point: Point, segment: Segment) -> F64 {
+  (x, y) = (F64(point.x - segment.a.x), F64(point.y - segment.a.y))
+  (span_x, span_y) = (F64(segment.b.x - segment.a.x), F64(segment.b.y - segment.a.y))
+  along = ((x * span_x + y * span_y) / (span_x * span_x + span_y * span_y)).clamp(0.0, 1.0)
+  ((x - along * span_x).powi(2) + (y - along * span_y).powi(2)).sqrt() / F64(yard)
+}
+
+// A ray leaves a lens from a rounded point. This gap is far more than the rounding, so that point
+// is never on the wrong side of anything else.
+test "a lens is always half a yard clear of the terrain and of the next tower's lenses" {
+  reach = F64(Lens.all.map(lens => lens.width).max() else 0) / 2.0
+  middle =
+    valley.point_on(each(1..=valley.tower_count), each(valley.min_height..=valley.max_height))
+  expect valley.terrain.all(part => yards_between(middle, part.0) >= reach + 0.5)
+  expect F64(valley.tower_column(2) - valley.tower_column(1)) >= 2.0 * reach + 0.5
+}
