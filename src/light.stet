@@ -1,6 +1,7 @@
 // Shines the sun on a scene, and keeps account of where all of its light goes.
 import ./geometry
 import ./homes { home_count }
+import ./lenses { Lens }
 import ./optics { Leg, Scene, Surface }
 import ./sun { Sun }
 
@@ -66,4 +67,19 @@ pub fn shine(take scene: Scene, sun: Sun?) -> Light {
   }
 
   Light { scene, paths, tally }
+}
+
+// What becomes of the light that passes through one lens, even after it has gone through others.
+// `tally` counts it from where it first reaches the lens.
+pub data Beam { tally: Tally, later_lenses: List<Lens> }
+
+pub fn Light.beam_of(self, lens: Lens) -> Beam {
+  var tally = Tally {}, reached = Set<Lens>()
+  for path in @paths {
+    first = path.find_where(leg => @scene.lens_ending(leg) == lens) else continue
+    tally.add_path(@scene, path[first..])
+    reached.extend(path[first..].filter_map(leg => @scene.lens_ending(leg)))
+  }
+
+  Beam { tally, later_lenses: Lens.all.filter(other => other != lens and reached.has(other)) }
 }

@@ -146,3 +146,44 @@ test "the sun moves by itself, and carries on from where it was after a restart"
     expect send("later", "light").starts_with("Day 1, 08:30.")
   })
 }
+
+test "a lens feeds a garden, and then another neighbor's lens" {
+  with_server(() => {
+    _ = join("ann")
+    expect send("ann", "mount A 1 30 60") == """
+      * ann mounts lens A on tower 1, 30 up, tilted 60.
+      Lens A catches 1000 and feeds Holly roof 360 and Ivy garden 540.
+      """
+
+    _ = join("bo")
+    expect send("bo", "mount g 2 12 20").ends_with("Lens G catches 225 and feeds Ivy garden 40.")
+    expect send("bo", "tilt a 10") == "! That lens is kept by ann. Ask them with say."
+    expect receive("ann").ends_with("* bo mounts lens G on tower 2, 12 up, tilted 20.")
+    expect send("ann", "slide a 12").ends_with("Lens A catches no light.")
+    expect send("ann", "slide a 30").contains("and feeds lens G, Holly roof ")
+    expect send("ann", "lenses").lines().last() is some(line) and line.starts_with("G catches ")
+  })
+}
+
+test "when two neighbors reach for one lens or one place at once, one gets it" {
+  with_server(() => {
+    names = ["ann", "bo"]
+    for name in names { _ = join(name) }
+    lines = each(["mount a 1 30 60", "mount a 2 30 60"], ["mount a 1 30 60", "mount b 1 28 60"])
+    replies = simulate(only: [], () => tasks.map_index(2, i => send(names[i], lines[i])))
+    expect replies.count(reply => reply.contains(" catches ")) == 1
+    expect replies.count(reply => reply.contains("\n! ")) == 1
+    expect send("guest", "lenses").count("heap") == 11
+  })
+}
+
+test "whatever fails, a confirmed mount is kept, and the news has it only if it happened" {
+  with_server(() => {
+    _ = join("ann")
+    reply = simulate(() => send("ann", "mount a 1 30 60"))
+
+    is_mounted = send("guest", "lenses").contains("A catches")
+    expect is_mounted or not reply.contains("Lens A")
+    expect is_mounted == send("guest", "news").contains("ann mounts lens A")
+  })
+}

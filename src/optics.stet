@@ -29,6 +29,10 @@ pub data Leg { ray: Ray, power: Size, leaving: Size?, hit: Hit? }
 
 pub fn Scene.end_of(self, leg: Leg) -> Surface? { @surfaces[(try leg.hit).index] }
 
+pub fn Scene.lens_ending(self, leg: Leg) -> Lens? {
+  if @end_of(leg) is some(:lens(glass)) { glass.lens } else { none }
+}
+
 // Whether `leg` ends on a lens, and `next` is what comes out of that lens at that point.
 spec fn leads_to(scene: Scene, leg: Leg, next: Leg) -> Bool {
   leg.hit is some(hit)

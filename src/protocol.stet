@@ -1,14 +1,35 @@
 // Turns a line from a player into a request. Upper and lower case mean the same.
 import unicode
+import ./lenses { Lens, max_tilt, Tilt }
 import ./names { Name }
 import ./refusal { Refusal }
+import ./rig { Action, Pose }
+import ./valley { Height, max_height, min_height, Tower, tower_count }
 
-pub type Request = join(Name) | login(Name, key: Text) | light | say(Text) | news | help | quit
+pub type Request =
+  | join(Name)
+  | login(Name, key: Text)
+  | handle_lens(Lens, Action)
+  | look
+  | lenses
+  | light
+  | say(Text)
+  | news
+  | help
+  | quit
 
 // Each command's form, and what it does.
 const commands: List<(Text, Text)> = [
   ("join NAME", "move to the valley, and get your key"),
   ("login NAME KEY", "come back"),
+  ("look", "see the valley from the side"),
+  ("lenses", "list the lenses, and what each one feeds"),
+  ("mount LENS TOWER HEIGHT TILT", "put a lens up, as in: mount A 1 30 60"),
+  ("slide LENS HEIGHT", "move it up or down its tower"),
+  ("tilt LENS TILT", "turn its beam that many degrees toward the ground"),
+  ("hood LENS", "cover it"),
+  ("unhood LENS", "uncover it"),
+  ("unmount LENS", "put it back on the heap"),
   ("light", "account for all the light that came in"),
   ("say WORDS", "talk to the whole town"),
   ("news", "read what has happened lately"),
@@ -26,6 +47,16 @@ pub fn parse(line: Str) -> Request fails Refusal {
     ["join", name] => :join(parse_name(name))
     ["login", name, key] => :login(parse_name(name), key)
     ["say", _, ..] => :say(parse_speech(line.trim()["say".size..].trim()))
+    ["mount", lens, tower, height, tilt] => {
+      :handle_lens(parse_lens(lens), :mount(parse_pose(tower, height, tilt)))
+    }
+    ["slide", lens, height] => :handle_lens(parse_lens(lens), :slide(parse_height(height)))
+    ["tilt", lens, tilt] => :handle_lens(parse_lens(lens), :tilt(parse_tilt(tilt)))
+    ["hood", lens] => :handle_lens(parse_lens(lens), :hood)
+    ["unhood", lens] => :handle_lens(parse_lens(lens), :unhood)
+    ["unmount", lens] => :handle_lens(parse_lens(lens), :unmount)
+    ["look"] => :look
+    ["lenses"] => :lenses
     ["light"] => :light
     ["news"] => :news
     ["help"] => :help
@@ -44,6 +75,23 @@ fn explain_misuse(verb: Str) -> Refusal {
 }
 
 fn parse_name(word: Str) -> Name { Name.of(word) else fail Refusal.bad_name }
+
+fn parse_lens(word: Str) -> Lens { Lens.from_name(word) else fail Refusal.bad_lens }
+
+fn parse_pose(tower: Str, height: Str, tilt: Str) -> Pose {
+  Pose { tower: parse_tower(tower), height: parse_height(height), tilt: parse_tilt(tilt) }
+}
+
+fn parse_tower(word: Str) -> Tower { parse_number(word, "tower", 1, tower_count) }
+
+fn parse_height(word: Str) -> Height { parse_number(word, "height", min_height, max_height) }
+
+fn parse_tilt(word: Str) -> Tilt { parse_number(word, "tilt", -max_tilt, max_tilt) }
+
+fn parse_number(word: Str, what: Str, low: Int, high: Int) -> Int {
+  if word.to_int() is some(number) and low <= number <= high { return number }
+  fail Refusal.out_of_range(what, low, high)
+}
 
 // With a control character, such as CR, a remark could pass for a warning or for someone else's.
 fn parse_speech(words: Str) -> Text {

@@ -6,6 +6,8 @@ pub type Refusal =
   | unknown_command
   | usage(Text)
   | bad_name
+  | bad_lens
+  | out_of_range(what: Text, low: Int, high: Int)
   | name_taken
   | town_full
   | already_signed_in
@@ -23,6 +25,8 @@ pub fn Refusal.message(self) -> Text {
     :unknown_command => "That isn't a command. Type help for the list."
     :usage(form) => "Type it like this: {form}"
     :bad_name => "A name is 1 to {max_name_size} letters and digits."
+    :bad_lens => "A lens is a letter from A to L. Type lenses for the list."
+    :out_of_range(what, low, high) => "A {what} is a whole number from {low} to {high}."
     :name_taken => "That name is taken."
     :town_full => "The town has no room for another neighbor."
     :already_signed_in => "You're already signed in."

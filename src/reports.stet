@@ -1,8 +1,17 @@
 // Describes the town in words and figures.
-import ./light { Tally }
+import unicode
+import ./homes { Home }
+import ./lenses { Lens }
+import ./light { Beam, Light, Tally }
+import ./names { Name }
+import ./picture
+import ./rig { Action }
 import ./sun { Tick }
+import ./town { Town }
 
 pub fn date(tick: Tick) -> Text { "Day {sun.day_of(tick)}, {sun.clock(tick)}" }
+
+pub fn view(town: Town) -> Text { "{date(town.tick)}\n{picture.draw(town, town.light())}" }
 
 pub fn light_account(tick: Tick, tally: Tally) -> Text {
   """
@@ -11,4 +20,69 @@ pub fn light_account(tick: Tick, tally: Tally) -> Text {
       absorbed: {tally.absorbed()} (roofs {tally.roofs.sum()}, lenses {tally.glass}, stone {tally.stone})
       lost: {tally.lost}
     """
+}
+
+// ## Lenses
+
+pub fn action(who: Name, lens: Lens, taken: Action) -> Text {
+  it = "lens {lens.letter()}"
+  match taken {
+    :mount(pose) => "{who} mounts {it} on tower {pose.tower}, {pose.height} up, tilted {pose.tilt}."
+    :slide(height) => "{who} slides {it} to {height}."
+    :tilt(tilt) => "{who} tilts {it} to {tilt}."
+    :hood => "{who} hoods {it}."
+    :unhood => "{who} unhoods {it}."
+    :unmount => "{who} puts {it} back on the heap."
+  }
+}
+
+// Finishes a sentence that begins with the lens.
+pub fn lens_state(town: Town, light: Light, lens: Lens) -> Text {
+  mount = town.rig.mount_of(lens) else return "is on the heap"
+  if mount.is_hooded { return "is hooded" }
+  if sun.is_night(town.tick) { return "is waiting for the sun" }
+
+  beam = light.beam_of(lens)
+  if beam.tally.entered == 0 { return "catches no light" }
+  "catches {beam.tally.entered} and feeds {in_words(places_fed(beam), "nothing")}"
+}
+
+fn places_fed(beam: Beam) -> List<Text> {
+  var places = beam.later_lenses.map(lens => "lens {lens.letter()}")
+  for i, home in Home.all {
+    (garden, roof) = (beam.tally.gardens[i], beam.tally.roofs[i])
+    if garden > 0 { places.push("{home.title} garden {garden}") }
+    if roof > 0 { places.push("{home.title} roof {roof}") }
+  }
+
+  places
+}
+
+fn in_words(items: [Text], if_empty: Str) -> Text {
+  match items {
+    [] => if_empty
+    [only] => only
+    else => "{items[..items.size - 1].join(", ")} and {items[items.size - 1]}"
+  }
+}
+
+pub fn lens_list(town: Town) -> Text {
+  light = town.light()
+  var rows: List<List<Text>> = [
+    ["", "LENS", "WIDTH", "EFFECT", "TOWER", "HEIGHT", "TILT", "KEEPER"],
+  ]
+  var states = List<Text>()
+  for lens in Lens.all {
+    about: List<Text> = [lens.letter(), lens.title, "{lens.width}", lens.effect()]
+    mount = town.rig.mount_of(lens) else {
+      rows.push(about + ["heap"])
+      continue
+    }
+
+    keeper = if mount.is_abandoned(town.tick) { "{mount.keeper} (free)" } else { mount.keeper }
+    rows.push(about + ["{mount.pose.tower}", "{mount.pose.height}", "{mount.pose.tilt}", keeper])
+    states.push("{lens.letter()} {lens_state(town, light, lens)}.")
+  }
+
+  ([unicode.format_table(rows, []).trim_end()] + states).join("\n")
 }

@@ -6,10 +6,12 @@ import sha256
 import server/auth_throttle
 import server/rate
 import server/rules
+import ./lenses { Lens }
 import ./names { Name }
 import ./protocol { Request }
 import ./refusal { Refusal }
 import ./reports
+import ./rig { Action }
 import ./state { database, State }
 
 const requests_per_address = rate.Rate { name: "requests", n: 50, per: 1s, burst: 2_000 }
@@ -52,6 +54,9 @@ pub fn Session.respond(edit self, socket: net.Conn, request: Request) -> Text {
   match request {
     :join(name) => @join(name)
     :login(name, key) => @login(socket, name, key)
+    :handle_lens(lens, action) => @handle_lens(lens, action)
+    :look => reports.view(database.state().town)
+    :lenses => reports.lens_list(database.state().town)
     :light => {
       town = database.state().town
       reports.light_account(town.tick, town.light().tally)
@@ -72,6 +77,16 @@ fn Session.permit_change(self) -> Name {
   name = @name else fail Refusal.not_signed_in
   if not rate.spend(changes_per_name, name, 1) { fail Refusal.too_fast }
   name
+}
+
+fn Session.handle_lens(self, lens: Lens, action: Action) -> Text {
+  name = @permit_change()
+  town = database.change(rules.no_caller(), (state, _) => {
+    state.handle_lens(name, lens, action)
+    copy state.town
+  })
+
+  "Lens {lens.letter()} {reports.lens_state(town, town.light(), lens)}."
 }
 
 fn recent_news(state: State) -> Text {

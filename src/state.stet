@@ -2,8 +2,11 @@
 import sha256
 import server/saved_state
 import server/store
+import ./lenses { Lens }
 import ./names { Name }
 import ./refusal { Refusal }
+import ./reports
+import ./rig { Action }
 import ./town { Town }
 
 const max_neighbors = 100_000
@@ -38,6 +41,11 @@ pub State is saved_state.Stored {
 // ## The town
 
 pub fn State.advance(edit self) { @town.advance() }
+
+pub fn State.handle_lens(edit self, who: Name, lens: Lens, action: Action) {
+  @town.handle_lens(who, lens, action)
+  @announce(reports.action(who, lens, action))
+}
 
 // ## Neighbors
 

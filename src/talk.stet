@@ -21,7 +21,7 @@ const greeting = """
   THE GIANT'S SPECTACLES
   All winter the ridge keeps the sun off the valley floor. But a giant has left a
   heap of spectacles up there, and the towers are tall enough to catch the light.
-  Type join NAME to move in, or help.
+  Type look to see the valley, join NAME to move in, or help.
 
   """
 

@@ -34,6 +34,14 @@ pub fn point_on(tower: Tower, height: Height) -> Point {
 // The ridge's outline, from left to right.
 const ridge: List<(Int, Int)> = [(0, 23), (2, 26), (3, 14), (7, 0)]
 
+// This takes hundredths of a yard.
+pub fn is_in_ridge(x: Int, y: Int) -> Bool {
+  right = ridge.find_where(corner => x < corner.0 * yard) else return false
+  if right == 0 { return false }
+  (a, b) = (point(ridge[right - 1]), point(ridge[right]))
+  (y - a.y) * (b.x - a.x) <= (b.y - a.y) * (x - a.x)
+}
+
 // All that never moves.
 pub const terrain: List<(Segment, Surface)> = ridge_parts() + Home.all.flat_map(plot_parts)
 

@@ -1,0 +1,21 @@
+expect parse(" Mount  L 6 34 -80")
+  == :handle_lens(:l, :mount(Pose { tower: 6, height: 34, tilt: -80 }))
+
+expect parse("slide a 12") == :handle_lens(:a, :slide(12))
+expect parse("tilt a +80") == :handle_lens(:a, :tilt(80))
+
+expect parse("mount m 1 30 0") fails :bad_lens
+expect parse("mount a 7 30 0") fails :out_of_range("tower", 1, 6)
+expect parse("slide a 11") fails :out_of_range("height", 12, 34)
+expect parse("tilt a 81") fails :out_of_range("tilt", -80, 80)
+expect parse("tilt a 99999999999999999999") fails :out_of_range("tilt", -80, 80)
+expect parse("tilt a 1.5") fails :out_of_range("tilt", -80, 80)
+expect parse("mount a") fails :usage("mount LENS TOWER HEIGHT TILT")
+
+test "any words after a command are either understood or refused" (at: u8, words: List<Text>) {
+  verb = commands[at % commands.size].0.cut(' ').0
+  _ = parse("{verb} {words.join(" ")}") catch refusal {
+    expect refusal is not :unknown_command
+    return
+  }
+}
