@@ -83,3 +83,7 @@ pub fn Light.beam_of(self, lens: Lens) -> Beam {
 
   Beam { tally, later_lenses: Lens.all.filter(other => other != lens and reached.has(other)) }
 }
+
+pub fn Light.lenses_where(self, test: fn(Tally) -> Bool) -> List<Lens> {
+  Lens.all.filter(lens => test(@beam_of(lens).tally))
+}

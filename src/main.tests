@@ -187,3 +187,53 @@ test "whatever fails, a confirmed mount is kept, and the news has it only if it 
     expect is_mounted == send("guest", "news").contains("ann mounts lens A")
   })
 }
+
+const burn_moss = "mount k 2 28 43"
+const moss_warning = "* WARNING: the Moss roof is smoking, and may scorch in"
+
+test "a roof smokes, everyone is warned, and twelve ticks later it scorches" {
+  with_server(() => {
+    _ = join("ann")
+    _ = send("ann", burn_moss)
+    wait(2m)
+    expect receive("ann") == ""
+    wait(1m)
+    expect receive("ann") == "{moss_warning} 12 ticks. Anyone may hood lens K."
+
+    wait(11m)
+    expect receive("ann") == ""
+    view = send("latecomer", "look")
+    expect view.starts_with("{moss_warning} 1 tick. Anyone may hood lens K.")
+    expect view.contains("(~)") and view.contains("cool       cool       SMOKES 1   cool")
+
+    wait(1m)
+    expect receive("ann").starts_with("* The Moss roof is SCORCHED.")
+    expect send("latecomer", "look").contains("x%%x")
+  })
+}
+
+test "a neighbor saves a smoking roof by hooding the lens on it, and can't hood any other" {
+  with_server(() => {
+    for name in ["ann", "bo"] { _ = join(name) }
+    _ = send("ann", "{burn_moss}\nmount e 5 20 60")
+    expect send("bo", "hood k").ends_with("! That lens is kept by ann. Ask them with say.")
+
+    wait(3m)
+    expect send("bo", "hood e").ends_with("! That lens is kept by ann. Ask them with say.")
+    expect send("bo", "hood k") == "* bo hoods lens K.\nLens K is hooded."
+    wait(1m)
+    expect receive("bo") == "* The Moss roof has stopped smoking."
+  })
+}
+
+test "whatever fails, a roof never smokes without a warning in the news" {
+  with_server(() => {
+    _ = join("ann")
+    _ = send("ann", burn_moss)
+    wait(2m + 55s)
+    simulate(() => wait(10s))
+
+    is_smoking = send("guest", "look").contains("SMOKES")
+    expect send("guest", "news").count("  WARNING") == if is_smoking { 1 } else { 0 }
+  })
+}

@@ -9,6 +9,7 @@ import ./valley
 
 const row_height = 2 * yard
 const row_count = 20
+const margin = 3  // for the heights
 
 // Drawing every ray would fill the sky.
 const sky_ray_spacing = 24
@@ -51,16 +52,16 @@ pub fn draw(town: Town, light: Light) -> Text {
   canvas.draw_bent_rays(light)
   canvas.draw_ridge()
   canvas.draw_towers()
-  for home in Home.all { canvas.draw_home(home) }
+  for home in Home.all { canvas.draw_home(town, home) }
   for lens in Lens.all { canvas.draw_lens(town, lens) }
 
   var lines = List<Text>()
   for row in reverse 0..row_count {
     label = if row % 2 == 0 { "{row * row_height / yard}" } else { "" }
-    lines.push("{label.pad_start(2)} {canvas.rows[row].utf8_lossy()}".trim_end())
+    lines.push("{label.pad_start(margin - 1)} {canvas.rows[row].utf8_lossy()}".trim_end())
   }
 
-  (lines + ["   {ground_line()}"]).join("\n")
+  (lines + [ground_line()]).join("\n")
 }
 
 // ## Light
@@ -147,9 +148,16 @@ fn Canvas.draw_towers(edit self) {
   }
 }
 
-fn Canvas.draw_home(edit self, home: Home) {
-  @write(valley.house_start(home), 1, `/^^\`)
-  @write(valley.house_start(home), 0, "[__]")
+fn Canvas.draw_home(edit self, town: Town, home: Home) {
+  left = valley.house_start(home)
+  roof = town.roofs[Int(home)]
+  @write(left, 0, "[__]")
+  @write(left, 1, if roof.is_scorched() { "x%%x" } else { `/^^\` })
+  if roof.is_smoking() {
+    @write(left, 2, " (( ")
+    @write(left, 3, "  )) ")
+    @write(left, 4, " (~) ")
+  }
 }
 
 fn Canvas.draw_lens(edit self, town: Town, lens: Lens) {
@@ -164,11 +172,14 @@ fn Canvas.draw_lens(edit self, town: Town, lens: Lens) {
   }
 }
 
+// Where a home's name begins, in a line of the finished picture.
+pub fn name_column(home: Home) -> Int { margin + valley.garden_start(home) + 1 }
+
 fn ground_line() -> Text {
-  var line = Text()
+  var line = " ".repeat(margin)
   for home in Home.all {
-    line = "{line.pad_end(valley.garden_start(home), '#')} {home.title} "
+    line = "{line.pad_end(name_column(home) - 1, '#')} {home.title} "
   }
 
-  line.pad_end(valley.width, '#')
+  line.pad_end(margin + valley.width, '#')
 }

@@ -6,12 +6,35 @@ import ./light { Beam, Light, Tally }
 import ./names { Name }
 import ./picture
 import ./rig { Action }
+import ./roofs { Roof }
 import ./sun { Tick }
-import ./town { Town }
+import ./town { Event, Town }
 
 pub fn date(tick: Tick) -> Text { "Day {sun.day_of(tick)}, {sun.clock(tick)}" }
 
-pub fn view(town: Town) -> Text { "{date(town.tick)}\n{picture.draw(town, town.light())}" }
+pub fn view(town: Town) -> Text {
+  light = town.light()
+  tally = light.tally
+  [
+    date(town.tick),
+    picture.draw(town, light),
+    under_homes("roof", i => roof_state(town.roofs[i], tally.roofs[i])),
+    under_homes("  light", i => "{tally.roofs[i]}"),
+  ].join("\n")
+}
+
+// A line with a cell under each home of the picture.
+fn under_homes(label: Str, cell: fn(Int) -> Text) -> Text {
+  var line: Text = label
+  for i, home in Home.all { line = line.pad_end(picture.name_column(home)) + cell(i) }
+  line
+}
+
+fn roof_state(roof: Roof, light: Size) -> Text {
+  if roof.is_scorched() { return "scorched" }
+  if roof.is_smoking() { return "SMOKES {roof.ticks_left()}" }
+  if light > roofs.safe_light { "hot" } else { "cool" }
+}
 
 pub fn light_account(tick: Tick, tally: Tally) -> Text {
   """
@@ -20,6 +43,34 @@ pub fn light_account(tick: Tick, tally: Tally) -> Text {
       absorbed: {tally.absorbed()} (roofs {tally.roofs.sum()}, lenses {tally.glass}, stone {tally.stone})
       lost: {tally.lost}
     """
+}
+
+// ## Events
+
+// `town` is as it was during the tick in which the event happened.
+pub fn event(town: Town, happened: Event) -> Text {
+  match happened {
+    :roof(home, :smoking) => warning(town, home, roofs.ticks_of_warning)
+    :roof(home, :cooled) => "The {home.title} roof has stopped smoking."
+    :roof(home, :scorched) => "The {home.title} roof is SCORCHED. It will take a day to mend."
+    :roof(home, :mended) => "The {home.title} roof is mended."
+  }
+}
+
+// The warnings that still stand, for a player who may not have heard them.
+pub fn standing_warnings(town: Town) -> List<Text> {
+  town.smoking_homes().map(home => warning(town, home, town.roofs[Int(home)].ticks_left()))
+}
+
+fn warning(town: Town, home: Home, ticks_left: Int) -> Text {
+  culprits = town.light().lenses_where(tally => tally.roofs[Int(home)] > 0)
+  cause = match culprits.map(lens => lens.letter()) {
+    [] => ""
+    letters => " Anyone may hood lens {letters.join(" or ")}."
+  }
+
+  time_left = ticks_left.with_noun("tick", "ticks")
+  "WARNING: the {home.title} roof is smoking, and may scorch in {time_left}.{cause}"
 }
 
 // ## Lenses

@@ -1,11 +1,12 @@
 // How a roof heats, smokes, scorches and gets mended.
 import server/store
+import ./sun
 
 pub const safe_light = 800
 pub const ticks_to_smoke = 3
 pub const ticks_of_warning = 12
 const ticks_to_scorch = ticks_to_smoke + ticks_of_warning
-const ticks_to_mend = 52
+const ticks_to_mend = sun.day_ticks
 
 type HotTicks = Int where 0 <= it < ticks_to_scorch
 type MendingTicks = Int where 0 <= it <= ticks_to_mend

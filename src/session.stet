@@ -23,6 +23,7 @@ pub type Session {
   address: Text,
   pub readonly name: Name? = none,  // Only joining, or the right key, sets this.
   news_sent: Int,
+  has_heard_warnings: Bool = false,  // those that were given before the player connected
 }
 
 pub fn Session.new(address: Text) -> Session {
@@ -42,7 +43,13 @@ pub fn Session.catch_up(edit self, state: State) -> List<Text> {
     lines.push("* You fell behind, and missed {missed.with_noun("line", "lines")}.")
   }
 
-  lines + items.map(item => "* {item}")
+  lines += items.map(item => "* {item}")
+  if missed > 0 or not @has_heard_warnings {
+    lines += reports.standing_warnings(state.town).map(warning => "* {warning}")
+  }
+
+  @has_heard_warnings = true
+  lines
 }
 
 // The reply is empty if the news says it all.

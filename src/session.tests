@@ -1,10 +1,15 @@
-test "a player who falls far behind is told how much they missed" {
+test "a player who falls far behind is told how much they missed, and what's smoking" {
   var state = State.new(), session = Session { address: "", news_sent: 0 }
+  expect session.catch_up(state) == []
+
+  state.handle_lens("ann", :k, :mount(rig.Pose { tower: 2, height: 28, tilt: 43 }))
+  for _ in 0..4 { state.advance() }
   for i in 0..1_002 { state.say("ann", "{i}") }
 
   lines = session.catch_up(state)
-  expect lines.size == 1_001
-  expect lines[0] == "* You fell behind, and missed 2 lines."
+  expect lines.size == 1_002
+  expect lines[0] == "* You fell behind, and missed 4 lines."
   expect lines[1] == "* ann says: 2" and lines[1_000] == "* ann says: 1001"
+  expect lines[1_001].starts_with("* WARNING: the Moss roof is smoking")
   expect not session.is_behind(state)
 }

@@ -40,7 +40,10 @@ pub State is saved_state.Stored {
 
 // ## The town
 
-pub fn State.advance(edit self) { @town.advance() }
+pub fn State.advance(edit self) {
+  before = copy @town
+  for event in @town.advance() { @announce(reports.event(before, event)) }
+}
 
 pub fn State.handle_lens(edit self, who: Name, lens: Lens, action: Action) {
   @town.handle_lens(who, lens, action)
