@@ -53,6 +53,7 @@ pub fn draw(town: Town, light: Light) -> Text {
   canvas.draw_ridge()
   canvas.draw_towers()
   for home in Home.all { canvas.draw_home(town, home) }
+  for home in Home.all { canvas.draw_garden(town, light, home) }
   for lens in Lens.all { canvas.draw_lens(town, lens) }
 
   var lines = List<Text>()
@@ -157,6 +158,22 @@ fn Canvas.draw_home(edit self, town: Town, home: Home) {
     @write(left, 2, " (( ")
     @write(left, 3, "  )) ")
     @write(left, 4, " (~) ")
+  }
+}
+
+// A crop grows taller as it ripens, and flowers while it thrives.
+fn Canvas.draw_garden(edit self, town: Town, light: Light, home: Home) {
+  plant = match town.gardens[Int(home)].grown {
+    0 => "_"
+    1..=33 => ","
+    34..=66 => "v"
+    else => "Y"
+  }
+
+  left = valley.garden_start(home)
+  @write(left, 0, plant.repeat(valley.garden_width))
+  if town.is_thriving(light, home) {
+    for column in left..left + valley.garden_width by 2 { @write(column, 1, "@") }
   }
 }
 

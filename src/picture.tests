@@ -2,7 +2,7 @@ import ./rig { Pose }
 
 const expected: Str = embed "pictures/morning.txt"
 
-test "the picture shows sunlight, a lens's beam and a hooded lens" {
+test "the picture shows sunlight, a beam on a thriving garden, and a hooded lens" {
   var town = Town()
   town.handle_lens("ann", :c, :mount(Pose { tower: 2, height: 28, tilt: 50 }))
   town.handle_lens("ann", :g, :mount(Pose { tower: 5, height: 20, tilt: 0 }))

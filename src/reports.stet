@@ -1,5 +1,6 @@
 // Describes the town in words and figures.
 import unicode
+import ./gardens
 import ./homes { Home }
 import ./lenses { Lens }
 import ./light { Beam, Light, Tally }
@@ -16,8 +17,11 @@ pub fn view(town: Town) -> Text {
   light = town.light()
   tally = light.tally
   [
-    date(town.tick),
+    "{date(town.tick)}. Baskets today: {town.baskets_today}. Best day: {town.best_day}.",
     picture.draw(town, light),
+    under_homes("garden", i => garden_state(town, tally, i)),
+    under_homes("  light", i => "{tally.gardens[i]}"),
+    under_homes("  grown", i => "{town.gardens[i].grown}%"),
     under_homes("roof", i => roof_state(town.roofs[i], tally.roofs[i])),
     under_homes("  light", i => "{tally.roofs[i]}"),
   ].join("\n")
@@ -28,6 +32,13 @@ fn under_homes(label: Str, cell: fn(Int) -> Text) -> Text {
   var line: Text = label
   for i, home in Home.all { line = line.pad_end(picture.name_column(home)) + cell(i) }
   line
+}
+
+fn garden_state(town: Town, tally: Tally, i: Int) -> Text {
+  if town.roofs[i].is_scorched() { return "trampled" }
+  if sun.is_night(town.tick) { return "asleep" }
+  health = gardens.health_in(tally.gardens[i])
+  if health is :thriving { "THRIVING" } else { health.name }
 }
 
 fn roof_state(roof: Roof, light: Size) -> Text {
@@ -54,6 +65,15 @@ pub fn event(town: Town, happened: Event) -> Text {
     :roof(home, :cooled) => "The {home.title} roof has stopped smoking."
     :roof(home, :scorched) => "The {home.title} roof is SCORCHED. It will take a day to mend."
     :roof(home, :mended) => "The {home.title} roof is mended."
+    :harvest(home, helpers) => {
+      "The {home.title} garden gives a basket of {home.crop}, thanks to {in_words(helpers, "nobody")}."
+    }
+    :feast => "All six gardens are thriving at once! The town will feast tonight."
+    :sunset(baskets, earlier_best) => {
+      verdict = if baskets > earlier_best { ", its best day yet!" } else { "." }
+      "The sun sets. The town picked {baskets.with_noun("basket", "baskets")}{verdict}"
+    }
+    :sunrise => "The sun rises behind the ridge."
   }
 }
 

@@ -1,5 +1,6 @@
 // The town at one moment, and how it changes. Nothing here waits, or reads a clock.
 import server/store
+import ./gardens { Garden }
 import ./homes { Home, home_count }
 import ./lenses { Lens }
 import ./light { Light }
@@ -14,11 +15,20 @@ pub type Town {
   pub readonly tick: Tick = 0,
   pub readonly rig: Rig = Rig(),
   pub readonly roofs: [Roof; home_count] = [Roof(); home_count],
+  pub readonly gardens: [Garden; home_count] = [Garden {}; home_count],
+  pub readonly baskets_today: Size = 0,
+  pub readonly best_day: Size = 0,  // the most baskets of any day that has ended
+  has_feasted_today: Bool = false,
 }
 
 pub Town is store.Row
 
-pub type Event = roof(Home, roofs.Change)
+pub type Event =
+  | roof(Home, roofs.Change)
+  | harvest(Home, helpers: List<Name>)  // They keep the lenses that were lighting the garden.
+  | feast                               // All the gardens thrive at once, and no roof smokes.
+  | sunset(baskets: Size, earlier_best: Size)
+  | sunrise
 
 pub fn Town.new() -> Town { Town {} }
 
@@ -61,12 +71,62 @@ pub fn Town.advance(edit self) -> List<Event> {
     }
   }
 
-  tally = @light().tally
+  light = @light()
   var events = List<Event>()
   for i, home in Home.all {
-    if @roofs[i].bask(tally.roofs[i]) is some(change) { events.push(:roof(home, change)) }
+    if @roofs[i].bask(light.tally.roofs[i]) is some(change) { events.push(:roof(home, change)) }
   }
 
-  @tick += 1
+  if not sun.is_night(@tick) { events += @grow_gardens(light) }
+  if @move_sun() is some(event) { events.push(event) }
   events
+}
+
+fn Town.grow_gardens(edit self, light: Light) -> List<Event> {
+  var events = List<Event>()
+  for i, home in Home.all {
+    if @roofs[i].is_scorched() {
+      @gardens[i] = Garden {}  // The thatchers trample it.
+    } else if @gardens[i].grow(light.tally.gardens[i]) {
+      @baskets_today += 1
+      events.push(:harvest(home, @keepers_lighting(light, home)))
+    }
+  }
+
+  all_is_well = Home.all.all(home => @is_thriving(light, home)) and @smoking_homes().is_empty()
+  if all_is_well and not @has_feasted_today {
+    @has_feasted_today = true
+    events.push(:feast)
+  }
+
+  events
+}
+
+pub fn Town.is_thriving(self, light: Light, home: Home) -> Bool {
+  not @roofs[Int(home)].is_scorched()
+    and gardens.health_in(light.tally.gardens[Int(home)]) is :thriving
+}
+
+fn Town.keepers_lighting(self, light: Light, home: Home) -> List<Name> {
+  var keepers = List<Name>()
+  for lens in light.lenses_where(tally => tally.gardens[Int(home)] > 0) {
+    keepers.push_unique(@rig.mount_of(lens)?.keeper else panic("a lens that shines is mounted"))
+  }
+
+  keepers
+}
+
+fn Town.move_sun(edit self) -> Event? {
+  was_night = sun.is_night(@tick)
+  @tick += 1
+  if sun.is_night(@tick) == was_night { return none }
+
+  if was_night {
+    @baskets_today = 0
+    @has_feasted_today = false
+    return :sunrise
+  }
+
+  earlier_best = replace(edit @best_day, max(@best_day, @baskets_today))
+  :sunset(@baskets_today, earlier_best)
 }

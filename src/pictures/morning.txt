@@ -16,6 +16,6 @@
  8 ####     |          |         \\\\        |          |          |
    #####    |          |          \\\\       |          |          |
  4 ######   |          |          | \\\      |          |          |
-   ######   |      /^^\|      /^^\|  \\\ /^^\|      /^^\|      /^^\|      /^^\
- 0 #######  |      [__]|      [__]|    \\[__]|      [__]|      [__]|      [__]
+   ######   |      /^^\|      /^^\|@ @\@ /^^\|      /^^\|      /^^\|      /^^\
+ 0 #######  |______[__]|______[__]|______[__]|______[__]|______[__]|______[__]
    ########## Holly #### Ivy ###### Moss ##### Rowan #### Sloe ##### Yew ######
