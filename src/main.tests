@@ -237,3 +237,11 @@ test "whatever fails, a roof never smokes without a warning in the news" {
     expect send("guest", "news").count("  WARNING") == if is_smoking { 1 } else { 0 }
   })
 }
+
+test "an address that asks for too much is slowed down, but can still leave" {
+  with_server(() => {
+    replies = send("guest", "{"forecast\n".repeat(101)}quit")
+    expect replies.count("No roof would smoke.") == 100
+    expect replies.ends_with("! That's too much at once. Wait a little, and try again.\nGoodbye.")
+  })
+}

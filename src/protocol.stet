@@ -12,6 +12,7 @@ pub type Request =
   | handle_lens(Lens, Action)
   | look
   | lenses
+  | forecast
   | light
   | say(Text)
   | news
@@ -30,6 +31,7 @@ const commands: List<(Text, Text)> = [
   ("hood LENS", "cover it"),
   ("unhood LENS", "uncover it"),
   ("unmount LENS", "put it back on the heap"),
+  ("forecast", "see what a whole day would bring if nothing moved"),
   ("light", "account for all the light that came in"),
   ("say WORDS", "talk to the whole town"),
   ("news", "read what has happened lately"),
@@ -57,6 +59,7 @@ pub fn parse(line: Str) -> Request fails Refusal {
     ["unmount", lens] => :handle_lens(parse_lens(lens), :unmount)
     ["look"] => :look
     ["lenses"] => :lenses
+    ["forecast"] => :forecast
     ["light"] => :light
     ["news"] => :news
     ["help"] => :help

@@ -6,6 +6,7 @@ import sha256
 import server/auth_throttle
 import server/rate
 import server/rules
+import ./forecast
 import ./lenses { Lens }
 import ./names { Name }
 import ./protocol { Request }
@@ -54,9 +55,7 @@ pub fn Session.catch_up(edit self, state: State) -> List<Text> {
 
 // The reply is empty if the news says it all.
 pub fn Session.respond(edit self, socket: net.Conn, request: Request) -> Text {
-  if request is not :quit and not rate.spend(requests_per_address, @address, 1) {
-    fail Refusal.too_fast
-  }
+  if not rate.spend(requests_per_address, @address, cost_of(request)) { fail Refusal.too_fast }
 
   match request {
     :join(name) => @join(name)
@@ -64,6 +63,7 @@ pub fn Session.respond(edit self, socket: net.Conn, request: Request) -> Text {
     :handle_lens(lens, action) => @handle_lens(lens, action)
     :look => reports.view(database.state().town)
     :lenses => reports.lens_list(database.state().town)
+    :forecast => forecast.report(database.state().town)
     :light => {
       town = database.state().town
       reports.light_account(town.tick, town.light().tally)
@@ -77,6 +77,11 @@ pub fn Session.respond(edit self, socket: net.Conn, request: Request) -> Text {
     :help => protocol.help()
     :quit => "Goodbye."
   }
+}
+
+// A forecast traces the light for every tick of a day, where other requests do so about once.
+fn cost_of(request: Request) -> Int {
+  if request is :forecast { 20 } else if request is :quit { 0 } else { 1 }
 }
 
 // Returns who a change is made by. Everyone hears of each change, so their pace is limited.

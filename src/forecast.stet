@@ -1,0 +1,37 @@
+// What a whole day would bring, if the lenses were left as they are.
+import unicode
+import ./homes { Home }
+import ./light { Tally }
+import ./roofs
+import ./sun
+import ./town { Town }
+
+pub fn report(town: Town) -> Text {
+  day = List.filled_by(sun.daylight_ticks, tick => town.light_at(tick).tally)
+  var rows: List<List<Text>> = [[Text()] + Home.all.map(home => copy home.title)]
+  for tick in 0..sun.daylight_ticks by sun.ticks_per_hour {
+    rows.push([sun.clock(tick)] + Home.all.map(home => cell(day[tick], Int(home))))
+  }
+
+  dangers = Home.all.filter_map(home => danger(home, day))
+  [
+    "Light on each garden/roof through a whole day, if nothing is moved:",
+    unicode.format_table(rows, []).trim_end(),
+    if dangers.is_empty() { "No roof would smoke." } else { dangers.join("\n") },
+  ].join("\n")
+}
+
+fn cell(tally: Tally, i: Int) -> Text { "{tally.gardens[i]}/{tally.roofs[i]}" }
+
+fn danger(home: Home, day: [Tally]) -> Text? {
+  changes = roofs.history(day.map(tally => tally.roofs[Int(home)]))
+  smoke = try changes.find(:smoking)
+  start = "The {home.title} roof would smoke at {end_of(smoke)}"
+  scorch = changes.find(:scorched) else return "{start}, but not scorch."
+  "{start}, and SCORCH at {end_of(scorch)}."
+}
+
+// A tick's light does its work as the tick ends.
+fn end_of(tick: Int) -> Text {
+  if tick + 1 == sun.daylight_ticks { "sunset" } else { sun.clock(tick + 1) }
+}

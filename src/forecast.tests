@@ -1,0 +1,28 @@
+import ./lenses { Lens }
+import ./rig { Pose }
+import ./town { Event }
+
+fn town_with(lens: Lens, pose: Pose) -> Town {
+  var town = Town()
+  town.handle_lens("ann", lens, :mount(pose))
+  town
+}
+
+test "a forecast lists each hour, and when a roof would scorch" {
+  lines =
+    report(town_with(:k, Pose { tower: 2, height: 28, tilt: 43 })).lines().map(line => copy line)
+  expect lines.size == 11
+  expect lines[1].words().list() == ["Holly", "Ivy", "Moss", "Rowan", "Sloe", "Yew"]
+  expect lines[2].words().list() == ["08:00", "0/0", "0/0", "0/900", "585/0", "0/0", "0/0"]
+  expect lines[10] == "The Moss roof would smoke at 08:30, and SCORCH at 10:30."
+}
+
+test "the day turns out as forecast" {
+  var town = town_with(each(Lens.a, :k), Pose { tower: 2, height: 28, tilt: each(38, 43, 50, 60) })
+  forecast = report(town)
+
+  var events = List<Event>()
+  for _ in 0..sun.daylight_ticks { events += town.advance() }
+  expect forecast.contains("SCORCH") == events.any(event => event is :roof(_, :scorched))
+  expect forecast.contains("No roof") != events.any(event => event is :roof(_, :smoking))
+}
