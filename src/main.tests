@@ -245,3 +245,33 @@ test "an address that asks for too much is slowed down, but can still leave" {
     expect replies.ends_with("! That's too much at once. Wait a little, and try again.\nGoodbye.")
   })
 }
+
+test "a trace lists what a ray meets, in order" {
+  with_server(() => {
+    _ = join("ann")
+    expect send("ann", "trace a") == "Lens A is on the heap."
+
+    // B is nearer the sun than A, and sends its beam there.
+    _ = send("ann", "mount b 1 30 22\nmount a 2 24 45")
+    expect send("ann", "trace b") == """
+      One of 31 rays through lens B:
+        50 light, heading 8.0 degrees down, meets lens B
+        45 light, heading 30.0 degrees down, meets lens A
+        40 light, heading 75.0 degrees down, ends in the Ivy garden
+      """
+  })
+}
+
+test "a watcher sees each tick until they stop" {
+  with_server(() => {
+    expect send("guest", "watch").starts_with("Day 1, 08:00.")
+    wait(2m)
+    headings =
+      receive("guest").lines().filter(line => line.starts_with("Day")).map(line => copy line[..12])
+    expect headings == ["Day 1, 08:10", "Day 1, 08:20"]
+
+    expect send("guest", "watch") == "You stop watching."
+    wait(2m)
+    expect receive("guest") == ""
+  })
+}

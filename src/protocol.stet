@@ -11,7 +11,9 @@ pub type Request =
   | login(Name, key: Text)
   | handle_lens(Lens, Action)
   | look
+  | watch
   | lenses
+  | trace(Lens)
   | forecast
   | light
   | say(Text)
@@ -24,7 +26,9 @@ const commands: List<(Text, Text)> = [
   ("join NAME", "move to the valley, and get your key"),
   ("login NAME KEY", "come back"),
   ("look", "see the valley from the side"),
+  ("watch", "start or stop seeing it at every tick"),
   ("lenses", "list the lenses, and what each one feeds"),
+  ("trace LENS", "follow one ray through a lens, from the sky to its end"),
   ("mount LENS TOWER HEIGHT TILT", "put a lens up, as in: mount A 1 30 60"),
   ("slide LENS HEIGHT", "move it up or down its tower"),
   ("tilt LENS TILT", "turn its beam that many degrees toward the ground"),
@@ -58,7 +62,9 @@ pub fn parse(line: Str) -> Request fails Refusal {
     ["unhood", lens] => :handle_lens(parse_lens(lens), :unhood)
     ["unmount", lens] => :handle_lens(parse_lens(lens), :unmount)
     ["look"] => :look
+    ["watch"] => :watch
     ["lenses"] => :lenses
+    ["trace", lens] => :trace(parse_lens(lens))
     ["forecast"] => :forecast
     ["light"] => :light
     ["news"] => :news

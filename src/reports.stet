@@ -1,10 +1,12 @@
 // Describes the town in words and figures.
 import unicode
 import ./gardens
+import ./geometry { degree, Heading }
 import ./homes { Home }
 import ./lenses { Lens }
 import ./light { Beam, Light, Tally }
 import ./names { Name }
+import ./optics { Surface }
 import ./picture
 import ./rig { Action }
 import ./roofs { Roof }
@@ -156,4 +158,42 @@ pub fn lens_list(town: Town) -> Text {
   }
 
   ([unicode.format_table(rows, []).trim_end()] + states).join("\n")
+}
+
+// ## Rays
+
+// Tells the story of the middle one of the rays that reach a lens.
+pub fn ray_through(town: Town, lens: Lens) -> Text {
+  light = town.light()
+  paths = light.paths.filter(path => path.any(leg => light.scene.lens_ending(leg) == lens))
+  path =
+    paths.get(paths.size / 2) else return "Lens {lens.letter()} {lens_state(town, light, lens)}."
+
+  var lines: List<Text> = [
+    "One of {paths.size.with_noun("ray", "rays")} through lens {lens.letter()}:",
+  ]
+  for leg in path {
+    ending = fate(light.scene.end_of(leg))
+    lines.push("  {leg.power} light, heading {in_degrees(leg.ray.heading)}, {ending}")
+  }
+
+  lines.join("\n")
+}
+
+fn in_degrees(heading: Heading) -> Text {
+  is_up = heading > 180 * degree
+  angle = if is_up { 360 * degree - heading } else { heading }
+  "{angle / degree}.{angle % degree} degrees {if is_up { "up" } else { "down" }}"
+}
+
+fn fate(end: Surface?) -> Text {
+  match (end else return "leaves the valley") {
+    :lens(glass) => "meets lens {glass.lens.letter()}"
+    :hood(lens) => "ends on the hood of lens {lens.letter()}"
+    :garden(home) => "ends in the {home.title} garden"
+    :roof(home) => "ends on the {home.title} roof"
+    :wall(home) => "ends on the {home.title} wall"
+    :ridge => "ends on the ridge"
+    :ground => "ends on bare ground"
+  }
 }

@@ -14,6 +14,8 @@ import ./refusal { Refusal }
 import ./reports
 import ./rig { Action }
 import ./state { database, State }
+import ./sun { Tick }
+import ./town { Town }
 
 const requests_per_address = rate.Rate { name: "requests", n: 50, per: 1s, burst: 2_000 }
 const changes_per_name = rate.Rate { name: "changes", n: 2, per: 1s, burst: 60 }
@@ -24,6 +26,7 @@ pub type Session {
   address: Text,
   pub readonly name: Name? = none,  // Only joining, or the right key, sets this.
   news_sent: Int,
+  tick_watched: Tick? = none,        // the last one that was drawn, while the player is watching
   has_heard_warnings: Bool = false,  // those that were given before the player connected
 }
 
@@ -31,7 +34,13 @@ pub fn Session.new(address: Text) -> Session {
   Session { address, news_sent: database.state().news_count }
 }
 
-pub fn Session.is_behind(self, state: State) -> Bool { @news_sent < state.news_count }
+pub fn Session.is_behind(self, state: State) -> Bool {
+  @news_sent < state.news_count or @needs_redraw(state.town)
+}
+
+fn Session.needs_redraw(self, town: Town) -> Bool {
+  @tick_watched is some(tick) and tick != town.tick
+}
 
 // Returns the lines that the player hasn't been sent yet.
 pub fn Session.catch_up(edit self, state: State) -> List<Text> {
@@ -39,7 +48,9 @@ pub fn Session.catch_up(edit self, state: State) -> List<Text> {
   missed = state.news_count - @news_sent - items.size
   @news_sent = state.news_count
 
+  // The view comes first, so that it doesn't push a warning off the screen.
   var lines = List<Text>()
+  if @needs_redraw(state.town) { lines.push(@watch(state.town)) }
   if missed > 0 {
     lines.push("* You fell behind, and missed {missed.with_noun("line", "lines")}.")
   }
@@ -62,6 +73,8 @@ pub fn Session.respond(edit self, socket: net.Conn, request: Request) -> Text {
     :login(name, key) => @login(socket, name, key)
     :handle_lens(lens, action) => @handle_lens(lens, action)
     :look => reports.view(database.state().town)
+    :watch => @toggle_watching(database.state().town)
+    :trace(lens) => reports.ray_through(database.state().town, lens)
     :lenses => reports.lens_list(database.state().town)
     :forecast => forecast.report(database.state().town)
     :light => {
@@ -77,6 +90,16 @@ pub fn Session.respond(edit self, socket: net.Conn, request: Request) -> Text {
     :help => protocol.help()
     :quit => "Goodbye."
   }
+}
+
+fn Session.toggle_watching(edit self, town: Town) -> Text {
+  if @tick_watched.take() is not none { return "You stop watching." }
+  "{@watch(town)}\nYou'll see this at every tick. Type watch again to stop."
+}
+
+fn Session.watch(edit self, town: Town) -> Text {
+  @tick_watched = town.tick
+  reports.view(town)
 }
 
 // A forecast traces the light for every tick of a day, where other requests do so about once.
