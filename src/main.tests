@@ -115,7 +115,7 @@ test "everyone hears what a neighbor says, and a guest can only listen" {
 
     expect send("ann", "say hi\r* bo says: no") == "! That has a character that can't be shown."
     expect send("late", "news")
-      == "Lately:\n  ann has moved to the valley.\n  ann says: Good morning!"
+      == "Lately:\n  ann has moved in at Holly.\n  ann says: Good morning!"
   })
 }
 
@@ -273,5 +273,24 @@ test "a watcher sees each tick until they stop" {
     expect send("guest", "watch") == "You stop watching."
     wait(2m)
     expect receive("guest") == ""
+  })
+}
+
+test "a neighbor is thanked for another home's basket, but not for their own" {
+  with_server(() => {
+    for name in ["ann", "bo"] { _ = join(name) }
+    _ = send("ann", "mount a 1 30 66")
+    _ = send("bo", "mount b 4 30 66")
+    wait(52m)
+    news = receive("ann")
+    expect news.contains("* The Holly garden gives a basket of kale, thanks to ann.")
+    expect news.contains("* The Rowan garden gives a basket of parsnips, thanks to bo.")
+    expect news.contains("* The sun sets. The town picked 2 baskets, its best day yet!")
+    expect send("ann", "who") == """
+      Population: 2
+      NAME  HOME   THANKS
+      bo    Ivy    1
+      ann   Holly  0
+      """
   })
 }

@@ -17,6 +17,7 @@ pub type Request =
   | forecast
   | light
   | say(Text)
+  | who
   | news
   | help
   | quit
@@ -38,6 +39,7 @@ const commands: List<(Text, Text)> = [
   ("forecast", "see what a whole day would bring if nothing moved"),
   ("light", "account for all the light that came in"),
   ("say WORDS", "talk to the whole town"),
+  ("who", "list the most thanked neighbors"),
   ("news", "read what has happened lately"),
   ("help", "show this list"),
   ("quit", "leave"),
@@ -67,6 +69,7 @@ pub fn parse(line: Str) -> Request fails Refusal {
     ["trace", lens] => :trace(parse_lens(lens))
     ["forecast"] => :forecast
     ["light"] => :light
+    ["who"] => :who
     ["news"] => :news
     ["help"] => :help
     ["quit"] => :quit

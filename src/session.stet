@@ -3,6 +3,7 @@
 import codec
 import net
 import sha256
+import unicode
 import server/auth_throttle
 import server/rate
 import server/rules
@@ -21,6 +22,7 @@ const requests_per_address = rate.Rate { name: "requests", n: 50, per: 1s, burst
 const changes_per_name = rate.Rate { name: "changes", n: 2, per: 1s, burst: 60 }
 const joins_per_address = rate.Rate { name: "joins", n: 60, per: 1h, burst: 200 }
 const recent_news_size = 20
+const neighbor_list_size = 20
 
 pub type Session {
   address: Text,
@@ -86,6 +88,7 @@ pub fn Session.respond(edit self, socket: net.Conn, request: Request) -> Text {
       database.change(rules.no_caller(), (state, _) => state.say(name, words))
       ""
     }
+    :who => @neighbor_list(database.state())
     :news => recent_news(database.state())
     :help => protocol.help()
     :quit => "Goodbye."
@@ -122,6 +125,19 @@ fn Session.handle_lens(self, lens: Lens, action: Action) -> Text {
   })
 
   "Lens {lens.letter()} {reports.lens_state(town, town.light(), lens)}."
+}
+
+// The list always includes the player, however far down they come.
+fn Session.neighbor_list(self, state: State) -> Text {
+  var listed = state.most_thanked(neighbor_list_size)
+  if @name is some(me) and not listed.any(((name, _)) => name == me) {
+    listed.push((me, state.neighbor(me) else panic("neighbors are never removed")))
+  }
+
+  var rows: List<List<Text>> = [["NAME", "HOME", "THANKS"]]
+  for (name, neighbor) in listed { rows.push([name, neighbor.home.title, "{neighbor.thanks}"]) }
+
+  "Population: {state.population()}\n{unicode.format_table(rows, []).trim_end()}"
 }
 
 fn recent_news(state: State) -> Text {

@@ -13,3 +13,12 @@ test "a player who falls far behind is told how much they missed, and what's smo
   expect lines[1_001].starts_with("* WARNING: the Moss roof is smoking")
   expect not session.is_behind(state)
 }
+
+test "a long list of neighbors is cut short, but includes the player" {
+  var state = State.new()
+  for i in 10..40 { state.join("n{i}", [0; 32]) }
+
+  list = Session { address: "", name: "n11", news_sent: 0 }.neighbor_list(state)
+  expect list.lines().size == 23 and list.starts_with("Population: 30\n")
+  expect list.lines()[22].words().list() == ["n11", "Ivy", "0"]
+}

@@ -2,6 +2,7 @@
 import sha256
 import server/saved_state
 import server/store
+import ./homes { Home, home_count }
 import ./lenses { Lens }
 import ./names { Name }
 import ./refusal { Refusal }
@@ -14,13 +15,21 @@ const max_news = 1_000
 
 pub type KeyHash = [u8; 32]
 
-pub data Neighbor { key_hash: KeyHash }
+// `thanks` counts the baskets that their lenses helped to grow in other homes' gardens.
+pub data Neighbor { key_hash: KeyHash, home: Home, thanks: Size = 0 }
+
+data NeighborIndexes { thanks: store.Index<Int> }
+
+NeighborIndexes is store.Indexes<Name, Neighbor> {
+  fn add_keys(edit self, _name: Name, neighbor: Neighbor) { @thanks.add(neighbor.thanks) }
+}
 
 data NewsItem { text: Text }
 
 pub type State {
   pub readonly town: Town = Town.new(),
-  neighbors: store.Table<Name, Neighbor> = store.Table(max_rows: max_neighbors),
+  neighbors: store.Table<Name, Neighbor, store.InMemory, NeighborIndexes> =
+    store.Table(max_rows: max_neighbors),
 
   // The latest things that everyone was told, numbered from 0. Each is saved in the same change as
   // what it reports, and each connection follows this table at its own pace.
@@ -42,7 +51,10 @@ pub State is saved_state.Stored {
 
 pub fn State.advance(edit self) {
   before = copy @town
-  for event in @town.advance() { @announce(reports.event(before, event)) }
+  for event in @town.advance() {
+    @announce(reports.event(before, event))
+    if event is :harvest(home, helpers) { @thank(helpers, home) }
+  }
 }
 
 pub fn State.handle_lens(edit self, who: Name, lens: Lens, action: Action) {
@@ -52,16 +64,37 @@ pub fn State.handle_lens(edit self, who: Name, lens: Lens, action: Action) {
 
 // ## Neighbors
 
+// Newcomers are given each home in turn.
 pub fn State.join(edit self, name: Name, key_hash: KeyHash) {
   if @neighbors.has(name) { fail Refusal.name_taken }
   if @neighbors.size() >= max_neighbors { fail Refusal.town_full }
-  @neighbors.insert(name, Neighbor { key_hash })
-  @announce("{name} has moved to the valley.")
+
+  home = Home.all[@neighbors.size() % home_count]
+  @neighbors.insert(name, Neighbor { key_hash, home })
+  @announce("{name} has moved in at {home.title}.")
 }
 
 pub fn State.accepts_key(self, name: Name, key_hash: KeyHash) -> Bool {
   neighbor = @neighbors.get(name) else return false
   sha256.constant_time_eq(neighbor.key_hash, key_hash)
+}
+
+fn State.thank(edit self, helpers: [Name], garden: Home) {
+  for name in helpers {
+    is_known = @neighbors.update(name, neighbor => {
+      if neighbor.home != garden { neighbor.thanks += 1 }
+    })
+
+    if not is_known { panic("only a neighbor can keep a lens") }
+  }
+}
+
+pub fn State.neighbor(self, name: Name) -> Neighbor? { @neighbors.get(name) }
+
+pub fn State.population(self) -> Size { @neighbors.size() }
+
+pub fn State.most_thanked(self, count: Size) -> List<(Name, Neighbor)> {
+  @neighbors.all_by(it => it.thanks).reversed().limit(count).to_list()
 }
 
 // ## News
