@@ -1,3 +1,4 @@
+import ./geometry { Point, Segment }
 import ./rig { Pose }
 
 fn Town.mount(edit self, who: Name, lens: Lens, tower: Int, height: Int, tilt: Int) {
@@ -54,4 +55,78 @@ test "the town feasts once a day when every garden thrives" {
   events = town.pass(2 * sun.day_ticks)
   expect events.count(event => event is :feast) == 2
   expect not events.any(event => event is :roof(_, _))
+}
+
+// ## Checks on any arrangement, which use none of the tracing code's own arithmetic
+
+fn town_with(poses: [(Lens, Pose)]) -> Town {
+  var town = Town()
+  for (lens, pose) in poses {
+    town.handle_lens(lens.name, lens, :mount(pose)) catch :would_touch(_) {}
+  }
+
+  town
+}
+
+// How far a point is to one side of a line, in hundredths of a yard.
+fn offset(line: Segment, point: Point) -> F64 {
+  (x, y) = (F64(line.b.x - line.a.x), F64(line.b.y - line.a.y))
+  (x * F64(point.y - line.a.y) - y * F64(point.x - line.a.x)) / (x * x + y * y).sqrt()
+}
+
+// Whether the ends of `other` are on opposite sides of `line`, by more than rounding explains.
+fn straddles(line: Segment, other: Segment) -> Bool {
+  (a, b) = (offset(line, other.a), offset(line, other.b))
+  min(a, b) < -2.0 and max(a, b) > 2.0
+}
+
+test "no ray passes through anything, and each home gets what lands on it" (
+  poses: List<(Lens, Pose)>,
+  tick: u8,
+) {
+  light = town_with(poses).light_at(tick)
+  var gardens = [0; 6], roofs = [0; 6]
+  for path in light.paths {
+    for leg in path {
+      hit = leg.hit else continue
+      end = light.scene.segments[hit.index].point_at(hit.crossing)
+      stretch = Segment { a: leg.ray.from, b: end }
+      expect not light.scene.segments.any(it => straddles(stretch, it) and straddles(it, stretch))
+
+      // A garden takes the first six yards of an 11-yard plot, and a roof is 2 to 4 yards up.
+      match light.scene.surfaces[hit.index] {
+        :garden(home) => {
+          expect end.y == 0 and 0 <= end.x - 1_000 - 1_100 * Int(home) <= 600
+          gardens[Int(home)] += leg.power
+        }
+        :roof(home) => {
+          expect 200 <= end.y <= 400 and 600 <= end.x - 1_000 - 1_100 * Int(home) <= 1_000
+          roofs[Int(home)] += leg.power
+        }
+        else => {}
+      }
+    }
+  }
+
+  for i in 0..6 {
+    expect light.tally.gardens[i] == gardens[i] and light.tally.roofs[i] == roofs[i]
+  }
+
+  expect light.tally.lost
+    == light.paths.sum(path => path.sum(leg => if leg.hit is none { leg.power } else { 0 }))
+}
+
+test "hooding a lens never adds light to a garden or a roof" (
+  poses: List<(Lens, Pose)>,
+  lens: Lens,
+  tick: u8,
+) {
+  var town = town_with(poses)
+  before = town.light_at(tick).tally
+  town.handle_lens(lens.name, lens, :hood) catch :not_mounted {}
+
+  after = town.light_at(tick).tally
+  for i in 0..6 {
+    expect after.gardens[i] <= before.gardens[i] and after.roofs[i] <= before.roofs[i]
+  }
 }
