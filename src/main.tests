@@ -79,6 +79,20 @@ test "a join that can't be saved leaves the name free" {
   })
 }
 
+test "whatever fails, a name that's taken opens to the key that was given with the reply" {
+  with_server(() => {
+    reply = simulate(() => send("ann", "join ann"))
+    if not reply.contains("\n  login ") {
+      expect not reply.contains("Welcome") and not reply.contains("may not have been saved")
+      return
+    }
+
+    is_taken = send("guest", "who").contains("\nann ")
+    expect is_taken or not reply.contains("Welcome")
+    expect is_taken == send("again", reply.cut_last('\n').1 else "").ends_with("Welcome back, ann.")
+  })
+}
+
 test "a typo closes the connection only if it's the first line" {
   with_server(() => {
     reply = write_bytes("stranger", "EHLO there\njoin ann\n", 1s)

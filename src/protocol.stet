@@ -1,9 +1,11 @@
 // Turns a line from a player into a request. Upper and lower case mean the same.
 import unicode
+import ./gardens { light_to_grow, light_to_thrive }
 import ./lenses { Lens, max_tilt, Tilt }
 import ./names { Name }
 import ./refusal { Refusal }
 import ./rig { Action, Pose }
+import ./roofs { safe_light }
 import ./valley { Height, max_height, min_height, Tower, tower_count }
 
 pub type Request =
@@ -30,7 +32,7 @@ const commands: List<(Text, Text)> = [
   ("watch", "start or stop seeing it at every tick"),
   ("lenses", "list the lenses, and what each one feeds"),
   ("trace LENS", "follow one ray through a lens, from the sky to its end"),
-  ("mount LENS TOWER HEIGHT TILT", "put a lens up, as in: mount A 1 30 60"),
+  ("mount LENS TOWER HEIGHT TILT", "put a lens up, as in: mount A 1 30 66"),
   ("slide LENS HEIGHT", "move it up or down its tower"),
   ("tilt LENS TILT", "turn its beam that many degrees toward the ground"),
   ("hood LENS", "cover it"),
@@ -46,7 +48,15 @@ const commands: List<(Text, Text)> = [
 ]
 
 pub fn help() -> Text {
-  unicode.format_table(commands.map(((form, meaning)) => [form, meaning]), []).trim_end()
+  list = unicode.format_table(commands.map(((form, meaning)) => [form, meaning]), []).trim_end()
+  """
+    {list}
+
+    A garden grows in {light_to_grow} light, and thrives in {light_to_thrive}. A roof that keeps getting
+    more than {safe_light} smokes, and then scorches. Can you make all six gardens thrive?
+    In the picture, dots are sunlight and strokes are bent light. Capital letters
+    are lenses, and small ones are hooded. @ is a thriving garden, and (~) is smoke.
+    """
 }
 
 pub fn parse(line: Str) -> Request fails Refusal {

@@ -60,10 +60,10 @@ pub fn light_account(tick: Tick, tally: Tally) -> Text {
 
 // ## Events
 
-// `town` is as it was during the tick in which the event happened.
+// `town` is as the event left it.
 pub fn event(town: Town, happened: Event) -> Text {
   match happened {
-    :roof(home, :smoking) => warning(town, home, roofs.ticks_of_warning)
+    :roof(home, :smoking) => warning(town, home)
     :roof(home, :cooled) => "The {home.title} roof has stopped smoking."
     :roof(home, :scorched) => "The {home.title} roof is SCORCHED. It will take a day to mend."
     :roof(home, :mended) => "The {home.title} roof is mended."
@@ -81,17 +81,17 @@ pub fn event(town: Town, happened: Event) -> Text {
 
 // The warnings that still stand, for a player who may not have heard them.
 pub fn standing_warnings(town: Town) -> List<Text> {
-  town.smoking_homes().map(home => warning(town, home, town.roofs[Int(home)].ticks_left()))
+  town.smoking_homes().map(home => warning(town, home))
 }
 
-fn warning(town: Town, home: Home, ticks_left: Int) -> Text {
+fn warning(town: Town, home: Home) -> Text {
   culprits = town.light().lenses_where(tally => tally.roofs[Int(home)] > 0)
   cause = match culprits.map(lens => lens.letter()) {
     [] => ""
     letters => " Anyone may hood lens {letters.join(" or ")}."
   }
 
-  time_left = ticks_left.with_noun("tick", "ticks")
+  time_left = town.roofs[Int(home)].ticks_left().with_noun("tick", "ticks")
   "WARNING: the {home.title} roof is smoking, and may scorch in {time_left}.{cause}"
 }
 

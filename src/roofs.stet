@@ -3,8 +3,8 @@ import server/store
 import ./sun
 
 pub const safe_light = 800
-pub const ticks_to_smoke = 3
-pub const ticks_of_warning = 12
+const ticks_to_smoke = 3
+const ticks_of_warning = 12
 const ticks_to_scorch = ticks_to_smoke + ticks_of_warning
 const ticks_to_mend = sun.day_ticks
 

@@ -1,6 +1,7 @@
 // One player's visit: who they are, and the replies to their requests. A request that changes the
 // town gets its reply once that's on disk.
 import codec
+import error
 import net
 import sha256
 import unicode
@@ -151,9 +152,24 @@ fn Session.join(edit self, name: Name) -> Text {
 
   key = codec.hex(Random.bytes(16))
   key_hash = sha256.sha256(key)
-  database.change(rules.no_caller(), (state, _) => state.join(name, key_hash))
+  login = "  login {name} {key}"
+  database.change(
+    rules.no_caller(),
+    (state, _) => state.join(name, key_hash),
+  ) catch error.Error(e) {
+    if e.had_no_effect() { fail e }
+
+    // If it was saved after all, this is the only key that the name will ever have.
+    Log.line("can't tell whether a join was saved: {e}")
+    return "! That may not have been saved. Try this later, and join again if it fails:\n{login}"
+  }
+
   @name = name
-  "Welcome, {name}. Keep this line, and type it when you come back:\n  login {name} {key}"
+  """
+    Welcome, {name}. For a start, try: mount A 1 30 66
+    Keep this line, and type it when you come back:
+    {login}
+    """
 }
 
 fn Session.login(edit self, socket: net.Conn, name: Name, key: Str) -> Text {

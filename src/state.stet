@@ -50,9 +50,8 @@ pub State is saved_state.Stored {
 // ## The town
 
 pub fn State.advance(edit self) {
-  before = copy @town
   for event in @town.advance() {
-    @announce(reports.event(before, event))
+    @announce(reports.event(@town, event))
     if event is :harvest(home, helpers) { @thank(helpers, home) }
   }
 }
