@@ -56,6 +56,13 @@ pub fn shine(take scene: Scene, sun: Sun?) -> Light {
   // All that the sun sends is counted, once, and at night nothing is.
   claim result.tally.entered == if sun is some(up) { up.rays().size * up.power } else { 0 }
 
+  // Every stretch of every ray ends at the first thing in its way.
+  claim every path in result.paths {
+    every leg in path {
+      geometry.is_first_hit(leg.hit, leg.ray, result.scene.segments, leg.leaving)
+    }
+  }
+
   up = sun else return Light { scene, paths: [], tally: Tally {} }
   var paths = List<List<Leg>>(), tally = Tally {}
   for i, ray in up.rays() {

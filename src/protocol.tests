@@ -19,3 +19,10 @@ test "any words after a command are either understood or refused" (at: u8, words
     return
   }
 }
+
+test "a remark loses only the blank space around it" {
+  space =
+    Char.of(u32(each(9, 10, 11, 12, 13, 32, 0x85, 0xa0, 0x2003, 0x3000))) else panic("a character")
+  request = parse("{space}{space}SAY{space}Été{space}") catch :unknown_command { return }
+  expect request == :say("Été")
+}

@@ -20,6 +20,8 @@ pub type Town {
   pub readonly best_day: Size = 0,  // the most baskets of any day that has ended
   has_feasted_today: Bool = false,
 }
+  // Only the passing of time changes a roof.
+  claim every method except [advance] { @roofs == old @roofs }
 
 pub Town is store.Row
 
