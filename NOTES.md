@@ -13,3 +13,19 @@
 4. Nobody moves a lens that I'm keeping, and nobody acts in my name without my key.
 5. Each lens is in one place, lenses on a tower never touch, and nobody keeps more than their share.
 6. What the server has confirmed is still so after a crash.
+
+## Other rules
+- A day has 48 ticks of light, from 08:00 to 16:00, and 4 of night. The sun climbs from 8 to 15 degrees, and is twice as bright at noon as at sunrise.
+- Light on gardens is delivered. Light on roofs, walls, rock, bare ground, hoods and in glass is absorbed. Light that leaves the valley is lost.
+- A lens absorbs a tenth of each ray, rounded up, and works from either side. Towers cast no shade. A ray that's exactly edge-on to something goes past it.
+- Each tick of daytime adds 3% to a thriving crop and 1% to a growing one, and takes 1% from a shaded one. A ripe crop is picked and resown by itself.
+- A scorched roof mends by itself after a day, and can't smoke meanwhile.
+- There's at most one feast a day, and none while a roof is smoking or scorched.
+- Newcomers get the six homes in turn. When a basket is picked, each keeper of a lens that's lighting that garden earns one thanks, unless it's their own home's.
+- Mounting, sliding, tilting or unhooding a lens makes you its keeper for three days of the valley's time. Hooding doesn't. After that `lenses` marks it free, but it counts toward your four until someone takes it. A hooded lens stays hooded when it's moved.
+- A name is 1 to 12 letters and digits, in either case. Names are never removed, and a lost key can't be replaced. Nothing stops one person from joining under several names.
+- A guest can look and listen, and is disconnected after ten minutes without typing. A signed-in neighbor may stay silent.
+- The connection is closed after a wrong key, a line of over 512 bytes, or a first line that isn't a command.
+- A player who connects is told of every roof that's smoking. So is one who falls more than 1,000 lines behind the news, and they miss the older lines. `news` shows the last 20.
+- If the disk fails, the sun stands still until a tick can be saved.
+- Quotas: the town holds 100,000 names. A name may make 60 moves or remarks at once, and then 2 a second. An address may send 2,000 commands at once, and then 50 a second, where a forecast counts as 20. It may join 200 times, and then 60 an hour.
