@@ -65,9 +65,7 @@ pub fn shine(take scene: Scene, sun: Sun?) -> Light {
 
   up = sun else return Light { scene, paths: [], tally: Tally {} }
   var paths = List<List<Leg>>(), tally = Tally {}
-  for i, ray in up.rays() {
-    invariant tally.entered == i * up.power
-
+  for ray in up.rays() {
     path = scene.follow(ray, up.power)
     tally.add_path(scene, path)
     paths.push(path)

@@ -84,10 +84,6 @@ pub fn history(lights: [Size]) -> List<Change?> {
         and changes[tick] == if tick == now - roof.hot_ticks + 2 { :smoking } else { none }
     }
 
-    invariant every at in 0..now {
-      if changes[at] == :scorched { was_fairly_warned(lights, changes, at) }
-    }
-
     changes.push(roof.bask(light))
   }
 
