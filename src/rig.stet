@@ -24,7 +24,8 @@ pub type Rig { pub readonly mounts: [Mount?; lens_count] = [none; lens_count] }
   claim every i in 0..lens_count {
     every j in 0..i {
       if @mounts[i] is some(one) and @mounts[j] is some(other) {
-        not would_touch(Lens.all[i], one.pose, Lens.all[j], other.pose)
+        one.pose.tower != other.pose.tower
+          or 2 * (one.pose.height - other.pose.height).abs() > Lens.all[i].width + Lens.all[j].width
       }
     }
   }
@@ -32,7 +33,7 @@ pub type Rig { pub readonly mounts: [Mount?; lens_count] = [none; lens_count] }
   // allow(slow-guard): there are only twelve lenses.
   claim every place in @mounts {
     if place is some(mount) {
-      @mounts.count(other => is_kept_by(other, mount.keeper)) <= max_kept
+      @mounts.count(other => other is some(it) and it.keeper == mount.keeper) <= 4
     }
   }
 
