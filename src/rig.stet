@@ -53,6 +53,63 @@ fn would_touch(one: Lens, one_pose: Pose, other: Lens, other_pose: Pose) -> Bool
 // A lens that's left alone stays where it is, but anyone may take it over.
 pub fn Mount.is_abandoned(self, now: Tick) -> Bool { now - @tended >= days_kept * sun.day_ticks }
 
+// Where an action asks for the lens to stand, if it's one that sets the lens.
+spec fn pose_asked(place: Mount?, action: Action) -> Pose? {
+  match action {
+    :mount(pose) => pose
+    :slide(height) => Pose { ..(try place).pose, height }
+    :tilt(tilt) => Pose { ..(try place).pose, tilt }
+    :unhood => place?.pose
+    :hood | :unmount => none
+  }
+}
+
+// Whether `after` is what the action asks for. Setting a lens makes you its keeper as of that tick,
+// and hooding it doesn't.
+pub spec fn is_as_asked(
+  before: Mount?,
+  after: Mount?,
+  who: Name,
+  action: Action,
+  now: Tick,
+) -> Bool {
+  match action {
+    :hood => before is some(mount) and after == Mount { ..mount, is_hooded: true }
+    :unmount => before is not none and after is none
+    else => {
+      after is some(mount)
+        and mount.keeper == who
+        and mount.tended == now
+        and mount.pose == pose_asked(before, action)
+        and mount.is_hooded == (before?.is_hooded == true and action is not :unhood)
+    }
+  }
+}
+
+// Whether someone other than `who` set this lens less than three days ago. A day is 52 ticks.
+pub spec fn is_anothers(place: Mount?, who: Name, now: Tick) -> Bool {
+  place is some(mount) and mount.keeper != who and now < mount.tended + 3 * 52
+}
+
+// Whether `who` has a hand free for the lens, and it would be clear of the others in that pose.
+spec fn Rig.has_room(self, who: Name, lens: Lens, pose: Pose) -> Bool {
+  has_free_hand = @mounts[Int(lens)]?.keeper == who
+    or @mounts.count(place => place is some(it) and it.keeper == who) < 4
+
+  has_free_hand and every i in 0..lens_count {
+    if i != Int(lens) and @mounts[i] is some(other) and other.pose.tower == pose.tower {
+      2 * (pose.height - other.pose.height).abs() > lens.width + Lens.all[i].width
+    }
+  }
+}
+
+// Whether there's no reason to refuse the action, once `who` is allowed to touch the lens.
+pub spec fn Rig.is_possible(self, who: Name, lens: Lens, action: Action) -> Bool {
+  place = @mounts[Int(lens)]
+  if action is :hood | :unmount { return place is not none }
+  pose_asked(place, action) is some(pose) and @has_room(who, lens, pose)
+}
+
 // `is_burning` says whether any of the lens's light falls on a smoking roof.
 pub fn Rig.apply(edit self, who: Name, lens: Lens, action: Action, now: Tick, is_burning: Bool) {
   claim if fails { identical(self, old self) }
@@ -60,9 +117,18 @@ pub fn Rig.apply(edit self, who: Name, lens: Lens, action: Action, now: Tick, is
     if i != Int(lens) { @mounts[i] == old @mounts[i] }
   }
 
+  claim if succeeds {
+    is_as_asked(old @mounts[Int(lens)], @mounts[Int(lens)], who, action, now)
+  }
+
+  // A move is refused only for a reason.
+  claim if not is_anothers(old @mounts[Int(lens)], who, now) {
+    succeeds == (old self).is_possible(who, lens, action)
+  }
+
   // For three days, the most that anyone else can do to my lens is to hood it when it burns a roof.
   claim if old @mounts[Int(lens)] is some(mine) and mine.keeper != who {
-    if succeeds and now < mine.tended + 3 * sun.day_ticks {
+    if succeeds and now < mine.tended + 3 * 52 {
       is_burning and @mounts[Int(lens)] == Mount { ..mine, is_hooded: true }
     }
   }
