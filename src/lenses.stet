@@ -51,6 +51,7 @@ pub fn Glass.bend(self, ray: Ray) -> Heading {
 // A lens absorbs a tenth of a ray, rounded up, so a ray that's sent in circles fades out.
 pub fn light_let_through(power: Size) -> Size {
   claim result < power or power == 0
+  claim result == power * 9 / 10
 
   power - power.ceil_div(10)
 }

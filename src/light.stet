@@ -1,6 +1,6 @@
 // Shines the sun on a scene, and keeps account of where all of its light goes.
 import ./geometry
-import ./homes { home_count }
+import ./homes { Home, home_count }
 import ./lenses { Lens }
 import ./optics { Leg, Scene, Surface }
 import ./sun { Sun }
@@ -24,9 +24,40 @@ pub fn Tally.absorbed(self) -> Int {
   @roofs.sum() + @glass + @stone
 }
 
+// The accounts that a ray can end in, apart from `glass`, which has whatever these leave.
+pub spec type Account = garden(Home) | roof(Home) | stone | lost
+
+pub spec fn Tally.amount(self, account: Account) -> Int {
+  match account {
+    :garden(home) => @gardens[Int(home)]
+    :roof(home) => @roofs[Int(home)]
+    :stone => @stone
+    :lost => @lost
+  }
+}
+
+spec fn belongs_in(end: Surface?, account: Account) -> Bool {
+  match account {
+    :garden(home) => end == :garden(home)
+    :roof(home) => end == :roof(home)
+    :stone => end is some(:wall(_) | :ridge | :ground)
+    :lost => end is none
+  }
+}
+
+// The light that a path brings to an account: all that's left of it if it ends there, or else none.
+pub spec fn brought(scene: Scene, path: [Leg], account: Account) -> Int {
+  last = path.last() else return 0
+  if belongs_in(scene.surface_hit(last), account) { last.power } else { 0 }
+}
+
 // Counts light that came in and ended on `surface`, or on nothing.
 fn Tally.add(edit self, surface: Surface?, power: Size) {
   claim @entered == old @entered + power
+  claim every account: Account {
+    @amount(account)
+      == (old self).amount(account) + if belongs_in(surface, account) { power } else { 0 }
+  }
 
   @entered += power
   match surface {
@@ -40,9 +71,19 @@ fn Tally.add(edit self, surface: Surface?, power: Size) {
 
 // What each leg ends on gets all of its light that the next leg doesn't carry on.
 fn Tally.add_path(edit self, scene: Scene, legs: [Leg]) {
+  proved require scene.passes_only_lenses(legs)
   claim @entered == old @entered + (legs.first()?.power else 0)
+  claim every account: Account {
+    @amount(account) == (old self).amount(account) + brought(scene, legs, account)
+  }
 
   for i, leg in legs {
+    invariant every account: Account {
+      @amount(account)
+        == (old self).amount(account)
+          + if i == legs.size { brought(scene, legs, account) } else { 0 }
+    }
+
     invariant @entered + (legs.get(i)?.power else 0) == old @entered + (legs.first()?.power else 0)
 
     @add(scene.end_of(leg), leg.power - (legs.get(i + 1)?.power else 0))
@@ -50,11 +91,31 @@ fn Tally.add_path(edit self, scene: Scene, legs: [Leg]) {
 }
 
 // The light at one moment. There's a path for each of the sun's rays, from the lowest up.
-pub data Light { scene: Scene, paths: List<List<Leg>>, tally: Tally }
+pub type Light {
+  pub readonly scene: Scene,
+  pub readonly paths: List<List<Leg>>,
+  pub readonly tally: Tally,
+}
+  claim every path in @paths { @scene.passes_only_lenses(path) }
 
 pub fn shine(take scene: Scene, sun: Sun?) -> Light {
   // All that the sun sends is counted, once, and at night nothing is.
   claim result.tally.entered == if sun is some(up) { up.rays().size * up.power } else { 0 }
+
+  // Each of the sun's rays is followed through this scene to its end, and there's no other light.
+  claim identical(result.scene, scene)
+  claim if sun is some(up) {
+    result.paths.size == up.rays().size
+      and every i, ray in up.rays() { scene.is_path(result.paths[i], ray, up.power) }
+  } else {
+    result.paths.size == 0
+  }
+
+  // Each garden and roof is credited with just the light that ends on it, and only light that
+  // ends on nothing counts as lost.
+  claim every account: Account {
+    result.tally.amount(account) == result.paths.sum(path => brought(scene, path, account))
+  }
 
   // Every stretch of every ray ends at the first thing in its way.
   claim every path in result.paths {

@@ -43,16 +43,31 @@ spec fn leads_to(scene: Scene, leg: Leg, next: Leg) -> Bool {
     and next.power == lenses.light_let_through(leg.power)
 }
 
-pub fn Scene.follow(self, ray: Ray, power: Size) -> List<Leg> {
-  claim result.size > 0
-  claim result[0].ray == ray and result[0].power == power and result[0].leaving is none
+// What a leg ends on, for claims.
+pub spec fn Scene.surface_hit(self, leg: Leg) -> Surface? { @surfaces.get((try leg.hit).index) }
+
+// Whether `legs` is the whole path of a ray that comes from the sky with this much light.
+pub spec fn Scene.is_path(self, legs: [Leg], ray: Ray, power: Int) -> Bool {
+  last = legs.last() else return false
+  starts_in_sky = legs[0].ray == ray and legs[0].power == power and legs[0].leaving is none
 
   // Each leg ends at the first thing in its way, and the next starts from there.
-  claim every leg in result { is_first_hit(leg.hit, leg.ray, @segments, leg.leaving) }
-  claim every i in 1..result.size { leads_to(self, result[i - 1], result[i]) }
+  is_in_order = every leg in legs { is_first_hit(leg.hit, leg.ray, @segments, leg.leaving) }
+  is_joined = every i in 1..legs.size { leads_to(self, legs[i - 1], legs[i]) }
 
   // The path stops at a lens only if there's no light left to pass on.
-  claim if @end_of(result[result.size - 1]) is some(:lens(_)) { result[result.size - 1].power <= 1 }
+  is_finished = @surface_hit(last) is not some(:lens(_)) or last.power <= 1
+  starts_in_sky and is_in_order and is_joined and is_finished
+}
+
+// Whether every leg but the last ends on a lens.
+pub spec fn Scene.passes_only_lenses(self, legs: [Leg]) -> Bool {
+  every i in 0..legs.size - 1 { @surface_hit(legs[i]) is some(:lens(_)) }
+}
+
+pub fn Scene.follow(self, ray: Ray, power: Size) -> List<Leg> {
+  claim @is_path(result, ray, power)
+  claim @passes_only_lenses(result)
   claim terminates
 
   var legs = List<Leg>(), leg = @leg_from(ray, power, none)
