@@ -19,3 +19,12 @@ test "a small lens drops its beam on the garden below" {
   expect tally.glass == 8 * 10
   expect tally.entered == 137 * 100
 }
+
+test "the sun's rays begin below the ridge's top, and reach above every place for a lens" {
+  rays = (sun.at(each(0..sun.daylight_ticks)) else panic("it's daytime")).rays()
+  scene = Scene.of(valley.terrain)
+  expect scene.end_of(scene.follow(rays[0], 1)[0]) == :ridge
+
+  top = valley.point_on(valley.tower_count, valley.max_height)
+  expect rays[rays.size - 1].distance_left_of(top) > Lens.l.width * geometry.yard / 2
+}

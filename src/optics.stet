@@ -19,7 +19,15 @@ pub type Scene {
   pub readonly surfaces: List<Surface> = [],
 } where segments.size == surfaces.size
 
+// Whether the scene is just these parts, in this order.
+pub spec fn Scene.is_made_of(self, parts: [(Segment, Surface)]) -> Bool {
+  @segments.size == parts.size
+    and every i, part in parts { @segments[i] == part.0 and @surfaces[i] == part.1 }
+}
+
 pub fn Scene.of(parts: [(Segment, Surface)]) -> Scene {
+  claim result.is_made_of(parts)
+
   Scene { segments: parts.map(part => part.0), surfaces: parts.map(part => part.1) }
 }
 

@@ -188,8 +188,21 @@ pub fn Pose.glass(self, lens: Lens) -> Glass {
   Glass { lens, middle: valley.point_on(@tower, @height), tilt: @tilt }
 }
 
+// Whether `part` is that lens, where it's mounted, and with its hood if it has one.
+spec fn Rig.is_shown_by(self, lens: Lens, part: (Segment, Surface)) -> Bool {
+  mount = @mounts[Int(lens)] else return false
+  middle = valley.point_on(mount.pose.tower, mount.pose.height)
+  glass = Glass { lens, middle, tilt: mount.pose.tilt }
+  part.0 == glass.segment()
+    and if mount.is_hooded { part.1 == :hood(lens) } else { part.1 == :lens(glass) }
+}
+
 // The mounted lenses, as parts of a scene.
 pub fn Rig.parts(self) -> List<(Segment, Surface)> {
+  // Each mounted lens is there once, and nothing else is.
+  spec mounted = Lens.all.filter(lens => @mounts[Int(lens)] is not none)
+  claim result.size == mounted.size and every i, lens in mounted { @is_shown_by(lens, result[i]) }
+
   Lens.all.filter_map(lens => {
     mount = try @mount_of(lens)
     glass = mount.pose.glass(lens)

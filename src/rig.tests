@@ -69,3 +69,18 @@ test "a lens is always half a yard clear of the terrain and of the next tower's 
   expect valley.terrain.all(part => yards_between(middle, part.0) >= reach + 0.5)
   expect F64(valley.tower_column(2) - valley.tower_column(1)) >= 2.0 * reach + 0.5
 }
+
+// The claims take `Glass.segment` at its word, and this checks it at every tilt.
+test "a lens has its width and its tilt, and is centered where it's mounted" {
+  for lens in Lens.all {
+    for tilt in -80..=80 {
+      segment = Pose { tower: 2, height: 30, tilt }.glass(lens).segment()
+      expect (segment.a.x + segment.b.x, segment.a.y + segment.b.y) == (2 * 2_050, 2 * 3_000)
+
+      // Each end is rounded to a hundredth of a yard.
+      (width, angle) = (F64(lens.width * yard), F64(tilt).to_radians())
+      expect (F64(segment.a.x - segment.b.x) - width * angle.sin()).abs() < 2.1
+      expect (F64(segment.a.y - segment.b.y) - width * angle.cos()).abs() < 2.1
+    }
+  }
+}

@@ -36,6 +36,10 @@ pub fn Town.new() -> Town { Town {} }
 
 // The light as it would fall at that tick, with everything left where it is now.
 pub fn Town.light_at(self, tick: Tick) -> Light {
+  // It's that tick's sun, on a scene that has all of the terrain and every mounted lens.
+  claim result.scene.is_made_of(valley.terrain + @rig.parts())
+  claim identical(result, light.shine(result.scene, sun.at(tick)))
+
   light.shine(Scene.of(valley.terrain + @rig.parts()), sun.at(tick))
 }
 
