@@ -139,7 +139,32 @@ pub fn shine(take scene: Scene, sun: Sun?) -> Light {
 // `tally` counts it from where it first reaches the lens.
 pub data Beam { tally: Tally, later_lenses: List<Lens> }
 
+spec fn meets(scene: Scene, path: [Leg], lens: Lens) -> Bool {
+  any leg in path {
+    scene.surface_hit(leg) is some(:lens(glass)) and glass.lens == lens
+  }
+}
+
+// Whether some ray goes through the lens, and ends on that roof with light left in it.
+pub spec fn Light.lights_roof(self, lens: Lens, home: Home) -> Bool {
+  any path in @paths {
+    meets(@scene, path, lens) and brought(@scene, path, :roof(home)) > 0
+  }
+}
+
 pub fn Light.beam_of(self, lens: Lens) -> Beam {
+  claim every account: Account {
+    result.tally.amount(account) == @paths.sum(path => if meets(@scene, path, lens) {
+      brought(@scene, path, account)
+    } else {
+      0
+    })
+  }
+
+  claim every home: Home {
+    (result.tally.roofs[Int(home)] > 0) == @lights_roof(lens, home)
+  }
+
   var tally = Tally {}, reached = Set<Lens>()
   for path in @paths {
     first = path.find_where(leg => @scene.lens_ending(leg) == lens) else continue

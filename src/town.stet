@@ -43,18 +43,52 @@ pub fn Town.light_at(self, tick: Tick) -> Light {
   light.shine(Scene.of(valley.terrain + @rig.parts()), sun.at(tick))
 }
 
-pub fn Town.light(self) -> Light { @light_at(@tick) }
+pub fn Town.light(self) -> Light {
+  claim identical(result, @light_at(@tick))
+
+  @light_at(@tick)
+}
+
+// Whether light that goes through the lens is falling on a roof that's smoking.
+pub spec fn Town.burns_a_roof(self, light: Light, lens: Lens) -> Bool {
+  any home: Home {
+    @roofs[Int(home)].is_smoking() and light.lights_roof(lens, home)
+  }
+}
 
 pub fn Town.handle_lens(edit self, who: Name, lens: Lens, action: Action) {
+  spec before = old @rig.mounts[Int(lens)]
+  claim identical(self, Town { ..old self, rig: @rig })
+  claim if fails { identical(self, old self) }
+  claim every i in 0..lenses.lens_count {
+    if i != Int(lens) { @rig.mounts[i] == old @rig.mounts[i] }
+  }
+
+  claim if succeeds {
+    rig.is_as_asked(before, @rig.mounts[Int(lens)], who, action, @tick)
+  }
+
+  // Someone else's lens can be hooded exactly when it's burning a roof, and that's all.
+  claim succeeds
+    == if rig.is_anothers(before, who, @tick) {
+      action is :hood and (old self).burns_a_roof((old self).light(), lens)
+    } else {
+      (old @rig).is_possible(who, lens, action)
+    }
+
   @rig.apply(who, lens, action, @tick, @is_burning(lens))
 }
 
 pub fn Town.smoking_homes(self) -> List<Home> {
+  claim every home: Home { result.has(home) == @roofs[Int(home)].is_smoking() }
+
   Home.all.filter(home => @roofs[Int(home)].is_smoking())
 }
 
 // Whether any of the lens's light falls on a smoking roof, directly or through other lenses.
 fn Town.is_burning(self, lens: Lens) -> Bool {
+  claim result == @burns_a_roof(@light(), lens)
+
   beam = @light().beam_of(lens)
   @smoking_homes().any(home => beam.tally.roofs[Int(home)] > 0)
 }
