@@ -29,11 +29,25 @@ pub fn Roof.is_scorched(self) -> Bool { @mending_left > 0 }
 // How many more ticks of too much light would scorch it.
 pub fn Roof.ticks_left(self) -> Int { ticks_to_scorch - @hot_ticks }
 
+// The rule for one tick, to which `bask` and every saved change are held. Its figures are spelled
+// out, so that a slip in the constants above can't change it too.
+pub fn is_fair_step(before: Roof, light: Size, after: Roof) -> Bool {
+  counts = (after.hot_ticks, after.mending_left)
+  if before.mending_left > 0 { return counts == (0, before.mending_left - 1) }
+  if light <= 800 { return counts == (0, 0) }
+  if before.hot_ticks == 14 { counts == (0, 52) } else { counts == (before.hot_ticks + 1, 0) }
+}
+
 // Passes one tick under this much light.
 pub fn Roof.bask(edit self, light: Size) -> Change? {
+  claim is_fair_step(old self, light, self)
+
   // Nothing happens to a roof without being reported.
   claim (result == :smoking) == (@is_smoking() and not (old self).is_smoking())
   claim (result == :scorched) == (@is_scorched() and not (old self).is_scorched())
+  claim (result == :cooled)
+    == ((old self).is_smoking() and not @is_smoking() and not @is_scorched())
+  claim (result == :mended) == ((old self).is_scorched() and not @is_scorched())
 
   // One tick of safe light ends the danger.
   claim if light <= safe_light { not @is_smoking() and result != :scorched }
@@ -88,4 +102,51 @@ pub fn history(lights: [Size]) -> List<Change?> {
   }
 
   changes
+}
+
+// ## What the rule for one tick means over time
+
+// Whether `life` is a new roof, and then that roof after each tick under these amounts of light.
+spec fn is_life(life: [Roof], lights: [Size]) -> Bool {
+  life.size == lights.size + 1
+    and life[0] == Roof()
+    and every tick, light in lights { is_fair_step(life[tick], light, life[tick + 1]) }
+}
+
+// A roof scorches only in its fifteenth tick in a row of too much light. It began to smoke twelve
+// ticks before, and has smoked ever since.
+pub proof fn scorching_follows_a_warning(life: [Roof], lights: [Size], at: Size) {
+  require is_life(life, lights), at < lights.size
+  require not life[at].is_scorched(), life[at + 1].is_scorched()
+
+  claim at >= 14 and every tick in at - 14..=at { lights[tick] > 800 }
+  claim at >= 14
+    and not life[at - 12].is_smoking()
+    and every tick in at - 11..=at { life[tick].is_smoking() }
+
+  hot_ticks_count_back(life, lights, at)
+}
+
+// A roof that stays too hot, and hasn't scorched, is smoking after three ticks and can't last
+// fifteen.
+pub proof fn heat_smokes_and_scorches(life: [Roof], lights: [Size], from: Size, to: Size) {
+  require is_life(life, lights), from <= to <= lights.size
+  require every tick in from..to { lights[tick] > 800 }
+  require every tick in from..=to { not life[tick].is_scorched() }
+
+  claim life[to].hot_ticks == life[from].hot_ticks + to - from
+  claim if to - from >= 3 { life[to].is_smoking() }
+  claim to - from < 15
+
+  if from < to { heat_smokes_and_scorches(life, lights, from, to - 1) }
+}
+
+proof fn hot_ticks_count_back(life: [Roof], lights: [Size], now: Size) {
+  require is_life(life, lights), now <= lights.size
+
+  claim life[now].hot_ticks <= now and every tick in now - life[now].hot_ticks..now {
+    lights[tick] > 800 and life[tick].hot_ticks == life[now].hot_ticks - (now - tick)
+  }
+
+  if now > 0 { hot_ticks_count_back(life, lights, now - 1) }
 }

@@ -93,16 +93,13 @@ fn Town.is_burning(self, lens: Lens) -> Bool {
   @smoking_homes().any(home => beam.tally.roofs[Int(home)] > 0)
 }
 
-fn basked(take roof: Roof, light: Size) -> Roof {
-  _ = roof.bask(light)
-  roof
-}
-
 // Lets the light that's falling now do its work, and moves the sun on by one tick.
 pub fn Town.advance(edit self) -> List<Event> {
+  claim @tick == old @tick + 1 and identical(@rig, old @rig)
+
   // Each roof gets the light that falls on it, and the town hears of any that begins to smoke.
   claim every i in 0..home_count {
-    @roofs[i] == basked(old @roofs[i], (old self).light().tally.roofs[i])
+    roofs.is_fair_step(old @roofs[i], (old self).light().tally.roofs[i], @roofs[i])
   }
 
   claim every i in 0..home_count {
