@@ -60,8 +60,15 @@ pub fn light_account(tick: Tick, tally: Tally) -> Text {
 
 // ## Events
 
+// Whether a line of news warns that this home's roof is smoking.
+pub fn is_warning(text: Str, home: Home) -> Bool {
+  text.starts_with("WARNING: the {home.title} roof is smoking")
+}
+
 // `town` is as the event left it.
 pub fn event(town: Town, happened: Event) -> Text {
+  claim if happened is :roof(home, :smoking) { is_warning(result, home) }
+
   match happened {
     :roof(home, :smoking) => warning(town, home)
     :roof(home, :cooled) => "The {home.title} roof has stopped smoking."
@@ -81,10 +88,18 @@ pub fn event(town: Town, happened: Event) -> Text {
 
 // The warnings that still stand, for a player who may not have heard them.
 pub fn standing_warnings(town: Town) -> List<Text> {
+  claim every home: Home {
+    if town.roofs[Int(home)].is_smoking() {
+      any text in result { is_warning(text, home) }
+    }
+  }
+
   town.smoking_homes().map(home => warning(town, home))
 }
 
 fn warning(town: Town, home: Home) -> Text {
+  claim is_warning(result, home)
+
   culprits = town.light().lenses_where(tally => tally.roofs[Int(home)] > 0)
   cause = match culprits.map(lens => lens.letter()) {
     [] => ""

@@ -47,6 +47,18 @@ fn Session.needs_redraw(self, town: Town) -> Bool {
 
 // Returns the lines that the player hasn't been sent yet.
 pub fn Session.catch_up(edit self, state: State) -> List<Text> {
+  // Nothing that's in the saved news is passed over.
+  claim @news_sent == state.news_count
+  claim every number in old @news_sent..state.news_count {
+    if state.news_item(number) is some(text) { result.has(as_news(text)) }
+  }
+
+  // A player who has just come, or has missed some news, is told of every roof that's smoking.
+  claim if not old @has_heard_warnings
+      or state.news_from(old @news_sent).size < state.news_count - old @news_sent {
+    every warning in reports.standing_warnings(state.town) { result.has(as_news(warning)) }
+  }
+
   items = state.news_from(@news_sent)
   missed = state.news_count - @news_sent - items.size
   @news_sent = state.news_count
@@ -58,13 +70,19 @@ pub fn Session.catch_up(edit self, state: State) -> List<Text> {
     lines.push("* You fell behind, and missed {missed.with_noun("line", "lines")}.")
   }
 
-  lines += items.map(item => "* {item}")
+  lines += items.map(item => as_news(item))
   if missed > 0 or not @has_heard_warnings {
-    lines += reports.standing_warnings(state.town).map(warning => "* {warning}")
+    lines += reports.standing_warnings(state.town).map(warning => as_news(warning))
   }
 
   @has_heard_warnings = true
   lines
+}
+
+fn as_news(text: Str) -> Text {
+  claim result == "* " + text
+
+  "* {text}"
 }
 
 // The reply is empty if the news says it all.

@@ -50,7 +50,22 @@ pub State is saved_state.Stored {
 // ## The town
 
 pub fn State.advance(edit self) {
-  for event in @town.advance() {
+  // A roof's warning is in the news as soon as it begins to smoke.
+  claim every home: Home {
+    if @town.roofs[Int(home)].is_smoking() and not old @town.roofs[Int(home)].is_smoking() {
+      @has_warned(home, old @news_count)
+    }
+  }
+
+  events = @town.advance()
+  for done, event in events {
+    invariant @news_count == old @news_count + done
+    invariant every i in 0..done {
+      if events[i] is :roof(home, :smoking) {
+        @news.row(old @news_count + i) is some(item) and reports.is_warning(item.text, home)
+      }
+    }
+
     @announce(reports.event(@town, event))
     if event is :harvest(home, helpers) { @thank(helpers, home) }
   }
@@ -100,13 +115,26 @@ pub fn State.most_thanked(self, count: Size) -> List<(Name, Neighbor)> {
 
 pub fn State.say(edit self, name: Name, words: Str) { @announce("{name} says: {words}") }
 
+// Whether a warning about that roof is among the items from number `first` on.
+fn State.has_warned(self, home: Home, first: Int) -> Bool {
+  any number in first..@news_count {
+    @news.get(number) is some(item) and reports.is_warning(item.text, home)
+  }
+}
+
 fn State.announce(edit self, text: Str) {
   @news.remove(@news_count - max_news)
   @news.insert(@news_count, NewsItem { text })
   @news_count += 1
 }
 
+pub spec fn State.news_item(self, number: Int) -> Text? { @news.row(number)?.text }
+
 // Returns the items from number `first` on, apart from any that are too old to have been kept.
 pub fn State.news_from(self, first: Int) -> List<Text> {
+  claim every number in first..@news_count {
+    if @news_item(number) is some(text) { result.has(text) }
+  }
+
   @news.all().from(first).values().map(item => item.text)
 }

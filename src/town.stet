@@ -96,6 +96,7 @@ fn Town.is_burning(self, lens: Lens) -> Bool {
 // Lets the light that's falling now do its work, and moves the sun on by one tick.
 pub fn Town.advance(edit self) -> List<Event> {
   claim @tick == old @tick + 1 and identical(@rig, old @rig)
+  claim result.size <= 14  // so that one tick's news can't crowd out its own warnings
 
   // Each roof gets the light that falls on it, and the town hears of any that begins to smoke.
   claim every i in 0..home_count {
