@@ -1,4 +1,6 @@
 // All that's saved.
+part change_rules
+
 import sha256
 import server/saved_state
 import server/store
@@ -8,6 +10,7 @@ import ./names { Name }
 import ./refusal { Refusal }
 import ./reports
 import ./rig { Action }
+import ./roofs
 import ./town { Town }
 
 const max_neighbors = 100_000
@@ -43,10 +46,6 @@ pub const database = saved_state.Database<State>.new()
 
 pub fn State.new() -> State { State {} }
 
-pub State is saved_state.Stored {
-  fn rules(_before: State, _after: State, edit _tx: saved_state.Tx) {}
-}
-
 // ## The town
 
 pub fn State.advance(edit self) {
@@ -60,6 +59,16 @@ pub fn State.advance(edit self) {
   events = @town.advance()
   for done, event in events {
     invariant @news_count == old @news_count + done
+    invariant every number: Int {
+      if @news.row(number) != (old @news).row(number) {
+        if @news.row(number) is none {
+          number < @news_count - 1_000
+        } else {
+          old @news_count <= number < @news_count
+        }
+      }
+    }
+
     invariant every i in 0..done {
       if events[i] is :roof(home, :smoking) {
         @news.row(old @news_count + i) is some(item) and reports.is_warning(item.text, home)
