@@ -20,6 +20,17 @@ pub State is saved_state.Stored {
     kept_news =
       tx.keeps_rule("news stands until it's 1,000 items old", only_adds_news(before, after))
     proved require kept_news
+
+    kept_lenses =
+      tx.keeps_rule("a lens is changed only by someone who may", respects_keepers(before, after))
+    proved require kept_lenses
+
+    keys_stay = after.neighbors.all_changes(before.neighbors, (_, was, now) => {
+      was is none or now?.key_hash == was?.key_hash
+    })
+
+    kept_keys = tx.keeps_rule("a name and its key are never removed or replaced", keys_stay)
+    proved require kept_keys
   }
 }
 
@@ -49,4 +60,39 @@ fn only_adds_news(before: State, after: State) -> Bool {
         before.news_count <= number < after.news_count
       }
     })
+}
+
+// The store doesn't know who a change is made by, so this goes by the name that the news gives.
+fn respects_keepers(before: State, after: State) -> Bool {
+  every i, lens in Lens.all {
+    (was, now) = (before.town.rig.mounts[i], after.town.rig.mounts[i])
+    was == now
+      or (respects_old_keeper(before, after, lens) and names_new_keeper(before, after, lens))
+  }
+}
+
+// For three days of 52 ticks, others can only hood a lens, and only while it burns a roof.
+fn respects_old_keeper(before: State, after: State, lens: Lens) -> Bool {
+  mount = before.town.rig.mounts[Int(lens)] else return true
+  before.town.tick - mount.tended >= 3 * 52
+    or is_in_name_of(before, after, mount.keeper)
+    or (after.town.rig.mounts[Int(lens)] == Mount { ..mount, is_hooded: true }
+      and before.town.is_burning(lens))
+}
+
+// Whoever sets a lens becomes its keeper as of this tick.
+fn names_new_keeper(before: State, after: State, lens: Lens) -> Bool {
+  mount = after.town.rig.mounts[Int(lens)] else return true
+  if before.town.rig.mounts[Int(lens)] is some(was) and mount == Mount { ..was, is_hooded: true } {
+    return true
+  }
+
+  mount.tended == before.town.tick and is_in_name_of(before, after, mount.keeper)
+}
+
+// Whether the change adds one item to the news, which begins with that name.
+fn is_in_name_of(before: State, after: State, name: Name) -> Bool {
+  after.news_count - before.news_count == 1
+    and after.news.get(before.news_count) is some(item)
+    and item.text.starts_with("{name} ")
 }

@@ -113,6 +113,8 @@ fn warning(town: Town, home: Home) -> Text {
 // ## Lenses
 
 pub fn action(who: Name, lens: Lens, taken: Action) -> Text {
+  claim result.starts_with("{who} ")
+
   it = "lens {lens.letter()}"
   match taken {
     :mount(pose) => "{who} mounts {it} on tower {pose.tower}, {pose.height} up, tilted {pose.tilt}."

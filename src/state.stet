@@ -9,7 +9,7 @@ import ./lenses { Lens }
 import ./names { Name }
 import ./refusal { Refusal }
 import ./reports
-import ./rig { Action }
+import ./rig { Action, Mount }
 import ./roofs
 import ./town { Town }
 
@@ -59,6 +59,7 @@ pub fn State.advance(edit self) {
   events = @town.advance()
   for done, event in events {
     invariant @news_count == old @news_count + done
+    invariant every name: Name { @key_hash_of(name) == (old self).key_hash_of(name) }
     invariant every number: Int {
       if @news.row(number) != (old @news).row(number) {
         if @news.row(number) is none {
@@ -87,6 +88,8 @@ pub fn State.handle_lens(edit self, who: Name, lens: Lens, action: Action) {
 
 // ## Neighbors
 
+pub spec fn State.key_hash_of(self, name: Name) -> KeyHash? { @neighbors.row(name)?.key_hash }
+
 // Newcomers are given each home in turn.
 pub fn State.join(edit self, name: Name, key_hash: KeyHash) {
   if @neighbors.has(name) { fail Refusal.name_taken }
@@ -103,7 +106,11 @@ pub fn State.accepts_key(self, name: Name, key_hash: KeyHash) -> Bool {
 }
 
 fn State.thank(edit self, helpers: [Name], garden: Home) {
+  claim every name: Name { @key_hash_of(name) == (old self).key_hash_of(name) }
+
   for name in helpers {
+    invariant every other: Name { @key_hash_of(other) == (old self).key_hash_of(other) }
+
     is_known = @neighbors.update(name, neighbor => {
       if neighbor.home != garden { neighbor.thanks += 1 }
     })

@@ -65,3 +65,46 @@ test "news can't be reworded, removed early or numbered again" {
   expect broken_by(full, (edit it) => it.say("bo", "hello")) is none
   expect broken_by(full, (edit it) => it.news.remove(4)) == rule
 }
+
+const lens_rule = "a lens is changed only by someone who may"
+
+// Does to lens K what `doer` may do, and tells the town that `named` did it.
+fn State.act_as(edit self, doer: Name, named: Name, action: Action) {
+  @town.handle_lens(doer, :k, action)
+  @announce(reports.action(named, :k, action))
+}
+
+test "a kept lens is changed only in its keeper's name, unless it's hooded as it burns a roof" {
+  action = each(
+    Action.mount(Pose { tower: 1, height: 20, tilt: 0 }),
+    :slide(20),
+    :tilt(0),
+    :hood,
+    :unhood,
+    :unmount,
+  )
+  expect broken_by(hot_for(2), (edit it) => it.act_as("ann", "ann", action)) is none
+  expect broken_by(hot_for(2), (edit it) => it.town.handle_lens("ann", :k, action)) == lens_rule
+  expect broken_by(hot_for(2), (edit it) => it.act_as("ann", each("bo", "anna"), action))
+    == lens_rule
+
+  as_it_smokes = broken_by(hot_for(3), (edit it) => it.act_as("ann", "bo", action))
+  expect as_it_smokes == if action is :hood { none } else { lens_rule }
+}
+
+test "a lens is free after three days, and then its new keeper is whoever sets it" {
+  expect broken_by(hot_for(155), (edit it) => it.act_as("ann", "bo", :unmount)) == lens_rule
+  expect broken_by(hot_for(156), (edit it) => it.act_as("ann", "bo", :unmount)) is none
+  expect broken_by(hot_for(156), (edit it) => it.act_as("bo", "bo", :tilt(0))) is none
+  expect broken_by(hot_for(156), (edit it) => it.act_as("ann", "bo", :tilt(0))) == lens_rule
+}
+
+test "a neighbor can't be removed or given another key" {
+  rule = "a name and its key are never removed or replaced"
+  expect broken_by(hot_for(0), (edit it) => it.join("cy", [3; 32])) is none
+  expect broken_by(hot_for(0), (edit it) => it.thank(["ann"], :yew)) is none
+  expect broken_by(hot_for(0), (edit it) => it.neighbors.remove("ann")) == rule
+
+  impostor = Neighbor { key_hash: [2; 32], home: :holly }
+  expect broken_by(hot_for(0), (edit it) => it.neighbors.put("ann", impostor)) == rule
+}

@@ -86,7 +86,7 @@ pub fn Town.smoking_homes(self) -> List<Home> {
 }
 
 // Whether any of the lens's light falls on a smoking roof, directly or through other lenses.
-fn Town.is_burning(self, lens: Lens) -> Bool {
+pub fn Town.is_burning(self, lens: Lens) -> Bool {
   claim result == @burns_a_roof(@light(), lens)
 
   beam = @light().beam_of(lens)
