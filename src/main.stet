@@ -9,8 +9,15 @@ import tasks
 import server/listener
 import server/rules
 import server/saved_state
-import ./state { database }
+import ./session { Session }
+import ./state { database, State }
 import ./talk
+import ./town { Town }
+
+// `respond` proves who is asking, so nothing else may act in a player's name.
+claim never uses State.say except [Session.respond]
+claim never uses State.handle_lens except [Session.respond]
+claim never uses Town.handle_lens except [State.handle_lens]
 
 data Options is cli.Cli {
   listen: net.Address,  // where players connect

@@ -32,8 +32,12 @@ pub type Session {
   tick_watched: Tick? = none,        // the last one that was drawn, while the player is watching
   has_heard_warnings: Bool = false,  // those that were given before the player connected
 }
+  // The claims of `respond` say when those change the name.
+  claim every method except [respond, join, login] { @name == old @name }
 
 pub fn Session.new(address: Text) -> Session {
+  claim result.name is none
+
   Session { address, news_sent: database.state().news_count }
 }
 
@@ -87,6 +91,25 @@ fn as_news(text: Str) -> Text {
 
 // The reply is empty if the news says it all.
 pub fn Session.respond(edit self, socket: net.Conn, request: Request) -> Text {
+  // Every move and remark is made in the name that the session is signed in with.
+  claim before State.handle_lens(_, who, lens, action) {
+    old @name == who and request == :handle_lens(lens, action)
+  }
+
+  claim before State.say(_, who, _) { old @name == who }
+
+  // A guest gets a name only by founding it, or by giving its key. Then it never changes.
+  claim if @name != old @name {
+    old @name is none and match request {
+      :join(name) => @name == name and any State.join(_, joined, _) returned _ { joined == name }
+      :login(name, key) => @name == name
+        and any State.accepts_key(_, asked, hash) returned true {
+          asked == name and hash == sha256.sha256(key)
+        }
+      else => false
+    }
+  }
+
   if not rate.spend(requests_per_address, @address, cost_of(request)) { fail Refusal.too_fast }
 
   match request {

@@ -82,6 +82,17 @@ pub fn State.advance(edit self) {
 }
 
 pub fn State.handle_lens(edit self, who: Name, lens: Lens, action: Action) {
+  // The move is the one that was asked for, and the news gives it in the name of whoever asked.
+  spec before = old @town.rig.mounts[Int(lens)]
+  claim if succeeds {
+    rig.is_as_asked(before, @town.rig.mounts[Int(lens)], who, action, @town.tick)
+      and @news_item(old @news_count) == reports.action(who, lens, action)
+  }
+
+  claim if not rig.is_anothers(before, who, @town.tick) {
+    succeeds == (old @town.rig).is_possible(who, lens, action)
+  }
+
   @town.handle_lens(who, lens, action)
   @announce(reports.action(who, lens, action))
 }
@@ -92,6 +103,9 @@ pub spec fn State.key_hash_of(self, name: Name) -> KeyHash? { @neighbors.row(nam
 
 // Newcomers are given each home in turn.
 pub fn State.join(edit self, name: Name, key_hash: KeyHash) {
+  claim succeeds == ((old self).key_hash_of(name) is none and old @neighbors.size() < 100_000)
+  claim if succeeds { @key_hash_of(name) == key_hash }
+
   if @neighbors.has(name) { fail Refusal.name_taken }
   if @neighbors.size() >= max_neighbors { fail Refusal.town_full }
 
@@ -101,6 +115,8 @@ pub fn State.join(edit self, name: Name, key_hash: KeyHash) {
 }
 
 pub fn State.accepts_key(self, name: Name, key_hash: KeyHash) -> Bool {
+  claim result == (@key_hash_of(name) == key_hash)
+
   neighbor = @neighbors.get(name) else return false
   sha256.constant_time_eq(neighbor.key_hash, key_hash)
 }
@@ -129,7 +145,11 @@ pub fn State.most_thanked(self, count: Size) -> List<(Name, Neighbor)> {
 
 // ## News
 
-pub fn State.say(edit self, name: Name, words: Str) { @announce("{name} says: {words}") }
+pub fn State.say(edit self, name: Name, words: Str) {
+  claim @news_item(old @news_count) is some(text) and text.starts_with("{name} says: ")
+
+  @announce("{name} says: {words}")
+}
 
 // Whether a warning about that roof is among the items from number `first` on.
 fn State.has_warned(self, home: Home, first: Int) -> Bool {
