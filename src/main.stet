@@ -9,6 +9,7 @@ import tasks
 import server/listener
 import server/rules
 import server/saved_state
+import ./secrecy
 import ./session { Session }
 import ./state { database, State }
 import ./talk

@@ -12,17 +12,12 @@ pub type Request =
   | join(Name)
   | login(Name, key: Text)
   | handle_lens(Lens, Action)
-  | look
-  | watch
-  | lenses
-  | trace(Lens)
-  | forecast
-  | light
   | say(Text)
-  | who
-  | news
-  | help
+  | ask(Question)
   | quit
+
+// A request that anyone may make, and that saves nothing.
+pub type Question = look | watch | lenses | trace(Lens) | forecast | light | who | news | help
 
 // Each command's form, and what it does.
 const commands: List<(Text, Text)> = [
@@ -73,15 +68,15 @@ pub fn parse(line: Str) -> Request fails Refusal {
     ["hood", lens] => :handle_lens(parse_lens(lens), :hood)
     ["unhood", lens] => :handle_lens(parse_lens(lens), :unhood)
     ["unmount", lens] => :handle_lens(parse_lens(lens), :unmount)
-    ["look"] => :look
-    ["watch"] => :watch
-    ["lenses"] => :lenses
-    ["trace", lens] => :trace(parse_lens(lens))
-    ["forecast"] => :forecast
-    ["light"] => :light
-    ["who"] => :who
-    ["news"] => :news
-    ["help"] => :help
+    ["look"] => :ask(:look)
+    ["watch"] => :ask(:watch)
+    ["lenses"] => :ask(:lenses)
+    ["trace", lens] => :ask(:trace(parse_lens(lens)))
+    ["forecast"] => :ask(:forecast)
+    ["light"] => :ask(:light)
+    ["who"] => :ask(:who)
+    ["news"] => :ask(:news)
+    ["help"] => :ask(:help)
     ["quit"] => :quit
     [verb, ..] => fail explain_misuse(verb)
     [] => fail Refusal.unknown_command

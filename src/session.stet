@@ -11,7 +11,7 @@ import server/rules
 import ./forecast
 import ./lenses { Lens }
 import ./names { Name }
-import ./protocol { Request }
+import ./protocol { Question, Request }
 import ./refusal { Refusal }
 import ./reports
 import ./rig { Action }
@@ -23,7 +23,7 @@ const requests_per_address = rate.Rate { name: "requests", n: 50, per: 1s, burst
 const changes_per_name = rate.Rate { name: "changes", n: 2, per: 1s, burst: 60 }
 const joins_per_address = rate.Rate { name: "joins", n: 60, per: 1h, burst: 200 }
 const recent_news_size = 20
-const neighbor_list_size = 20
+pub const neighbor_list_size = 20
 
 pub type Session {
   address: Text,
@@ -116,24 +116,29 @@ pub fn Session.respond(edit self, socket: net.Conn, request: Request) -> Text {
     :join(name) => @join(name)
     :login(name, key) => @login(socket, name, key)
     :handle_lens(lens, action) => @handle_lens(lens, action)
-    :look => reports.view(database.state().town)
-    :watch => @toggle_watching(database.state().town)
-    :trace(lens) => reports.ray_through(database.state().town, lens)
-    :lenses => reports.lens_list(database.state().town)
-    :forecast => forecast.report(database.state().town)
-    :light => {
-      town = database.state().town
-      reports.light_account(town.tick, town.light().tally)
-    }
     :say(words) => {
       name = @permit_change()
       database.change(rules.no_caller(), (state, _) => state.say(name, words))
       ""
     }
-    :who => @neighbor_list(database.state())
-    :news => recent_news(database.state())
-    :help => protocol.help()
+    :ask(question) => @answer(database.state(), question)
     :quit => "Goodbye."
+  }
+}
+
+// secrecy.stet proves that no answer depends on anyone's key.
+pub fn Session.answer(edit self, state: State, question: Question) -> Text {
+  town = state.town
+  match question {
+    :look => reports.view(town)
+    :watch => @toggle_watching(town)
+    :trace(lens) => reports.ray_through(town, lens)
+    :lenses => reports.lens_list(town)
+    :forecast => forecast.report(town)
+    :light => reports.light_account(town.tick, town.light().tally)
+    :who => @neighbor_list(state)
+    :news => recent_news(state)
+    :help => protocol.help()
   }
 }
 
@@ -149,7 +154,7 @@ fn Session.watch(edit self, town: Town) -> Text {
 
 // A forecast traces the light for every tick of a day, where other requests do so about once.
 fn cost_of(request: Request) -> Int {
-  if request is :forecast { 20 } else if request is :quit { 0 } else { 1 }
+  if request is :ask(:forecast) { 20 } else if request is :quit { 0 } else { 1 }
 }
 
 // Returns who a change is made by. Everyone hears of each change, so their pace is limited.
@@ -172,14 +177,16 @@ fn Session.handle_lens(self, lens: Lens, action: Action) -> Text {
 // The list always includes the player, however far down they come.
 fn Session.neighbor_list(self, state: State) -> Text {
   var listed = state.most_thanked(neighbor_list_size)
-  if @name is some(me) and not listed.any(((name, _)) => name == me) {
-    listed.push((me, state.neighbor(me) else panic("neighbors are never removed")))
-  }
+  if @name is some(me) { listed.push_unique(me) }
 
-  var rows: List<List<Text>> = [["NAME", "HOME", "THANKS"]]
-  for (name, neighbor) in listed { rows.push([name, neighbor.home.title, "{neighbor.thanks}"]) }
-
+  heading: List<Text> = ["NAME", "HOME", "THANKS"]
+  rows = [heading] + listed.map(name => neighbor_row(state, name))
   "Population: {state.population()}\n{unicode.format_table(rows, []).trim_end()}"
+}
+
+fn neighbor_row(state: State, name: Name) -> List<Text> {
+  neighbor = state.neighbor(name) else panic("neighbors are never removed")
+  [name, neighbor.home.title, "{neighbor.thanks}"]
 }
 
 fn recent_news(state: State) -> Text {

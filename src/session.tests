@@ -22,3 +22,12 @@ test "a long list of neighbors is cut short, but includes the player" {
   expect list.lines().size == 23 and list.starts_with("Population: 30\n")
   expect list.lines()[22].words().list() == ["n11", "Ivy", "0"]
 }
+
+// The proofs in secrecy.stet leave out the order of ties.
+test "neighbors with equal thanks are listed by name, whatever their keys" (
+  keys: [state.KeyHash; 24],
+) {
+  var town = State.new()
+  for i, key in keys { town.join("n{10 + i * 7 % 24}", key) }
+  expect town.most_thanked(20) == List.filled_by(20, i => "n{33 - i}")
+}

@@ -11,15 +11,18 @@ import ./refusal { Refusal }
 import ./reports
 import ./rig { Action, Mount }
 import ./roofs
-import ./town { Town }
+import ./town { Event, Town }
 
 const max_neighbors = 100_000
 const max_news = 1_000
 
 pub type KeyHash = [u8; 32]
 
-// `thanks` counts the baskets that their lenses helped to grow in other homes' gardens.
-pub data Neighbor { key_hash: KeyHash, home: Home, thanks: Size = 0 }
+// `thanks` counts the baskets that their lenses helped to grow in other homes' gardens. No other
+// module can read `key_hash`.
+pub type Neighbor { key_hash: KeyHash, pub readonly home: Home, pub readonly thanks: Size = 0 }
+
+pub Neighbor is store.Row
 
 data NeighborIndexes { thanks: store.Index<Int> }
 
@@ -48,7 +51,34 @@ pub fn State.new() -> State { State {} }
 
 // ## The town
 
+// A tick as a value, for claims.
+fn advanced(take town: Town) -> (Town, List<Event>) {
+  events = town.advance()
+  (town, events)
+}
+
+// Whether this State's news is that of `before`, and then a report of each event.
+spec fn State.has_reported(self, before: State, events: [Event]) -> Bool {
+  first = before.news_count
+  @news_count == first + events.size and every number: Int {
+    if first <= number < @news_count {
+      @news_item(number) == reports.event(@town, events[number - first])
+    } else if first <= number + max_news < @news_count {
+      @news_item(number) is none
+    } else {
+      @news_item(number) == before.news_item(number)
+    }
+  }
+}
+
 pub fn State.advance(edit self) {
+  // Every event is reported, in order, and thanks go to just those who earned them.
+  spec happened = advanced(old @town).1
+  claim identical(@town, advanced(old @town).0) and @has_reported(old self, happened)
+  claim every name: Name {
+    @has_thanked(old self, name, (old self).thanks_earned(name, happened))
+  }
+
   // A roof's warning is in the news as soon as it begins to smoke.
   claim every home: Home {
     if @town.roofs[Int(home)].is_smoking() and not old @town.roofs[Int(home)].is_smoking() {
@@ -58,16 +88,9 @@ pub fn State.advance(edit self) {
 
   events = @town.advance()
   for done, event in events {
-    invariant @news_count == old @news_count + done
-    invariant every name: Name { @key_hash_of(name) == (old self).key_hash_of(name) }
-    invariant every number: Int {
-      if @news.row(number) != (old @news).row(number) {
-        if @news.row(number) is none {
-          number < @news_count - 1_000
-        } else {
-          old @news_count <= number < @news_count
-        }
-      }
+    invariant @has_reported(old self, events[..done])
+    invariant every name: Name {
+      @has_thanked(old self, name, (old self).thanks_earned(name, events[..done]))
     }
 
     invariant every i in 0..done {
@@ -121,11 +144,45 @@ pub fn State.accepts_key(self, name: Name, key_hash: KeyHash) -> Bool {
   sha256.constant_time_eq(neighbor.key_hash, key_hash)
 }
 
-fn State.thank(edit self, helpers: [Name], garden: Home) {
-  claim every name: Name { @key_hash_of(name) == (old self).key_hash_of(name) }
+// Only the proofs in secrecy.stet call this. The rules would refuse to save what it returns.
+pub fn State.with_key(self, name: Name, key_hash: KeyHash) -> State {
+  var other = copy self
+  _ = other.neighbors.update(name, neighbor => neighbor.key_hash = key_hash)
+  other
+}
 
-  for name in helpers {
-    invariant every other: Name { @key_hash_of(other) == (old self).key_hash_of(other) }
+// A basket earns each helper one thanks, unless it's their own home's.
+spec fn State.thanks_for(self, name: Name, helpers: [Name], garden: Home) -> Int {
+  if @neighbors.row(name)?.home == garden { 0 } else { helpers.count_of(name) }
+}
+
+spec fn State.thanks_earned(self, name: Name, events: [Event]) -> Int {
+  events.sum(event => if event is :harvest(garden, helpers) {
+    @thanks_for(name, helpers, garden)
+  } else {
+    0
+  })
+}
+
+// Whether that neighbor is as they were in `before`, but for this many more thanks.
+spec fn State.has_thanked(self, before: State, name: Name, count: Int) -> Bool {
+  was = before.neighbors.row(name) else return @neighbors.row(name) is none
+  @neighbors.row(name) is some(now)
+    and now.key_hash == was.key_hash
+    and now.home == was.home
+    and now.thanks == was.thanks + count
+}
+
+fn State.thank(edit self, helpers: [Name], garden: Home) {
+  spec before = old self
+  claim every name: Name {
+    @has_thanked(before, name, before.thanks_for(name, helpers, garden))
+  }
+
+  for done, name in helpers {
+    invariant every other: Name {
+      @has_thanked(before, other, before.thanks_for(other, helpers[..done], garden))
+    }
 
     is_known = @neighbors.update(name, neighbor => {
       if neighbor.home != garden { neighbor.thanks += 1 }
@@ -139,8 +196,18 @@ pub fn State.neighbor(self, name: Name) -> Neighbor? { @neighbors.get(name) }
 
 pub fn State.population(self) -> Size { @neighbors.size() }
 
-pub fn State.most_thanked(self, count: Size) -> List<(Name, Neighbor)> {
-  @neighbors.all_by(it => it.thanks).reversed().limit(count).to_list()
+spec fn State.thanks_of(self, name: Name) -> Int { @neighbors.row(name)?.thanks else 0 }
+
+pub fn State.most_thanked(self, count: Size) -> List<Name> {
+  // It goes by thanks, and by nothing else but for the order of ties.
+  claim every i in 1..result.size { @thanks_of(result[i - 1]) >= @thanks_of(result[i]) }
+  claim every name: Name {
+    if @key_hash_of(name) is not none and not result.has(name) {
+      result.size == count and every listed in result { @thanks_of(listed) >= @thanks_of(name) }
+    }
+  }
+
+  @neighbors.all_by(it => it.thanks).reversed().limit(count).keys()
 }
 
 // ## News
