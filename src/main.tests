@@ -1,7 +1,10 @@
 // These tests run the real main on a simulated network, disk and clock.
+import codec
+import sha256
 import tasks
 import server/scenarios {
-  checkpoint, power_loss, send_sigterm, set_disk_fault, start, wait, write_bytes,
+  checkpoint, count_writes_containing, power_loss, send_sigterm, set_disk_fault, start, wait,
+  write_bytes,
 }
 
 with scenarios
@@ -306,5 +309,66 @@ test "a neighbor is thanked for another home's basket, but not for their own" {
       bo    Ivy    1
       ann   Holly  0
       """
+  })
+}
+
+// ## Keys
+
+// The proofs in secrecy.stet are about the saved hash. This follows the key itself.
+test "a key is sent to its owner once, and reaches no other player, log or file" {
+  with_server(() => {
+    since = checkpoint()
+    var seen = send("guest", "watch") + send("bo", "join bo")
+    login = join("ann")
+    key = login.cut_last(' ').1 else panic("no key")
+    expect key.size == 32 and not seen.contains(key)
+
+    // These are the ways to get it wrong, and then right.
+    seen += send("ann", "{login}\nlogni ann {key}\nlogin {key}\njoin {key}\nmount {key} 1 30 60")
+    for i, line in [login.replace("ann", "bo"), "{login}0", key, login] {
+      seen += send("again-{i}", line)
+    }
+
+    seen += send("ann", "{burn_moss}\nsay hello")
+    wait(3m)
+    for connection in ["guest", "bo", "ann"] {
+      seen += send(
+        connection,
+        "look\nlenses\ntrace k\nforecast\nlight\nwho\nnews\nhelp\njoin ann\ntilt k 0",
+      )
+    }
+
+    expect seen.contains("Welcome back, ann.") and seen.contains("That lens is kept by ann.")
+    hash = sha256.sha256(key)
+    for secret in [key[..8], key[24..], codec.hex(hash[..4]), "{hash[0]}, {hash[1]}, {hash[2]}"] {
+      expect not seen.contains(secret)
+      expect since.places_reached(secret).is_empty() and not since.output().contains(secret)
+    }
+
+    expect count_writes_containing(key) == 0 and count_writes_containing("ann says: hello") > 0
+  })
+}
+
+test "a join that may not have been saved doesn't log its key, or sign anyone in" {
+  with_server(() => {
+    since = checkpoint()
+    set_disk_fault(:error)
+    reply = send("ann", "join ann\nsay hello")
+    key = reply.cut_text("  login ann ").1?.first_bytes(32) else panic("no key in: {reply}")
+    expect reply.contains("! That may not have been saved.")
+    expect reply.ends_with("! First join NAME, or login NAME KEY.")
+    expect since.was_logged("can't tell whether a join was saved") and not since.was_logged(key)
+  })
+}
+
+test "the hash that's saved doesn't work as a key, and each player's key is different" {
+  with_server(() => {
+    keys = ["ann", "bo"].map(name => copy join(name).last_bytes(32))
+    expect keys[0] != keys[1]
+
+    for i, guess in [codec.hex(sha256.sha256(keys[0])), keys[0][..31], keys[1]] {
+      expect send("stranger-{i}", "login ann {guess}\nsay I'm Ann")
+        == "! That name and key don't match. Goodbye."
+    }
   })
 }
