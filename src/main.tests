@@ -372,3 +372,115 @@ test "the hash that's saved doesn't work as a key, and each player's key is diff
     }
   })
 }
+
+// ## Time to act on a warning
+
+test "the sun stands still while nothing can be saved, and doesn't hurry afterward" {
+  with_server(() => {
+    _ = join("ann")
+    _ = send("ann", burn_moss)
+    wait(3m)
+    expect receive("ann").starts_with("{moss_warning} 12 ticks.")
+
+    set_disk_fault(:full)
+    wait(15m)
+    expect send("ann", "hood k") == "! That couldn't be saved, so it didn't happen."
+    expect send("ann", "look").contains("SMOKES 12")
+
+    set_disk_fault(:ok)
+    wait(1m)
+    expect send("ann", "look").contains("SMOKES 11")
+  })
+}
+
+test "a crash neither shortens a warning nor hides it from those who come back" {
+  with_server(() => {
+    login = join("ann")
+    _ = send("ann", burn_moss)
+    wait(5m)
+    power_loss()
+    wait(30m)
+    start([])
+    expect send("again", login)
+      == "{moss_warning} 10 ticks. Anyone may hood lens K.\nWelcome back, ann."
+
+    wait(9m)
+    expect receive("again") == ""
+    wait(1m)
+    expect receive("again").starts_with("* The Moss roof is SCORCHED.")
+  })
+}
+
+test "a warning reaches every connection, though one has stopped reading or is partway through a line" {
+  with_server(() => {
+    _ = join("ann")
+    _ = send("ann", burn_moss)
+    _ = receive("silent")
+    _ = write_bytes("typing", "loo", 1s)
+
+    // These replies are far more than the network will hold for it.
+    expect write_bytes("stalled", "look\n".repeat(200), 0s).bytes().size < 1_000
+    wait(3m)
+    for connection in ["ann", "silent", "typing"] {
+      expect write_bytes(connection, "", 1s).bytes()
+        == "{moss_warning} 12 ticks. Anyone may hood lens K.\n"
+    }
+  })
+}
+
+test "when a keeper and two neighbors reach for a burning lens at once, it ends up hooded and still hers" {
+  with_server(() => {
+    names = ["ann", "bo", "cy"]
+    for name in names { _ = join(name) }
+    _ = send("ann", burn_moss)
+    wait(3m)
+
+    // It burns the roof at either tilt, until it's hooded.
+    lines = ["tilt k 44", "hood k", "hood k"]
+    replies = simulate(only: [], () => tasks.map_index(3, i => send(names[i], lines[i])))
+    expect replies[0].contains("\nLens K ")
+    expect replies[1..].count(reply => reply.contains("\nLens K is hooded.")) == 1
+    expect replies[1..].count(reply => reply.contains("! That lens is kept by ann.")) == 1
+
+    list = send("guest", "lenses")
+    expect list.contains("44    ann\n") and list.ends_with("K is hooded.")
+  })
+}
+
+// ## Limits
+
+test "a guest is disconnected after ten minutes without typing, even while watching, and a neighbor isn't" {
+  with_server(() => {
+    _ = join("ann")
+    _ = send("guest", "watch")
+    wait(9m + 50s)
+    expect not write_bytes("guest", "", 1s).is_closed()
+    wait(20s)
+    reply = write_bytes("guest", "", 1s)
+    expect reply.bytes().ends_with("! You've been quiet for a long time. Goodbye.\n")
+      and reply.is_closed()
+    expect send("ann", "say still here") == "* ann says: still here"
+  })
+}
+
+test "a second connection doesn't give a neighbor more moves or remarks" {
+  with_server(() => {
+    _ = send("again", join("ann"))
+    _ = send("ann", "say hi\n".repeat(60))
+    expect send("again", "mount a 1 30 60")
+      .ends_with("! That's too much at once. Wait a little, and try again.")
+    wait(1s)
+    expect send("again", "mount a 1 30 60").contains("Lens A catches")
+  })
+}
+
+test "an address may ask to join 200 times at once, and then once a minute" {
+  with_server(() => {
+    _ = join("ann")
+    replies = send("guest", "join ann\n".repeat(200)).lines()
+    expect replies.count(line => line == "! That name is taken.") == 199
+    expect send("guest", "join bo") == "! That's too much at once. Wait a little, and try again."
+    wait(1m)
+    expect send("guest", "join bo").contains("Welcome, bo.")
+  })
+}
