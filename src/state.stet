@@ -146,6 +146,8 @@ pub fn State.accepts_key(self, name: Name, key_hash: KeyHash) -> Bool {
 
 // Only the proofs in secrecy.stet call this. The rules would refuse to save what it returns.
 pub fn State.with_key(self, name: Name, key_hash: KeyHash) -> State {
+  claim if @key_hash_of(name) is not none { result.key_hash_of(name) == key_hash }
+
   var other = copy self
   _ = other.neighbors.update(name, neighbor => neighbor.key_hash = key_hash)
   other
