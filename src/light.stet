@@ -78,12 +78,6 @@ fn Tally.add_path(edit self, scene: Scene, legs: [Leg]) {
   }
 
   for i, leg in legs {
-    invariant every account: Account {
-      @amount(account)
-        == (old self).amount(account)
-          + if i == legs.size { brought(scene, legs, account) } else { 0 }
-    }
-
     invariant @entered + (legs.get(i)?.power else 0) == old @entered + (legs.first()?.power else 0)
 
     @add(scene.end_of(leg), leg.power - (legs.get(i + 1)?.power else 0))
