@@ -26,3 +26,33 @@ test "the day turns out as forecast" {
   expect forecast.contains("SCORCH") == events.any(event => event is :roof(_, :scorched))
   expect forecast.contains("No roof") != events.any(event => event is :roof(_, :smoking))
 }
+
+test "each roof first smokes and scorches at the time that's forecast" {
+  var endings = Set<Text>()
+  for tilt in 25..75 {
+    var town = town_with(:k, Pose { tower: 2, height: 28, tilt })
+    forecast = report(town)
+    var times = Map<(Home, roofs.Change), Text>()
+    for _ in 0..sun.daylight_ticks {
+      for event in town.advance() {
+        time: Text = if sun.is_night(town.tick) { "sunset" } else { sun.clock(town.tick) }
+        if event is :roof(home, change) { _ = times.get_or_insert((home, change), time) }
+      }
+    }
+
+    expect forecast.count("roof would smoke at") == times.count((key, _) => key.1 is :smoking)
+    for home in Home.all {
+      smoke = times.get((home, :smoking)) else continue
+      ending: Text = if times.get((home, :scorched)) is some(time) {
+        "and SCORCH at {time}"
+      } else {
+        "but not scorch"
+      }
+
+      expect forecast.contains("The {home.title} roof would smoke at {smoke}, {ending}.")
+      endings.add(ending[..3])
+    }
+  }
+
+  expect endings.size == 2  // Some of those roofs scorched, and some only smoked.
+}
