@@ -36,7 +36,7 @@ pub type Session {
   claim every method except [respond, join, login] { @name == old @name }
 
 pub fn Session.new(address: Text) -> Session {
-  claim result.name is none
+  claim result.name is none and not result.has_heard_warnings
 
   Session { address, news_sent: database.state().news_count }
 }
