@@ -13,6 +13,7 @@
 4. Nobody moves a lens that I'm keeping, and nobody acts in my name without my key.
 5. Each lens is in one place, lenses on a tower never touch, and nobody keeps more than their share.
 6. What the server has confirmed is still so after a crash.
+7. Nothing that another player is sent, and nothing in the log, gives away my key.
 
 ## Other rules
 - A day has 48 ticks of light, from 08:00 to 16:00, and 4 of night. The sun climbs from 8 to 15 degrees, and is twice as bright at noon as at sunrise.
@@ -23,6 +24,8 @@
 - There's at most one feast a day, and none while a roof is smoking or scorched.
 - Newcomers get the six homes in turn. When a basket is picked, each keeper of a lens that's lighting that garden earns one thanks, unless it's their own home's.
 - Mounting, sliding, tilting or unhooding a lens makes you its keeper for three days of the valley's time. Hooding doesn't. After that `lenses` marks it free, but it counts toward your four until someone takes it. A hooded lens stays hooded when it's moved.
+- `who` lists the 20 most thanked, and you. Ties go by name, from Z to A.
+- Every move is announced to the town, in the name of whoever made it.
 - A name is 1 to 12 letters and digits, in either case. Names are never removed, and a lost key can't be replaced. Nothing stops one person from joining under several names.
 - A guest can look and listen, and is disconnected after ten minutes without typing. A signed-in neighbor may stay silent.
 - The connection is closed after a wrong key, a line of over 512 bytes, or a first line that isn't a command.
