@@ -34,6 +34,10 @@ pub type Session {
 }
   // The claims of `respond` say when those change the name.
   claim every method except [respond, join, login] { @name == old @name }
+  // News counts as sent only once `catch_up` has returned it.
+  claim every method except [catch_up] {
+    @news_sent == old @news_sent and @has_heard_warnings == old @has_heard_warnings
+  }
 
 pub fn Session.new(address: Text) -> Session {
   claim result.name is none and not result.has_heard_warnings
