@@ -244,6 +244,7 @@ test "a neighbor saves a smoking roof by hooding the lens on it, and can't hood 
 }
 
 test "whatever fails, a roof never smokes without a warning in the news" {
+  set_time_limit(120s)
   with_server(() => {
     _ = join("ann")
     _ = send("ann", burn_moss)
