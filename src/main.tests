@@ -243,6 +243,40 @@ test "a neighbor saves a smoking roof by hooding the lens on it, and can't hood 
   })
 }
 
+test "a flash of light as each tick ends never makes a roof smoke" {
+  with_server(() => {
+    _ = join("ann")
+    _ = send("ann", "{burn_moss}\nhood k")
+    var heard = ""
+    for _ in 0..16 {
+      wait(50s)
+      heard += send("ann", "unhood k")
+      wait(10s)
+      heard += send("ann", "hood k")
+    }
+
+    expect heard.count(" Moss roof ") >= 16  // Each flash did fall on it.
+    expect not heard.contains("SCORCHED") and not heard.contains("WARNING")
+  })
+}
+
+test "a neighbor's hood stops the smoke, even if the keeper takes it off and the server crashes" {
+  with_server(() => {
+    login = join("ann")
+    _ = join("bo")
+    _ = send("ann", burn_moss)
+    wait(14m)
+    expect send("bo", "hood k").ends_with("Lens K is hooded.")
+    expect send("ann", "unhood k").contains("Lens K catches ")
+
+    power_loss()
+    start([])
+    expect send("again", login).starts_with("{moss_warning} 1 tick.")
+    wait(1m)
+    expect receive("again") == "* The Moss roof has stopped smoking."
+  })
+}
+
 test "whatever fails, a roof never smokes without a warning in the news" {
   set_time_limit(120s)
   with_server(() => {
