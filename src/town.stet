@@ -168,3 +168,20 @@ fn Town.move_sun(edit self) -> Event? {
   earlier_best = replace(edit @best_day, max(@best_day, @baskets_today))
   :sunset(@baskets_today, earlier_best)
 }
+
+// ## What the rules mean over a whole tick
+
+// Once a roof's light is safe, nothing that anyone does in the rest of that tick can keep it
+// smoking or scorch it. Nothing calls this code, which is here to be proved.
+pub fn safe_light_saves_a_roof(edit town: Town, home: Home, moves: [(Name, Lens, Action)]) {
+  spec was = old town.roofs[Int(home)]
+  claim if (old town).light().tally.roofs[Int(home)] <= 800 and not was.is_scorched() {
+    not town.roofs[Int(home)].is_smoking() and not town.roofs[Int(home)].is_scorched()
+  }
+
+  for (who, lens, action) in moves {
+    town.handle_lens(who, lens, action) catch _ {}
+  }
+
+  _ = town.advance()
+}
