@@ -4,7 +4,7 @@
 - **How large is the town?** The spec doesn't say. There is one town, with six homes, six towers and twelve lenses, so that it fits an 80-column terminal. Later arrivals share homes.
 - **Does the sun move when nobody is connected?** Here it moves whenever the server runs, so a roof can smoke and scorch with nobody there to read the warning. It stands still while the server is stopped.
 - **What does tilting do?** Tilting a real thin lens hardly moves its beam. A giant's lens turns the beam by as much as it's tilted.
-- **Who may touch someone else's lens?** Nobody, unless it has been left alone for three days. But anyone may hood a lens that shines on a smoking roof.
+- **Who may touch someone else's lens?** Nobody, unless it has been left alone for three days. But anyone may hood a lens that shines on a smoking roof. Its keeper may unhood it at once, so a roof has to be saved again every fifteen ticks, and a keeper with two lenses on it can undo one hood before the other is on. The alternative is for a neighbor's hood to stay on until the tick ends, or longer.
 
 ## Rules that must always hold
 1. A ray meets lenses and obstacles in the order they lie along its path. It never passes through one to reach another.
@@ -19,6 +19,7 @@
 - A day has 48 ticks of light, from 08:00 to 16:00, and 4 of night. The sun climbs from 8 to 15 degrees, and is twice as bright at noon as at sunrise.
 - Light on gardens is delivered. Light on roofs, walls, rock, bare ground, hoods and in glass is absorbed. Light that leaves the valley is lost.
 - A lens absorbs a tenth of each ray, rounded up, and works from either side. Towers cast no shade. A ray that's exactly edge-on to something goes past it.
+- A garden goes by its light as a tick ends. So does a roof in its first hot tick. After that, a tick in which its light is safe at any moment counts as a safe one, though the roof looks hot or smoking until that tick ends.
 - Each tick of daytime adds 3% to a thriving crop and 1% to a growing one, and takes 1% from a shaded one. A ripe crop is picked and resown by itself.
 - A scorched roof mends by itself after a day, and can't smoke meanwhile.
 - There's at most one feast a day, and none while a roof is smoking or scorched.

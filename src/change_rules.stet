@@ -13,6 +13,12 @@ pub State is saved_state.Stored {
     )
     proved require kept_roofs
 
+    kept_breaks = tx.keeps_rule(
+      "a break in a roof's light is remembered until the tick ends",
+      remembers_breaks(before.town, after.town),
+    )
+    proved require kept_breaks
+
     kept_warnings =
       tx.keeps_rule("a roof's first smoke is in the news", warns_of_smoke(before, after))
     proved require kept_warnings
@@ -39,8 +45,16 @@ fn roofs_follow_light(before: Town, after: Town) -> Bool {
 
   tally = before.light().tally
   after.tick - before.tick == 1 and every i in 0..home_count {
-    roofs.is_fair_step(before.roofs[i], tally.roofs[i], after.roofs[i])
+    counted = if before.had_break[i] { 0 } else { tally.roofs[i] }
+    roofs.is_fair_step(before.roofs[i], counted, after.roofs[i])
   }
+}
+
+fn remembers_breaks(before: Town, after: Town) -> Bool {
+  if after.tick != before.tick { return not after.had_break.has(true) }
+
+  (after.rig.mounts == before.rig.mounts and after.had_break == before.had_break)
+    or after.notes_breaks(before)
 }
 
 fn warns_of_smoke(before: State, after: State) -> Bool {

@@ -22,6 +22,8 @@ pub type Change = smoking | cooled | scorched | mended
 
 pub fn Roof.new() -> Roof { Roof {} }
 
+pub fn Roof.is_hot(self) -> Bool { @hot_ticks > 0 }
+
 pub fn Roof.is_smoking(self) -> Bool { @hot_ticks >= ticks_to_smoke }
 
 pub fn Roof.is_scorched(self) -> Bool { @mending_left > 0 }

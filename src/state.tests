@@ -42,6 +42,22 @@ test "a roof can't skip a tick, go back, or heat in light that it didn't get" {
   expect broken_by(hooded, (edit it) => it.town = hot_for(6).town) == rule
 }
 
+test "a break in a roof's light can't be missed, forgotten or made up" {
+  rule = "a break in a roof's light is remembered until the tick ends"
+  var hooded = hot_for(5)
+  hooded.handle_lens("ann", :k, :hood)
+  expect broken_by(hooded, (edit it) => it.handle_lens("ann", :k, :unhood)) is none
+  expect broken_by(hooded, (edit it) => it.town = hot_for(5).town) == rule
+
+  var relieved = copy hooded
+  relieved.handle_lens("ann", :k, :unhood)
+  expect broken_by(relieved, (edit it) => it.town = hot_for(5).town) == rule
+  expect broken_by(hot_for(5), (edit it) => it.town = relieved.town) == rule
+  expect broken_by(relieved, (edit it) => it.advance()) is none
+  expect broken_by(relieved, (edit it) => it.town = hot_for(6).town)
+    == "a roof changes only by a tick's light"
+}
+
 test "a roof can't begin to smoke without a new warning that names it" {
   var before = hot_for(2)
   before.announce("WARNING: the Moss roof is smoking")

@@ -19,6 +19,9 @@ pub type Town {
   pub readonly baskets_today: Size = 0,
   pub readonly best_day: Size = 0,  // the most baskets of any day that has ended
   has_feasted_today: Bool = false,
+
+  // Whether each roof was hot when this tick began, and has had safe light at some moment since.
+  pub readonly had_break: [Bool; home_count] = [false; home_count],
 }
   // Only the passing of time changes a roof.
   claim every method except [advance] { @roofs == old @roofs }
@@ -58,7 +61,7 @@ pub spec fn Town.burns_a_roof(self, light: Light, lens: Lens) -> Bool {
 
 pub fn Town.handle_lens(edit self, who: Name, lens: Lens, action: Action) {
   spec before = old @rig.mounts[Int(lens)]
-  claim identical(self, Town { ..old self, rig: @rig })
+  claim identical(self, Town { ..old self, rig: @rig, had_break: @had_break })
   claim if fails { identical(self, old self) }
   claim every i in 0..lenses.lens_count {
     if i != Int(lens) { @rig.mounts[i] == old @rig.mounts[i] }
@@ -76,7 +79,23 @@ pub fn Town.handle_lens(edit self, who: Name, lens: Lens, action: Action) {
       (old @rig).is_possible(who, lens, action)
     }
 
+  claim if succeeds { @notes_breaks(old self) }
+
+  // This is the light from before the move. The next move or the tick's end sees what it leaves.
+  tally = @light().tally
   @rig.apply(who, lens, action, @tick, @is_burning(lens))
+  for i, roof in @roofs {
+    if roof.is_hot() and tally.roofs[i] <= roofs.safe_light { @had_break[i] = true }
+  }
+}
+
+// The rule for breaks, to which every saved move is held: those of `before` stand, and there's one
+// for each hot roof whose light was safe there.
+pub fn Town.notes_breaks(self, before: Town) -> Bool {
+  tally = before.light().tally
+  every i in 0..home_count {
+    @had_break[i] == (before.had_break[i] or (before.roofs[i].is_hot() and tally.roofs[i] <= 800))
+  }
 }
 
 pub fn Town.smoking_homes(self) -> List<Home> {
@@ -98,11 +117,13 @@ pub fn Town.advance(edit self) -> List<Event> {
   claim @tick == old @tick + 1 and identical(@rig, old @rig)
   claim result.size <= 14  // so that one tick's news can't crowd out its own warnings
 
-  // Each roof gets the light that falls on it, and the town hears of any that begins to smoke.
+  // Each roof gets the light that falls on it, unless it has had a break.
   claim every i in 0..home_count {
-    roofs.is_fair_step(old @roofs[i], (old self).light().tally.roofs[i], @roofs[i])
+    counted = if old @had_break[i] { 0 } else { (old self).light().tally.roofs[i] }
+    roofs.is_fair_step(old @roofs[i], counted, @roofs[i]) and not @had_break[i]
   }
 
+  // The town hears of any that begins to smoke.
   claim every i in 0..home_count {
     if @roofs[i].is_smoking() and not old @roofs[i].is_smoking() {
       result.has(:roof(Home.all[i], :smoking))
@@ -112,9 +133,11 @@ pub fn Town.advance(edit self) -> List<Event> {
   light = @light()
   var events = List<Event>()
   for i, home in Home.all {
-    if @roofs[i].bask(light.tally.roofs[i]) is some(change) { events.push(:roof(home, change)) }
+    heat = if @had_break[i] { 0 } else { light.tally.roofs[i] }
+    if @roofs[i].bask(heat) is some(change) { events.push(:roof(home, change)) }
   }
 
+  @had_break = [false; home_count]
   if not sun.is_night(@tick) { events += @grow_gardens(light) }
   if @move_sun() is some(event) { events.push(event) }
   events
@@ -175,11 +198,17 @@ fn Town.move_sun(edit self) -> Event? {
 // smoking or scorch it. Nothing calls this code, which is here to be proved.
 pub fn safe_light_saves_a_roof(edit town: Town, home: Home, moves: [(Name, Lens, Action)]) {
   spec was = old town.roofs[Int(home)]
-  claim if (old town).light().tally.roofs[Int(home)] <= 800 and not was.is_scorched() {
+  spec was_safe = (old town).light().tally.roofs[Int(home)] <= 800
+  claim if was_safe and not was.is_scorched() {
     not town.roofs[Int(home)].is_smoking() and not town.roofs[Int(home)].is_scorched()
   }
 
   for (who, lens, action) in moves {
+    invariant town.roofs == old town.roofs
+    invariant if was_safe and was.is_hot() {
+      town.had_break[Int(home)] or identical(town, old town)
+    }
+
     town.handle_lens(who, lens, action) catch _ {}
   }
 

@@ -39,6 +39,18 @@ test "a garden under a scorched roof loses its crop, and grows nothing until tha
   expect town.advance() == [:roof(:moss, :mended)] and town.gardens[Int(Home.moss)].grown == 3
 }
 
+test "moves that leave a roof in too much light don't put off its scorching" {
+  var town = Town(), events = List<Event>()
+  town.mount("ann", :k, 2, 28, 43)
+  for _ in 0..14 {
+    for tilt in [44, 43] { town.handle_lens("ann", :k, :tilt(tilt)) }
+    events += town.advance()
+  }
+
+  town.mount("bo", :g, 6, 12, 0)
+  expect events + town.advance() == [:roof(:moss, :smoking), :roof(:moss, :scorched)]
+}
+
 test "the town feasts once a day when every garden thrives" {
   var town = Town()
   town.mount("ann", :a, 5, 34, 78)
