@@ -56,3 +56,13 @@ test "each roof first smokes and scorches at the time that's forecast" {
 
   expect endings.size == 2  // Some of those roofs scorched, and some only smoked.
 }
+
+test "a forecast counts the heat that a roof already has" {
+  var town = town_with(:k, Pose { tower: 2, height: 28, tilt: 43 })
+  for _ in 0..13 { _ = town.advance() }
+  town.handle_lens("ann", :k, :tilt(36))
+  forecast = report(town)
+
+  expect (town.advance() + town.advance()).has(:roof(:moss, :scorched))
+  expect sun.clock(town.tick) == "10:30" and forecast.contains("SCORCH at 10:30.")
+}
