@@ -66,3 +66,30 @@ test "a forecast counts the heat that a roof already has" {
   expect (town.advance() + town.advance()).has(:roof(:moss, :scorched))
   expect sun.clock(town.tick) == "10:30" and forecast.contains("SCORCH at 10:30.")
 }
+
+// The earliest time that the forecast gives after these words, in its lines about that roof.
+fn earliest(forecast: Str, home: Home, words: Str) -> Text? {
+  lines = forecast.lines().filter(line => line.starts_with("The {home.title} roof "))
+  lines
+    .filter_map(line => (try line.cut_text(words).1).first_bytes(6).trim_chars(ascii_set(",.")))
+    .map(time => copy time)
+    .min()
+}
+
+// Each of these tilts is too much for the Moss roof at some time of day.
+test "whenever a lens was moved, no roof smokes or scorches sooner than forecast" {
+  var town = town_with(:k, Pose { tower: 2, height: 28, tilt: each(36, 42, 44) })
+  for _ in 0..each(0..sun.day_ticks) { _ = town.advance() }
+  town.handle_lens("ann", :k, :tilt(each(36, 41, 45)))
+  forecast = report(town)
+  while not sun.is_night(town.tick) {
+    for event in town.advance() {
+      :roof(home, change) = event else continue
+      if change is :cooled | :mended { continue }
+
+      words = if change is :smoking { "smoke at " } else { "SCORCH at " }
+      time: Text = if sun.is_night(town.tick) { "sunset" } else { sun.clock(town.tick) }
+      expect earliest(forecast, home, words) is some(told) and told <= time
+    }
+  }
+}
