@@ -14,6 +14,7 @@ pub fn report(town: Town) -> Text {
   }
 
   dangers = Home.all.filter_map(home => danger(home, day))
+    + Home.all.filter_map(home => danger_today(town, home, day))
   [
     "Light on each garden/roof through a whole day, if nothing is moved:",
     unicode.format_table(rows, []).trim_end(),
@@ -29,6 +30,22 @@ fn danger(home: Home, day: [Tally]) -> Text? {
   start = "The {home.title} roof would smoke at {end_of(smoke)}"
   scorch = changes.find(:scorched) else return "{start}, but not scorch."
   "{start}, and SCORCH at {end_of(scorch)}."
+}
+
+// A whole day begins with cool roofs, so one that's hot now may come to harm sooner.
+fn danger_today(town: Town, home: Home, day: [Tally]) -> Text? {
+  if town.had_break[Int(home)] { return none }
+
+  var roof = town.roofs[Int(home)], harms = List<Text>()
+  for tick in town.tick % sun.day_ticks..sun.daylight_ticks {
+    if not roof.is_hot() { break }
+    change = roof.bask(day[tick].roofs[Int(home)])
+    if change == :smoking { harms.push("smoke at {end_of(tick)}") }
+    if change == :scorched { harms.push("SCORCH at {end_of(tick)}") }
+  }
+
+  if harms.is_empty() { return none }
+  "The {home.title} roof is already hot: today it would {harms.join(", and ")}."
 }
 
 // A tick's light does its work as the tick ends.

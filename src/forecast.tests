@@ -67,6 +67,16 @@ test "a forecast counts the heat that a roof already has" {
   expect sun.clock(town.tick) == "10:30" and forecast.contains("SCORCH at 10:30.")
 }
 
+test "a forecast says nothing more of a hot roof that has had a break, or is about to cool" {
+  var town = town_with(:k, Pose { tower: 2, height: 28, tilt: 43 })
+  for _ in 0..13 { _ = town.advance() }
+  expect report(town).ends_with("\nThe Moss roof is already hot: today it would SCORCH at 10:30.")
+
+  actions: List<rig.Action> = each([:hood, :unhood], [:tilt(44)])
+  for action in actions { town.handle_lens("ann", :k, action) }
+  expect not report(town).contains("already hot")
+}
+
 // The earliest time that the forecast gives after these words, in its lines about that roof.
 fn earliest(forecast: Str, home: Home, words: Str) -> Text? {
   lines = forecast.lines().filter(line => line.starts_with("The {home.title} roof "))
