@@ -96,6 +96,20 @@ test "whatever fails, a name that's taken opens to the key that was given with t
   })
 }
 
+test "a newcomer gets their key without waiting for their later commands to be saved" {
+  with_server(() => {
+    _ = receive("ann")
+    set_disk_fault(:slow(2s))
+    reply = write_bytes("ann", "join ann\n{"say hello\n".repeat(5)}", 5s).bytes().utf8_lossy()
+    kill()
+    set_disk_fault(:ok)
+    start([])
+
+    expect send("other", "join ann") == "! That name is taken."
+    expect reply.contains("\n  login ann ")
+  })
+}
+
 test "a typo closes the connection only if it's the first line" {
   with_server(() => {
     reply = write_bytes("stranger", "EHLO there\njoin ann\n", 1s)
@@ -460,6 +474,19 @@ test "a warning reaches every connection, though one has stopped reading or is p
       expect write_bytes(connection, "", 1s).bytes()
         == "{moss_warning} 12 ticks. Anyone may hood lens K.\n"
     }
+  })
+}
+
+test "a warning isn't held back while a player's later commands are saved" {
+  with_server(() => {
+    _ = join("ann")
+    _ = send("ann", burn_moss)
+    wait(2m + 55s)
+    set_disk_fault(:slow(2s))
+    _ = write_bytes("ann", "say hello\n".repeat(50), 0s)
+    wait(15s)
+    expect send("guest", "news").contains("WARNING")
+    expect receive("ann").contains(moss_warning)
   })
 }
 
