@@ -36,6 +36,8 @@ pub fn handle_connection(edit connection: listener.Connection) {
     line = next_line(edit connection, session) else continue
     if line.is_blank() { continue }
 
+    // `send` holds its text back if more lines have arrived, and this one may wait for the disk.
+    connection.flush()
     reply = reply_to(edit session, connection.socket, line, is_first_line)
     is_first_line = false
     send_updates(edit connection, edit session)
