@@ -8,13 +8,14 @@ import ./session { Session }
 import ./state { database }
 
 const max_line_size = 512
+const lines_per_send = 16
 
 pub const options: listener.Options = listener.Options {
   idle_timeout: 10m,
   request_read_timeout: 5m,
   shutdown_timeout: 4s,
   files_per_connection: 0,
-  memory_per_connection: 1 << 20,  // for all the news at once
+  memory_per_connection: 2 << 20,  // for one copy of all the news
 }
 
 const greeting = """
@@ -50,8 +51,9 @@ pub fn handle_connection(edit connection: listener.Connection) {
 }
 
 fn send_updates(edit connection: listener.Connection, edit session: Session) {
+  // A send may wait long for a slow reader, so only a few lines are copied for each.
   lines = session.catch_up(database.state())
-  if not lines.is_empty() { connection.send("{lines.join("\n")}\n") }
+  for batch in lines.chunks(lines_per_send) { connection.send("{batch.join("\n")}\n") }
 }
 
 // Waits for a line from the player, or returns none if there's something to send first.
