@@ -89,7 +89,7 @@ fn respects_keepers(before: State, after: State) -> Bool {
 fn respects_old_keeper(before: State, after: State, lens: Lens) -> Bool {
   mount = before.town.rig.mounts[Int(lens)] else return true
   before.town.tick - mount.tended >= 3 * 52
-    or is_in_name_of(before, after, mount.keeper)
+    or is_moved_by(before, after, lens, mount.keeper)
     or (after.town.rig.mounts[Int(lens)] == Mount { ..mount, is_hooded: true }
       and before.town.is_burning(lens))
 }
@@ -101,12 +101,18 @@ fn names_new_keeper(before: State, after: State, lens: Lens) -> Bool {
     return true
   }
 
-  mount.tended == before.town.tick and is_in_name_of(before, after, mount.keeper)
+  mount.tended == before.town.tick and is_moved_by(before, after, lens, mount.keeper)
 }
 
-// Whether the change adds one item to the news, which begins with that name.
-fn is_in_name_of(before: State, after: State, name: Name) -> Bool {
-  after.news_count - before.news_count == 1
-    and after.news.get(before.news_count) is some(item)
-    and item.text.starts_with("{name} ")
+// Whether the change adds one item to the news, which says that `who` left the lens as it now is.
+fn is_moved_by(before: State, after: State, lens: Lens, who: Name) -> Bool {
+  if after.news_count - before.news_count != 1 { return false }
+  item = after.news.get(before.news_count) else return false
+  mount =
+    after.town.rig.mounts[Int(lens)] else return item.text == reports.action(who, lens, :unmount)
+
+  pose = mount.pose
+  hooding: Action = if mount.is_hooded { :hood } else { :unhood }
+  actions: [Action; 4] = [:mount(pose), :slide(pose.height), :tilt(pose.tilt), hooding]
+  actions.any(action => item.text == reports.action(who, lens, action))
 }

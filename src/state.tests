@@ -108,6 +108,15 @@ test "a kept lens is changed only in its keeper's name, unless it's hooded as it
   expect as_it_smokes == if action is :hood { none } else { lens_rule }
 }
 
+test "news that only begins with the keeper's name doesn't let a lens be changed" {
+  broken = broken_by(hot_for(2), (edit it) => {
+    it.town.handle_lens("ann", :k, each(Action.unmount, :tilt(0)))
+    it.announce(each("ann says: hello", "ann loses lens K to bo.", "ann tilts lens A to 0."))
+  })
+
+  expect broken == lens_rule
+}
+
 test "a lens is free after three days, and then its new keeper is whoever sets it" {
   expect broken_by(hot_for(155), (edit it) => it.act_as("ann", "bo", :unmount)) == lens_rule
   expect broken_by(hot_for(156), (edit it) => it.act_as("ann", "bo", :unmount)) is none
