@@ -20,6 +20,9 @@ claim never uses State.say except [Session.respond]
 claim never uses State.handle_lens except [Session.respond]
 claim never uses Town.handle_lens except [State.handle_lens]
 
+// Nothing that a player sends can hurry the sun, and so use up the time to act on a warning.
+claim never uses State.advance except [move_sun]
+
 data Options is cli.Cli {
   listen: net.Address,  // where players connect
   data: cli.File?,      // the folder that holds the town (data by default)
