@@ -3,8 +3,9 @@
 ## Open questions about the spec
 - **How large is the town?** The spec doesn't say. There is one town, with six homes, six towers and twelve lenses, so that it fits an 80-column terminal. Later arrivals share homes.
 - **Does the sun move when nobody is connected?** Here it moves whenever the server runs, so a roof can smoke and scorch with nobody there to read the warning. It stands still while the server is stopped.
-- **What does tilting do?** Tilting a real thin lens hardly moves its beam. A giant's lens turns the beam by as much as it's tilted.
+- **What does tilting do?** Tilting a real thin lens hardly moves its beam. A giant's lens turns the beam by as much as it's tilted, always clockwise for a positive tilt. So it turns a beam that's heading back toward the ridge away from the ground. And a beam can leave on the side that it came from, as from a mirror: try `mount A 1 30 80` and `mount B 1 21 -60` at sunrise. The alternative is for such a ray to be absorbed.
 - **Who may touch someone else's lens?** Nobody, unless it has been left alone for three days. But anyone may hood a lens that shines on a smoking roof. Its keeper may unhood it at once, so a roof has to be saved again every fifteen ticks, and a keeper with two lenses on it can undo one hood before the other is on. The alternative is for a neighbor's hood to stay on until the tick ends, or longer.
+- **Are the players friendly?** Here they're mostly trusted. One person can keep all twelve lenses under three names, and one name can hold any number of silent connections. Players at one address share a quota, so one of them can get another's `hood` refused. A remark that's padded to wrap at a terminal's edge can look like a line of news. The alternatives are invitations, limits for each name, and wrapping remarks on the server.
 
 ## Rules that must always hold
 1. A ray meets lenses and obstacles in the order they lie along its path. It never passes through one to reach another.
