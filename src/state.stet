@@ -181,11 +181,7 @@ fn State.thank(edit self, helpers: [Name], garden: Home) {
     @has_thanked(before, name, before.thanks_for(name, helpers, garden))
   }
 
-  for done, name in helpers {
-    invariant every other: Name {
-      @has_thanked(before, other, before.thanks_for(other, helpers[..done], garden))
-    }
-
+  for name in helpers {
     is_known = @neighbors.update(name, neighbor => {
       if neighbor.home != garden { neighbor.thanks += 1 }
     })
