@@ -92,7 +92,10 @@ test "whatever fails, a name that's taken opens to the key that was given with t
 
     is_taken = send("guest", "who").contains("\nann ")
     expect is_taken or not reply.contains("Welcome")
-    expect is_taken == send("again", reply.cut_last('\n').1 else "").ends_with("Welcome back, ann.")
+
+    // A goodbye may follow that line, if the server is stopping.
+    login = reply.lines().first_where(line => line.starts_with("  login ")) else panic("no key")
+    expect is_taken == send("again", login).ends_with("Welcome back, ann.")
   })
 }
 
@@ -213,9 +216,11 @@ test "whatever fails, a confirmed mount is kept, and the news has it only if it 
     _ = join("ann")
     reply = simulate(() => send("ann", "mount a 1 30 60"))
 
-    is_mounted = send("guest", "lenses").contains("A catches")
-    expect is_mounted or not reply.contains("Lens A")
-    expect is_mounted == send("guest", "news").contains("ann mounts lens A")
+    expect send("guest", "lenses").contains("A catches") or not reply.contains("Lens A")
+
+    // A slow save may still be under way, so both of these are asked at one moment.
+    seen = send("guest", "lenses\nnews")
+    expect seen.contains("A catches") == seen.contains("\n  ann mounts lens A")
   })
 }
 
