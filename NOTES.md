@@ -32,5 +32,6 @@
 - A guest can look and listen, and is disconnected after ten minutes without typing. A signed-in neighbor may stay silent.
 - The connection is closed after a wrong key, a line of over 512 bytes, or a first line that isn't a command.
 - A player who connects is told of every roof that's smoking. So is one who falls more than 1,000 lines behind the news, and they miss the older lines. `news` shows the last 20.
+- The server takes at most one connection for each 4 MB of its memory. Later arrivals are told that the valley is too crowded.
 - If the disk fails, the sun stands still until a tick can be saved.
 - Quotas: the town holds 100,000 names. A name may make 60 moves or remarks at once, and then 2 a second. An address may send 2,000 commands at once, and then 50 a second, where a forecast counts as 20. It may join 200 times, and then 60 an hour.
