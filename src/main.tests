@@ -514,6 +514,29 @@ test "when a keeper and two neighbors reach for a burning lens at once, it ends 
   })
 }
 
+// ## Tied hoods
+
+// Ann, Bo and Cy join, and the Moss roof has just begun to smoke under the lenses that Ann mounted.
+fn smoke_moss(mounts: Str) {
+  for name in ["ann", "bo", "cy"] { _ = join(name) }
+  _ = send("ann", mounts)
+  wait(3m)
+  for name in ["ann", "bo", "cy"] { expect receive(name).contains("{moss_warning} 12 ticks.") }
+}
+
+test "hooding the lenses that a warning names saves the roof, though their keeper fights it" {
+  with_server(() => {
+    smoke_moss("{burn_moss}\nmount c 3 34 64")
+    for lens in ["k", "c"] {
+      expect send("bo", "hood {lens}").contains(" is hooded")
+      _ = send("ann", "unhood {lens}")
+    }
+
+    wait(1m)
+    expect receive("bo").ends_with("* The Moss roof has stopped smoking.")
+  })
+}
+
 // ## Limits
 
 test "a guest is disconnected after ten minutes without typing, even while watching, and a neighbor isn't" {
