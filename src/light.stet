@@ -139,6 +139,10 @@ spec fn meets(scene: Scene, path: [Leg], lens: Lens) -> Bool {
   }
 }
 
+pub spec fn Light.goes_through(self, lens: Lens) -> Bool {
+  any path in @paths { meets(@scene, path, lens) }
+}
+
 // Whether some ray goes through the lens, and ends on that roof with light left in it.
 pub spec fn Light.lights_roof(self, lens: Lens, home: Home) -> Bool {
   any path in @paths {

@@ -43,7 +43,22 @@ pub fn Town.light_at(self, tick: Tick) -> Light {
   claim result.scene.is_made_of(valley.terrain + @rig.parts())
   claim identical(result, light.shine(result.scene, sun.at(tick)))
 
-  light.shine(Scene.of(valley.terrain + @rig.parts()), sun.at(tick))
+  // None of it goes through a lens that's hooded, or on the heap.
+  claim every lens: Lens {
+    if result.goes_through(lens) { @rig.mounts[Int(lens)]?.is_hooded == false }
+  }
+
+  prove every part in valley.terrain { part.1 is not :lens(_) }
+  prove every part in @rig.parts() {
+    if part.1 is :lens(glass) { @rig.mounts[Int(glass.lens)]?.is_hooded == false }
+  }
+
+  scene = Scene.of(valley.terrain + @rig.parts())
+  prove every surface in scene.surfaces {
+    if surface is :lens(glass) { @rig.mounts[Int(glass.lens)]?.is_hooded == false }
+  }
+
+  light.shine(scene, sun.at(tick))
 }
 
 pub fn Town.light(self) -> Light {
@@ -107,6 +122,7 @@ pub fn Town.smoking_homes(self) -> List<Home> {
 // Whether any of the lens's light falls on a smoking roof, directly or through other lenses.
 pub fn Town.is_burning(self, lens: Lens) -> Bool {
   claim result == @burns_a_roof(@light(), lens)
+  claim if result { @rig.mounts[Int(lens)]?.is_hooded == false }
 
   beam = @light().beam_of(lens)
   @smoking_homes().any(home => beam.tally.roofs[Int(home)] > 0)
@@ -192,7 +208,7 @@ fn Town.move_sun(edit self) -> Event? {
   :sunset(@baskets_today, earlier_best)
 }
 
-// ## What the rules mean over a whole tick
+// ## What the rules mean over time
 
 // Once a roof's light is safe, nothing that anyone does in the rest of that tick can keep it
 // smoking or scorch it. Nothing calls this code, which is here to be proved.
@@ -213,4 +229,45 @@ pub fn safe_light_saves_a_roof(edit town: Town, home: Home, moves: [(Name, Lens,
   }
 
   _ = town.advance()
+}
+
+// Anything that can happen to a town.
+pub type Step = move(Name, Lens, Action) | tick
+
+fn undergo(edit town: Town, step: Step) {
+  match step {
+    :move(who, lens, action) => town.handle_lens(who, lens, action) catch _ {}
+    :tick => _ = town.advance()
+  }
+}
+
+spec fn Town.is_hooded(self, lens: Lens) -> Bool { @rig.mounts[Int(lens)]?.is_hooded == true }
+
+// A hood that I put on someone else's lens to save a smoking roof stays on for six ticks, and lets
+// no light through, whatever anyone does. This too is only here to be proved.
+pub fn a_neighbors_hood_holds(edit town: Town, me: Name, lens: Lens, steps: [Step]) {
+  require town.is_burning(lens), town.rig.mount_of(lens)?.keeper != me
+  claim succeeds
+  claim if town.tick < old town.tick + 6 {
+    town.is_hooded(lens) and not town.light().goes_through(lens)
+  }
+
+  town.handle_lens(me, lens, :hood)
+  for step in steps { undergo(edit town, step) }
+}
+
+// If that hood is still on after six ticks, whoever keeps the lens by then can take it off.
+pub fn a_neighbors_hood_comes_off(edit town: Town, me: Name, lens: Lens, steps: [Step]) {
+  require town.is_burning(lens)
+  claim succeeds
+  claim if town.tick >= old town.tick + 6 { not town.is_hooded(lens) }
+
+  town.handle_lens(me, lens, :hood)
+  for step in steps {
+    undergo(edit town, step)
+    if town.rig.mount_of(lens)?.is_hooded != true { return }
+  }
+
+  mount = town.rig.mount_of(lens) else panic("a hooded lens is mounted")
+  town.handle_lens(mount.keeper, lens, :unhood) catch _ {}
 }
