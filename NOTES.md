@@ -4,7 +4,6 @@
 - **How large is the town?** The spec doesn't say. There is one town, with six homes, six towers and twelve lenses, so that it fits an 80-column terminal. Later arrivals share homes.
 - **Does the sun move when nobody is connected?** Here it moves whenever the server runs, so a roof can smoke and scorch with nobody there to read the warning. It stands still while the server is stopped.
 - **What does tilting do?** Tilting a real thin lens hardly moves its beam. A giant's lens turns the beam by as much as it's tilted, always clockwise for a positive tilt. So it turns a beam that's heading back toward the ridge away from the ground. And a beam can leave on the side that it came from, as from a mirror: try `mount A 1 30 80` and `mount B 1 21 -60` at sunrise. The alternative is for such a ray to be absorbed.
-- **Who may touch someone else's lens?** Nobody, unless it has been left alone for three days. But anyone may hood a lens that shines on a smoking roof. Its keeper may unhood it at once, so a roof has to be saved again every fifteen ticks, and a keeper with two lenses on it can undo one hood before the other is on. The alternative is for a neighbor's hood to stay on until the tick ends, or longer.
 - **Are the players friendly?** Here they're mostly trusted. One person can keep all twelve lenses under three names, and one name can hold any number of silent connections. Players at one address share a quota, so one of them can get another's `hood` refused. A remark that's padded to wrap at a terminal's edge can look like a line of news. The alternatives are invitations, limits for each name, and wrapping remarks on the server.
 
 ## Rules that must always hold
@@ -15,6 +14,8 @@
 5. Each lens is in one place, lenses on a tower never touch, and nobody keeps more than their share.
 6. What the server has confirmed is still so after a crash.
 7. Nothing that another player is sent, and nothing in the log, gives away my key.
+8. A hood that I put on a neighbor's lens to save a smoking roof stays on for six ticks, and no light goes through that lens meanwhile, whatever anyone does.
+9. Once those six ticks are over, the keeper can take the hood off.
 
 ## Other rules
 - A day has 48 ticks of light, from 08:00 to 16:00, and 4 of night. The sun climbs from 8 to 15 degrees, and is twice as bright at noon as at sunrise.
@@ -26,6 +27,10 @@
 - There's at most one feast a day, and none while a roof is smoking or scorched.
 - Newcomers get the six homes in turn. When a basket is picked, each keeper of a lens that's lighting that garden earns one thanks, unless it's their own home's.
 - Mounting, sliding, tilting or unhooding a lens makes you its keeper for three days of the valley's time. Hooding doesn't. After that `lenses` marks it free, but it counts toward your four until someone takes it. A hooded lens stays hooded when it's moved.
+- Nobody may touch a lens that someone else is keeping, except to hood it while it shines on a smoking roof.
+- A keeper's own hood isn't tied even if the lens has become free, so long as nobody else has taken it. Nor is a hood on a free lens that lights no smoking roof.
+- Only someone who could otherwise unhood or unmount a lens is told that its hood is tied. Anyone else hears that it's kept, or that their hands are full.
+- A tie runs out without any news. Hoods that were saved before there were ties aren't tied.
 - `who` lists the 20 most thanked, and you. Ties go by name, from Z to A.
 - Every move is announced to the town, in the name of whoever made it.
 - A name is 1 to 12 letters and digits, in either case. Names are never removed, and a lost key can't be replaced. Nothing stops one person from joining under several names.

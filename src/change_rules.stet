@@ -90,16 +90,18 @@ fn respects_old_keeper(before: State, after: State, lens: Lens) -> Bool {
   mount = before.town.rig.mounts[Int(lens)] else return true
   before.town.tick - mount.tended >= 3 * 52
     or is_moved_by(before, after, lens, mount.keeper)
-    or (after.town.rig.mounts[Int(lens)] == Mount { ..mount, is_hooded: true }
-      and before.town.is_burning(lens))
+    or (is_only_hooded(mount, after.town.rig.mounts[Int(lens)]) and before.town.is_burning(lens))
+}
+
+// Whether the lens is as it was, but for having a hood, which may be tied.
+fn is_only_hooded(was: Mount, place: Mount?) -> Bool {
+  place is some(mount) and mount == Mount { ..was, is_hooded: true, tied_until: mount.tied_until }
 }
 
 // Whoever sets a lens becomes its keeper as of this tick.
 fn names_new_keeper(before: State, after: State, lens: Lens) -> Bool {
   mount = after.town.rig.mounts[Int(lens)] else return true
-  if before.town.rig.mounts[Int(lens)] is some(was) and mount == Mount { ..was, is_hooded: true } {
-    return true
-  }
+  if before.town.rig.mounts[Int(lens)] is some(was) and is_only_hooded(was, mount) { return true }
 
   mount.tended == before.town.tick and is_moved_by(before, after, lens, mount.keeper)
 }

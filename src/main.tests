@@ -279,13 +279,12 @@ test "a flash of light as each tick ends never makes a roof smoke" {
   })
 }
 
-test "a neighbor's hood stops the smoke, even if the keeper takes it off and the server crashes" {
+test "a keeper's hood stops the smoke, even if she takes it off and the server crashes" {
   with_server(() => {
     login = join("ann")
-    _ = join("bo")
     _ = send("ann", burn_moss)
     wait(14m)
-    expect send("bo", "hood k").ends_with("Lens K is hooded.")
+    expect send("ann", "hood k").ends_with("Lens K is hooded.")
     expect send("ann", "unhood k").contains("Lens K catches ")
 
     power_loss()

@@ -18,6 +18,7 @@ pub type Refusal =
   | kept_by(Name)
   | hands_full(limit: Int)
   | would_touch(Lens)
+  | tied(ticks_left: Int)
   | too_fast
 
 pub fn Refusal.message(self) -> Text {
@@ -37,6 +38,7 @@ pub fn Refusal.message(self) -> Text {
     :kept_by(keeper) => "That lens is kept by {keeper}. Ask them with say."
     :hands_full(limit) => "You already keep {limit} lenses. Unmount one first."
     :would_touch(other) => "It would knock against lens {other.letter()}."
+    :tied(ticks) => "That hood is tied on for {ticks.with_noun("more tick", "more ticks")}."
     :too_fast => "That's too much at once. Wait a little, and try again."
   }
 }

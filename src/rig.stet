@@ -10,11 +10,18 @@ import ./valley { Height, Tower }
 
 pub const max_kept = 4
 pub const days_kept = 3
+pub const ticks_tied = 6
 
 pub data Pose { tower: Tower, height: Height, tilt: Tilt }
 
 // A lens on a tower. Its keeper is whoever last set it, which was at the tick `tended`.
-pub data Mount { pose: Pose, keeper: Name, tended: Tick, is_hooded: Bool = false }
+pub data Mount {
+  pose: Pose,
+  keeper: Name,
+  tended: Tick,
+  is_hooded: Bool = false,
+  tied_until: Tick = 0,  // the first tick at which its hood may come off
+}
 
 pub type Action = mount(Pose) | slide(Height) | tilt(Tilt) | hood | unhood | unmount
 
@@ -53,6 +60,11 @@ fn would_touch(one: Lens, one_pose: Pose, other: Lens, other_pose: Pose) -> Bool
 // A lens that's left alone stays where it is, but anyone may take it over.
 pub fn Mount.is_abandoned(self, now: Tick) -> Bool { now - @tended >= days_kept * sun.day_ticks }
 
+// How many more ticks its hood is tied on for, if it's tied.
+pub fn Mount.tie_left(self, now: Tick) -> Int? {
+  if now < @tied_until { @tied_until - now } else { none }
+}
+
 // Where an action asks for the lens to stand, if it's one that sets the lens.
 spec fn pose_asked(place: Mount?, action: Action) -> Pose? {
   match action {
@@ -65,16 +77,24 @@ spec fn pose_asked(place: Mount?, action: Action) -> Pose? {
 }
 
 // Whether `after` is what the action asks for. Setting a lens makes you its keeper as of that tick,
-// and hooding it doesn't.
+// and hooding it doesn't. Hooding someone else's lens as it burns a roof ties the hood on for six
+// ticks, and nothing else changes a tie.
 pub spec fn is_as_asked(
   before: Mount?,
   after: Mount?,
   who: Name,
   action: Action,
   now: Tick,
+  is_burning: Bool,
 ) -> Bool {
   match action {
-    :hood => before is some(mount) and after == Mount { ..mount, is_hooded: true }
+    :hood => {
+      before is some(mount)
+        and after is some(hooded)
+        and hooded == Mount { ..mount, is_hooded: true, tied_until: hooded.tied_until }
+        and hooded.tied_until
+          == if is_burning and who != mount.keeper { now + 6 } else { mount.tied_until }
+    }
     :unmount => before is not none and after is none
     else => {
       after is some(mount)
@@ -82,6 +102,7 @@ pub spec fn is_as_asked(
         and mount.tended == now
         and mount.pose == pose_asked(before, action)
         and mount.is_hooded == (before?.is_hooded == true and action is not :unhood)
+        and mount.tied_until == (before?.tied_until else 0)
     }
   }
 }
@@ -104,8 +125,12 @@ spec fn Rig.has_room(self, who: Name, lens: Lens, pose: Pose) -> Bool {
 }
 
 // Whether there's no reason to refuse the action, once `who` is allowed to touch the lens.
-pub spec fn Rig.is_possible(self, who: Name, lens: Lens, action: Action) -> Bool {
+pub spec fn Rig.is_possible(self, who: Name, lens: Lens, action: Action, now: Tick) -> Bool {
   place = @mounts[Int(lens)]
+  if action is :unhood | :unmount and place is some(mount) and now < mount.tied_until {
+    return false
+  }
+
   if action is :hood | :unmount { return place is not none }
   pose_asked(place, action) is some(pose) and @has_room(who, lens, pose)
 }
@@ -118,27 +143,32 @@ pub fn Rig.apply(edit self, who: Name, lens: Lens, action: Action, now: Tick, is
   }
 
   claim if succeeds {
-    is_as_asked(old @mounts[Int(lens)], @mounts[Int(lens)], who, action, now)
+    is_as_asked(old @mounts[Int(lens)], @mounts[Int(lens)], who, action, now, is_burning)
   }
 
   // A move is refused only for a reason.
   claim if not is_anothers(old @mounts[Int(lens)], who, now) {
-    succeeds == (old self).is_possible(who, lens, action)
+    succeeds == (old self).is_possible(who, lens, action, now)
   }
 
   // For three days, the most that anyone else can do to my lens is to hood it when it burns a roof.
   claim if old @mounts[Int(lens)] is some(mine) and mine.keeper != who {
     if succeeds and now < mine.tended + 3 * 52 {
-      is_burning and @mounts[Int(lens)] == Mount { ..mine, is_hooded: true }
+      is_burning
+        and @mounts[Int(lens)] is some(hooded)
+        and hooded == Mount { ..mine, is_hooded: true, tied_until: hooded.tied_until }
     }
   }
 
-  // Anyone can hood a lens that burns a roof, and its keeper can always tilt it or take it down.
+  // Anyone can hood a lens that burns a roof. Its keeper can always tilt it, and can take it down
+  // unless its hood is tied on.
   claim if old @mounts[Int(lens)] is some(mount) {
     match action {
       :hood => if is_burning { succeeds and @mounts[Int(lens)]?.is_hooded == true }
       :tilt(tilt) => if mount.keeper == who { succeeds and @mounts[Int(lens)]?.pose.tilt == tilt }
-      :unmount => if mount.keeper == who { succeeds and @mounts[Int(lens)] is none }
+      :unmount => if mount.keeper == who and now >= mount.tied_until {
+        succeeds and @mounts[Int(lens)] is none
+      }
       else => true
     }
   }
@@ -148,12 +178,18 @@ pub fn Rig.apply(edit self, who: Name, lens: Lens, action: Action, now: Tick, is
     if not (action is :hood and is_burning) { fail Refusal.kept_by(mount.keeper) }
   }
 
-  changed = after_action(place, action, who, now)
+  changed = after_action(place, action, who, now, is_burning)
   if changed is some(mount) { @check_room(lens, mount) }
+
+  // This comes last, since waiting out the tie wouldn't help anyone who's refused above.
+  if action is :unhood | :unmount and place is some(mount) and mount.tie_left(now) is some(ticks) {
+    fail Refusal.tied(ticks)
+  }
+
   @mounts[Int(lens)] = changed
 }
 
-fn after_action(place: Mount?, action: Action, who: Name, now: Tick) -> Mount? {
+fn after_action(place: Mount?, action: Action, who: Name, now: Tick, is_burning: Bool) -> Mount? {
   mount = place else {
     :mount(pose) = action else fail Refusal.not_mounted
     return Mount { pose, keeper: who, tended: now }
@@ -164,6 +200,9 @@ fn after_action(place: Mount?, action: Action, who: Name, now: Tick) -> Mount? {
     :mount(pose) => Mount { ..tended, pose }
     :slide(height) => Mount { ..tended, pose: Pose { ..mount.pose, height } }
     :tilt(tilt) => Mount { ..tended, pose: Pose { ..mount.pose, tilt } }
+    :hood if is_burning and who != mount.keeper => {
+      Mount { ..mount, is_hooded: true, tied_until: now + ticks_tied }
+    }
     :hood => Mount { ..mount, is_hooded: true }
     :unhood => Mount { ..tended, is_hooded: false }
     :unmount => none

@@ -41,6 +41,36 @@ test "anyone may hood a burning lens, but it stays its keeper's" {
   expect rig.mount_of(:a) is some(Mount { keeper: "ann", is_hooded: true, .. })
 }
 
+test "a neighbor's hood on a burning lens can't be taken off for six ticks" {
+  var rig = rig_with_anns_lens()
+  rig.apply("bo", :a, :hood, 11, true)
+  action = each(Action.unhood, :unmount)
+  expect rig.apply("ann", :a, action, 11, false) fails :tied(6)
+  expect rig.apply("ann", :a, action, 16, false) fails :tied(1)
+  rig.apply("ann", :a, action, 17, false)
+}
+
+test "no other hood is tied, on a kept lens or a free one" {
+  var rig = rig_with_anns_lens()
+  free = 10 + three_days
+  (who, now, is_burning) = each(("ann", 11, true), ("ann", free, true), ("bo", free, false))
+  rig.apply(who, :a, :hood, now, is_burning)
+  rig.apply(who, :a, :unhood, now, false)
+}
+
+test "only someone who could otherwise take a hood off is told that it's tied" {
+  var rig = rig_with_anns_lens()
+  for i, lens in [Lens.b, :c, :d, :e] { rig.apply("cy", lens, at(i + 2, 30), 10, false) }
+  free = 10 + three_days
+  rig.apply("bo", :a, :hood, free - 1, true)
+  expect rig.apply("bo", :a, each(Action.unhood, :unmount), free - 1, false) fails :kept_by("ann")
+  expect rig.apply("bo", :a, :unhood, free, false) fails :tied(5)
+
+  // It takes a free hand to unhood a lens, but not to unmount one.
+  expect rig.apply("cy", :a, :unhood, free, false) fails :hands_full(4)
+  expect rig.apply("cy", :a, :unmount, free, false) fails :tied(5)
+}
+
 test "lenses on a tower need room, and a keeper has at most four" {
   var rig = rig_with_anns_lens()
   expect rig.apply("bo", :g, at(1, 24), 10, false) fails :would_touch(:a)

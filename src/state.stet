@@ -107,14 +107,18 @@ pub fn State.advance(edit self) {
 pub fn State.handle_lens(edit self, who: Name, lens: Lens, action: Action) {
   // The move is the one that was asked for, and the news gives it in the name of whoever asked.
   spec before = old @town.rig.mounts[Int(lens)]
+  spec was_burning = (old @town).is_burning(lens)
   claim if succeeds {
-    rig.is_as_asked(before, @town.rig.mounts[Int(lens)], who, action, @town.tick)
+    rig.is_as_asked(before, @town.rig.mounts[Int(lens)], who, action, @town.tick, was_burning)
       and @news_item(old @news_count) == reports.action(who, lens, action)
   }
 
   claim if not rig.is_anothers(before, who, @town.tick) {
-    succeeds == (old @town.rig).is_possible(who, lens, action)
+    succeeds == (old @town.rig).is_possible(who, lens, action, @town.tick)
   }
+
+  // The rules for saved changes can tell from the news who made the move.
+  claim if succeeds { is_moved_by(old self, self, lens, who) }
 
   @town.handle_lens(who, lens, action)
   @announce(reports.action(who, lens, action))

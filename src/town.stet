@@ -76,6 +76,7 @@ pub spec fn Town.burns_a_roof(self, light: Light, lens: Lens) -> Bool {
 
 pub fn Town.handle_lens(edit self, who: Name, lens: Lens, action: Action) {
   spec before = old @rig.mounts[Int(lens)]
+  spec was_burning = (old self).burns_a_roof((old self).light(), lens)
   claim identical(self, Town { ..old self, rig: @rig, had_break: @had_break })
   claim if fails { identical(self, old self) }
   claim every i in 0..lenses.lens_count {
@@ -83,16 +84,26 @@ pub fn Town.handle_lens(edit self, who: Name, lens: Lens, action: Action) {
   }
 
   claim if succeeds {
-    rig.is_as_asked(before, @rig.mounts[Int(lens)], who, action, @tick)
+    rig.is_as_asked(before, @rig.mounts[Int(lens)], who, action, @tick, was_burning)
   }
 
   // Someone else's lens can be hooded exactly when it's burning a roof, and that's all.
   claim succeeds
     == if rig.is_anothers(before, who, @tick) {
-      action is :hood and (old self).burns_a_roof((old self).light(), lens)
+      action is :hood and was_burning
     } else {
-      (old @rig).is_possible(who, lens, action)
+      (old @rig).is_possible(who, lens, action, @tick)
     }
+
+  // A hooded lens burns nothing, so hooding it again neither lengthens nor shortens its tie.
+  claim if before is some(was) and was.is_hooded and @rig.mounts[Int(lens)] is some(mount) {
+    mount.tied_until == was.tied_until
+  }
+
+  // A keeper can always take off a hood that isn't tied.
+  claim if action is :unhood and before is some(was) and was.keeper == who {
+    succeeds == (@tick >= was.tied_until)
+  }
 
   claim if succeeds { @notes_breaks(old self) }
 
@@ -245,25 +256,35 @@ spec fn Town.is_hooded(self, lens: Lens) -> Bool { @rig.mounts[Int(lens)]?.is_ho
 
 // A hood that I put on someone else's lens to save a smoking roof stays on for six ticks, and lets
 // no light through, whatever anyone does. This too is only here to be proved.
-pub fn a_neighbors_hood_holds(edit town: Town, me: Name, lens: Lens, steps: [Step]) {
+pub fn a_neighbors_hood_holds(edit town: Town, me: Name, lens: Lens, steps: [Step]) -> Light {
   require town.is_burning(lens), town.rig.mount_of(lens)?.keeper != me
   claim succeeds
-  claim if town.tick < old town.tick + 6 {
-    town.is_hooded(lens) and not town.light().goes_through(lens)
+  claim if succeeds and town.tick < old town.tick + 6 {
+    town.is_hooded(lens) and not result.goes_through(lens)
   }
 
   town.handle_lens(me, lens, :hood)
-  for step in steps { undergo(edit town, step) }
+  for step in steps {
+    invariant if town.tick < old town.tick + 6 {
+      town.is_hooded(lens) and town.rig.mounts[Int(lens)]?.tied_until == old town.tick + 6
+    }
+
+    undergo(edit town, step)
+  }
+
+  town.light()
 }
 
 // If that hood is still on after six ticks, whoever keeps the lens by then can take it off.
 pub fn a_neighbors_hood_comes_off(edit town: Town, me: Name, lens: Lens, steps: [Step]) {
-  require town.is_burning(lens)
+  require town.is_burning(lens), town.rig.mount_of(lens)?.keeper != me
   claim succeeds
   claim if town.tick >= old town.tick + 6 { not town.is_hooded(lens) }
 
   town.handle_lens(me, lens, :hood)
   for step in steps {
+    invariant town.is_hooded(lens) and town.rig.mounts[Int(lens)]?.tied_until == old town.tick + 6
+
     undergo(edit town, step)
     if town.rig.mount_of(lens)?.is_hooded != true { return }
   }
