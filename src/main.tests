@@ -226,6 +226,7 @@ test "whatever fails, a confirmed mount is kept, and the news has it only if it 
 
 const burn_moss = "mount k 2 28 43"
 const moss_warning = "* WARNING: the Moss roof is smoking, and may scorch in"
+const tied_for_six = "is hooded, and tied for 6 more ticks."
 
 test "a roof smokes, everyone is warned, and twelve ticks later it scorches" {
   with_server(() => {
@@ -256,7 +257,8 @@ test "a neighbor saves a smoking roof by hooding the lens on it, and can't hood 
 
     wait(3m)
     expect send("bo", "hood e").ends_with("! That lens is kept by ann. Ask them with say.")
-    expect send("bo", "hood k") == "* bo hoods lens K.\nLens K is hooded."
+    expect send("bo", "hood k")
+      == "* bo hoods lens K.\nLens K is hooded, and tied for 6 more ticks."
     wait(1m)
     expect receive("bo") == "* The Moss roof has stopped smoking."
   })
@@ -505,11 +507,11 @@ test "when a keeper and two neighbors reach for a burning lens at once, it ends 
     lines = ["tilt k 44", "hood k", "hood k"]
     replies = simulate(only: [], () => tasks.map_index(3, i => send(names[i], lines[i])))
     expect replies[0].contains("\nLens K ")
-    expect replies[1..].count(reply => reply.contains("\nLens K is hooded.")) == 1
+    expect replies[1..].count(reply => reply.contains("\nLens K {tied_for_six}")) == 1
     expect replies[1..].count(reply => reply.contains("! That lens is kept by ann.")) == 1
 
     list = send("guest", "lenses")
-    expect list.contains("44    ann\n") and list.ends_with("K is hooded.")
+    expect list.contains("44    ann\n") and list.ends_with("K {tied_for_six}")
   })
 }
 
@@ -523,16 +525,125 @@ fn smoke_moss(mounts: Str) {
   for name in ["ann", "bo", "cy"] { expect receive(name).contains("{moss_warning} 12 ticks.") }
 }
 
+// The last line that comes back, which follows any news.
+fn answer(connection: Str, line: Str) -> Text {
+  send(connection, line).lines().last() else panic("no answer to: {line}")
+}
+
+// One long wait would move the clock in jumps of more than a tick, which the sun doesn't make up.
+fn wait_ticks(count: Int) {
+  for _ in 0..count { wait(1m) }
+}
+
+fn is_now(date: Str) -> Bool { send("cy", "light").contains("{date}. Light entered") }
+
 test "hooding the lenses that a warning names saves the roof, though their keeper fights it" {
   with_server(() => {
     smoke_moss("{burn_moss}\nmount c 3 34 64")
-    for lens in ["k", "c"] {
-      expect send("bo", "hood {lens}").contains(" is hooded")
-      _ = send("ann", "unhood {lens}")
+    for (lens, light_left) in [("K", 972), ("C", 0)] {
+      expect answer("bo", "hood {lens}") == "Lens {lens} {tied_for_six}"
+      expect answer("ann", "unhood {lens}") == "! That hood is tied on for 6 more ticks."
+      expect answer("cy", "look").words().get(3) == "{light_left}"  // on the Moss roof
     }
 
     wait(1m)
-    expect receive("bo").ends_with("* The Moss roof has stopped smoking.")
+    expect receive("bo") == "* The Moss roof has stopped smoking."
+  })
+}
+
+test "a tie runs out after six ticks without any news, and the hood stays until it's taken off" {
+  with_server(() => {
+    smoke_moss(burn_moss)
+    _ = send("bo", "hood k")
+    wait(5m)
+    for line in ["unhood k", "unmount k"] {
+      expect answer("ann", line) == "! That hood is tied on for 1 more tick."
+    }
+
+    expect answer("cy", "unhood k") == "! That lens is kept by ann. Ask them with say."
+    expect answer("cy", "trace k") == "Lens K is hooded, and tied for 1 more tick."
+
+    wait(1m)
+    expect receive("ann") == "" and answer("ann", "lenses") == "K is hooded."
+    expect answer("ann", "unhood k").starts_with("Lens K catches ")
+    wait(2m)
+    expect receive("ann") == ""
+    wait(1m)
+    expect receive("ann").starts_with("{moss_warning} 12 ticks.") and is_now("Day 1, 10:00")
+  })
+}
+
+test "a tie is the same after the lens is moved or hooded again, and after a crash" {
+  with_server(() => {
+    smoke_moss(burn_moss)
+    _ = send("bo", "hood k")
+    wait(2m)
+    for line in ["tilt k 50", "mount k 4 30 50", "slide k 20", "hood k"] {
+      expect answer("ann", line) == "Lens K is hooded, and tied for 4 more ticks."
+    }
+
+    kill()
+    start([])
+    expect answer("guest", "lenses") == "K is hooded, and tied for 4 more ticks."
+  })
+}
+
+test "a keeper's own hood isn't tied, and is a break in the light however soon it comes off" {
+  with_server(() => {
+    smoke_moss(burn_moss)
+    expect answer("ann", "hood k") == "Lens K is hooded."
+    expect answer("ann", "unhood k").starts_with("Lens K catches ")
+    wait(1m)
+    expect receive("ann") == "* The Moss roof has stopped smoking."
+    wait(2m)
+    expect receive("ann") == ""
+    wait(1m)
+    expect receive("ann").starts_with("{moss_warning} 12 ticks.") and is_now("Day 1, 09:10")
+  })
+}
+
+test "the ticks of the night count toward a tie" {
+  with_server(() => {
+    wait_ticks(42)
+    smoke_moss(burn_moss)
+    wait(2m)
+    expect is_now("Day 1, 15:50") and answer("bo", "hood k") == "Lens K {tied_for_six}"
+    wait(2m)
+    expect is_now("Day 1, night")
+    expect answer("bo", "trace k") == "Lens K is hooded, and tied for 4 more ticks."
+    wait(3m)
+    expect is_now("Day 2, 08:00")
+    expect answer("ann", "unhood k") == "! That hood is tied on for 1 more tick."
+    wait(1m)
+    expect answer("ann", "unhood k").starts_with("Lens K catches ")
+  })
+}
+
+test "a hood on a free lens is tied too, and stays so for whoever takes the lens over" {
+  with_server(() => {
+    smoke_moss(burn_moss)
+    wait_ticks(208)
+    expect is_now("Day 5, 08:30")
+    for name in ["bo", "cy"] { expect answer(name, "hood k") == "Lens K {tied_for_six}" }
+    expect answer("cy", "tilt k 50") == "Lens K {tied_for_six}"
+    expect send("cy", "lenses").contains("50    cy\n")
+    expect answer("cy", "unhood k") == "! That hood is tied on for 6 more ticks."
+  })
+}
+
+test "a hood on a free lens isn't tied if the roof that it lights is already scorched" {
+  with_server(() => {
+    smoke_moss(burn_moss)
+    wait_ticks(153)
+    expect is_now("Day 4, 08:00") and send("bo", "look").contains("scorched")
+    expect answer("bo", "hood k") == "Lens K is hooded."
+    expect answer("cy", "unhood k").starts_with("Lens K catches ")
+  })
+}
+
+test "help explains the tie" {
+  with_server(() => {
+    expect send("guest", "help").contains("the hood is then tied on for 6 ticks")
   })
 }
 

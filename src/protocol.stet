@@ -4,7 +4,7 @@ import ./gardens { light_to_grow, light_to_thrive }
 import ./lenses { Lens, max_tilt, Tilt }
 import ./names { Name }
 import ./refusal { Refusal }
-import ./rig { Action, Pose }
+import ./rig { Action, Pose, ticks_tied }
 import ./roofs { safe_light }
 import ./valley { Height, max_height, min_height, Tower, tower_count }
 
@@ -49,6 +49,8 @@ pub fn help() -> Text {
 
     A garden grows in {light_to_grow} light, and thrives in {light_to_thrive}. A roof that keeps getting
     more than {safe_light} smokes, and then scorches. Can you make all six gardens thrive?
+    Anyone may hood a lens that shines on a smoking roof. Unless you're its keeper,
+    the hood is then tied on for {ticks_tied} ticks, and nobody can unhood or unmount the lens.
     In the picture, dots are sunlight and strokes are bent light. Capital letters
     are lenses, and small ones are hooded. @ is a thriving garden, and (~) is smoke.
     """

@@ -129,6 +129,10 @@ pub fn action(who: Name, lens: Lens, taken: Action) -> Text {
 // Finishes a sentence that begins with the lens.
 pub fn lens_state(town: Town, light: Light, lens: Lens) -> Text {
   mount = town.rig.mount_of(lens) else return "is on the heap"
+  if mount.tie_left(town.tick) is some(ticks) {
+    return "is hooded, and tied for {ticks.with_noun("more tick", "more ticks")}"
+  }
+
   if mount.is_hooded { return "is hooded" }
   if sun.is_night(town.tick) { return "is waiting for the sun" }
 
