@@ -31,6 +31,10 @@ pub State is saved_state.Stored {
       tx.keeps_rule("a lens is changed only by someone who may", respects_keepers(before, after))
     proved require kept_lenses
 
+    kept_ties =
+      tx.keeps_rule("a neighbor's hood is tied on for six ticks", respects_ties(before, after))
+    proved require kept_ties
+
     keys_stay = after.neighbors.all_changes(before.neighbors, (_, was, now) => {
       was is none or now?.key_hash == was?.key_hash
     })
@@ -104,6 +108,24 @@ fn names_new_keeper(before: State, after: State, lens: Lens) -> Bool {
   if before.town.rig.mounts[Int(lens)] is some(was) and is_only_hooded(was, mount) { return true }
 
   mount.tended == before.town.tick and is_moved_by(before, after, lens, mount.keeper)
+}
+
+fn respects_ties(before: State, after: State) -> Bool {
+  Lens.all.all(lens => respects_tie(before, after, lens))
+}
+
+// A tie is made only as a neighbor hoods a burning lens, and holds that hood on until it runs out.
+fn respects_tie(before: State, after: State, lens: Lens) -> Bool {
+  (tick, place) = (before.town.tick, after.town.rig.mounts[Int(lens)])
+  was = before.town.rig.mounts[Int(lens)] else return place is none or place?.tied_until == 0
+  mount = place else return tick >= was.tied_until
+  if was.is_hooded and not mount.is_hooded and tick < was.tied_until { return false }
+
+  is_rescue = mount.is_hooded
+    and not was.is_hooded
+    and before.town.is_burning(lens)
+    and not is_moved_by(before, after, lens, was.keeper)
+  mount.tied_until == if is_rescue { tick + 6 } else { was.tied_until }
 }
 
 // Whether the change adds one item to the news, which says that `who` left the lens as it now is.

@@ -119,8 +119,12 @@ pub fn State.handle_lens(edit self, who: Name, lens: Lens, action: Action) {
 
   // The rules for saved changes can tell from the news who made the move.
   claim if succeeds { is_moved_by(old self, self, lens, who) }
+  claim if succeeds and before is some(was) and was.keeper != who {
+    not is_moved_by(old self, self, lens, was.keeper)
+  }
 
   @town.handle_lens(who, lens, action)
+  proof names.begins_with_one_name(reports.action(who, lens, action), who, before?.keeper else who)
   @announce(reports.action(who, lens, action))
 }
 

@@ -83,6 +83,7 @@ test "news can't be reworded, removed early or numbered again" {
 }
 
 const lens_rule = "a lens is changed only by someone who may"
+const tie_rule = "a neighbor's hood is tied on for six ticks"
 
 // Does to lens K what `doer` may do, and tells the town that `named` did it.
 fn State.act_as(edit self, doer: Name, named: Name, action: Action) {
@@ -105,7 +106,8 @@ test "a kept lens is changed only in its keeper's name, unless it's hooded as it
     == lens_rule
 
   as_it_smokes = broken_by(hot_for(3), (edit it) => it.act_as("ann", "bo", action))
-  expect as_it_smokes == if action is :hood { none } else { lens_rule }
+  expect as_it_smokes == if action is :hood { tie_rule } else { lens_rule }  // Hers isn't tied.
+  expect broken_by(hot_for(3), (edit it) => it.act_as("bo", "bo", :hood)) is none
 }
 
 test "news that only begins with the keeper's name doesn't let a lens be changed" {
@@ -122,6 +124,42 @@ test "a lens is free after three days, and then its new keeper is whoever sets i
   expect broken_by(hot_for(156), (edit it) => it.act_as("ann", "bo", :unmount)) is none
   expect broken_by(hot_for(156), (edit it) => it.act_as("bo", "bo", :tilt(0))) is none
   expect broken_by(hot_for(156), (edit it) => it.act_as("ann", "bo", :tilt(0))) == lens_rule
+}
+
+// Ann's lens K has had this player's hood on since the Moss roof began to smoke, this many ticks
+// ago.
+fn hooded_by(who: Name, ticks: Int) -> State {
+  var state = hot_for(3)
+  state.handle_lens(who, :k, :hood)
+  for _ in 0..ticks { state.advance() }
+  state
+}
+
+test "a tied hood can't come off early, even in its keeper's name" {
+  (action, ticks) = (each(Action.unhood, :unmount), each(1..6))
+  broken = broken_by(hooded_by("bo", ticks), (edit it) => {
+    it.town = hooded_by("ann", ticks).town
+    it.act_as("ann", "ann", action)
+  })
+
+  expect broken == tie_rule
+}
+
+test "a tie can't be dropped, made up or put on a keeper's own hood" {
+  (tier, other) = each(("bo", "ann"), ("ann", "bo"))
+  broken = broken_by(hooded_by(tier, 1), (edit it) => {
+    it.town = hooded_by(other, 1).town
+    it.act_as("ann", "ann", :tilt(0))
+  })
+
+  expect broken == tie_rule
+  expect broken_by(hot_for(3), (edit it) => it.act_as(tier, other, :hood)) == tie_rule
+}
+
+test "a tied lens can be moved, and its hood comes off in time" {
+  expect broken_by(hooded_by("bo", 5), (edit it) => it.act_as("ann", "ann", :tilt(0))) is none
+  action = each(Action.unhood, :unmount)
+  expect broken_by(hooded_by("bo", 6), (edit it) => it.act_as("ann", "ann", action)) is none
 }
 
 test "a neighbor can't be removed or given another key" {
