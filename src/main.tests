@@ -10,8 +10,8 @@ import server/scenarios {
 with scenarios
 
 // A tick takes a minute, so that the few seconds which a test's commands take don't move the sun.
-fn with_server(scenario: fn()) {
-  scenarios.run(main, settings: ["--listen", "127.0.0.1:8090", "--tick", "1m"], scenario)
+fn with_server(tick: Duration = 1m, scenario: fn()) {
+  scenarios.run(main, settings: ["--listen", "127.0.0.1:8090", "--tick", "{tick}"], scenario)
 }
 
 // Sends a line on the named connection, which stays open, and returns what comes back.
@@ -641,6 +641,16 @@ test "a hood on a free lens isn't tied if the roof that it lights is already sco
   })
 }
 
+test "when a neighbor hoods a burning lens as its keeper unhoods it, the hood stays on" {
+  with_server(() => {
+    smoke_moss(burn_moss)
+    (names, lines) = (["bo", "ann"], ["hood k", "unhood k"])
+    replies = simulate(only: [], () => tasks.map_index(2, i => send(names[i], lines[i])))
+    expect replies[0].contains("Lens K {tied_for_six}")
+    expect answer("cy", "lenses") == "K {tied_for_six}"
+  })
+}
+
 test "help explains the tie" {
   with_server(() => {
     expect send("guest", "help").contains("the hood is then tied on for 6 ticks")
@@ -714,7 +724,8 @@ fn command(lens: Few, move: Move) -> Text {
   }
 }
 
-// Makes the move, if README.md allows it. No roof smokes in this test, and three days never pass.
+// Makes the move, if README.md allows it. No roof smokes in this test, so no hood is tied, and
+// three days never pass.
 fn try_move(edit model: Map<Few, Placed>, who: Player, lens: Few, move: Move) -> Bool {
   if not model.has(lens) and move is not :mount(_) { return false }
   var placed = model.get(lens)
@@ -765,6 +776,13 @@ const opening: List<Step> = [
   :move(:bo, :b, :mount(3)),
 ]
 
+// Starts the server again, and returns what each player is told as they sign in.
+fn come_back(logins: [Text]) -> List<Text> {
+  start([])
+  for player in Player.all { close(player.name) }
+  Player.all.map(player => send(player.name, logins[Int(player)]))
+}
+
 fn play_against_model(steps: [Step]) {
   with_server(() => {
     logins = Player.all.map(player => join(player.name))
@@ -777,11 +795,8 @@ fn play_against_model(steps: [Step]) {
           and line.starts_with(if is_made { "Lens " } else { "! " })
       } else {
         if step is :kill { kill() } else { power_loss() }
-        start([])
-        for connection in ["ann", "bo", "guest"] { close(connection) }
-        for i, player in Player.all {
-          expect send(player.name, logins[i]) == "Welcome back, {player.name}."
-        }
+        close("guest")
+        for i, reply in come_back(logins) { expect reply == "Welcome back, {Player.all[i].name}." }
       }
 
       expect_lenses(model)
@@ -806,4 +821,88 @@ test "a neighbor's hands are still full after a crash" {
     :move(:ann, :i, :mount(7)),
     :move(:bo, :i, :mount(7)),
   ])
+}
+
+// ## Ties against a plain model
+
+// Ann and Bo quarrel over lens K. `aim` mounts it to burn the Moss roof, and `turn` tilts it away.
+type Act = aim | turn | hood | unhood | unmount
+type Ticks = Int where 1 <= it <= 4
+type Quarrel = act(Player, Act) | pass(Ticks) | power_loss
+type Quarrels = List<Quarrel> where it.size <= 24  // so three days never pass
+
+// It's on the heap if it has no keeper. `tie` counts down.
+data LensK { keeper: Player? = none, is_hooded: Bool = false, tie: Int = 0 }
+
+table line_for(act: Act) -> Str {
+  :aim     => "mount k 2 28 43"
+  :turn    => "tilt k 0"
+  :hood    => "hood k"
+  :unhood  => "unhood k"
+  :unmount => "unmount k"
+}
+
+fn LensK.ticks_left(self) -> Text {
+  if @tie == 1 { "1 more tick" } else { "{@tie} more ticks" }
+}
+
+// Does what README.md says, and returns the refusal if there is one.
+fn LensK.act(edit self, who: Player, act: Act, is_burning: Bool) -> Text? {
+  if @keeper is none and act is not :aim {
+    return "! That lens is still on the heap. Mount it first."
+  }
+
+  if @keeper is some(keeper) and keeper != who {
+    if act is not :hood or not is_burning {
+      return "! That lens is kept by {keeper.name}. Ask them with say."
+    }
+
+    @tie = 6
+  }
+
+  if act is :unhood | :unmount and @tie > 0 { return "! That hood is tied on for {@ticks_left()}." }
+  match act {
+    :aim | :turn => @keeper = who
+    :hood => @is_hooded = true
+    :unhood => @is_hooded = false
+    :unmount => self = LensK {}
+  }
+
+  none
+}
+
+// Each run begins with this, so that most of its moves find a hood tied on.
+const rescue: List<Quarrel> = [:act(:ann, :aim), :pass(3), :act(:bo, :hood)]
+
+test "a hood is tied for just as long as README.md says, through any moves and crashes" (
+  steps: Quarrels,
+) {
+  // These ticks are long enough for all of the commands to fit in one.
+  with_server(5m, () => {
+    logins = Player.all.map(player => join(player.name))
+    var model = LensK {}, is_burning = false
+    for step in rescue + steps {
+      match step {
+        :act(who, act) => {
+          reply = answer(who.name, line_for(act))
+          refusal = model.act(who, act, is_burning)
+          expect if refusal is some(text) { reply == text } else { reply.starts_with("Lens K ") }
+        }
+        :pass(ticks) => {
+          for _ in 0..ticks { wait(5m) }
+          model.tie = max(model.tie - ticks, 0)
+        }
+        :power_loss => {
+          power_loss()
+          _ = come_back(logins)
+        }
+      }
+
+      // The model doesn't trace light, so the server says whether K is burning the roof.
+      seen = send("ann", "look\nlenses")
+      is_burning = seen.contains("SMOKES") and seen.lines().last()?.contains(" Moss roof ") == true
+      expect seen.ends_with("\nK is hooded.") == (model.is_hooded and model.tie == 0)
+      expect seen.ends_with("\nK is hooded, and tied for {model.ticks_left()}.") == (model.tie > 0)
+    }
+  })
 }
