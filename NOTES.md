@@ -1,10 +1,7 @@
 # Notes
 
 ## Open questions about the spec
-- **How large is the town?** The spec doesn't say. There is one town, with six homes, six towers and twelve lenses, so that it fits an 80-column terminal. Later arrivals share homes.
-- **Does the sun move when nobody is connected?** Here it moves whenever the server runs, so a roof can smoke and scorch with nobody there to read the warning. It stands still while the server is stopped.
-- **What does tilting do?** Tilting a real thin lens hardly moves its beam. A giant's lens turns the beam by as much as it's tilted, always clockwise for a positive tilt. So it turns a beam that's heading back toward the ridge away from the ground. And a beam can leave on the side that it came from, as from a mirror: try `mount A 1 30 80` and `mount B 1 21 -60` at sunrise. The alternative is for such a ray to be absorbed.
-- **Are the players friendly?** Here they're mostly trusted. One person can keep all twelve lenses under three names, and one name can hold any number of silent connections. Players at one address share a quota, so one of them can get another's `hood` refused. A remark that's padded to wrap at a terminal's edge can look like a line of news. The alternatives are invitations, limits for each name, and wrapping remarks on the server.
+- **Should a lens that's dark for a moment be open to a tie?** A neighbor's hood is refused, or on a free lens isn't tied, unless the lens lights a smoking roof at that very moment. So a keeper with two lenses on a roof can still scorch it, by hooding or turning away each one just as a neighbor reaches for it, or by bringing up another lens before the last is hooded. That's left as it is, since players mostly trust each other.
 
 ## Rules that must always hold
 1. A ray meets lenses and obstacles in the order they lie along its path. It never passes through one to reach another.
@@ -18,21 +15,24 @@
 9. Once those six ticks are over, the keeper can take the hood off.
 
 ## Other rules
+- There is one town, with six homes, six towers and twelve lenses, so that it fits an 80-column terminal. Later arrivals share homes.
+- The sun moves whenever the server runs, even when nobody is connected, and stands still while it's stopped. A warning is given to the town and saved in its news, whoever is there.
 - A day has 48 ticks of light, from 08:00 to 16:00, and 4 of night. The sun climbs from 8 to 15 degrees, and is twice as bright at noon as at sunrise.
 - Light on gardens is delivered. Light on roofs, walls, rock, bare ground, hoods and in glass is absorbed. Light that leaves the valley is lost.
 - A lens absorbs a tenth of each ray, rounded up, and works from either side. Towers cast no shade. A ray that's exactly edge-on to something goes past it.
-- A garden goes by its light as a tick ends. So does a roof in its first hot tick. After that, a tick in which its light is safe at any moment counts as a safe one, though the roof looks hot or smoking until that tick ends.
+- A lens turns a beam by as much as it's tilted, always clockwise for a positive tilt. A beam may leave a lens on the side that it came from, as from a mirror.
+- A garden goes by its light as a tick ends. So does a roof in its first hot tick. After that, a tick in which its light is safe at any moment counts as a safe one, though the roof looks hot or smoking until that tick ends. So a keeper's quick `hood` and `unhood` is a real break in the light.
 - Each tick of daytime adds 3% to a thriving crop and 1% to a growing one, and takes 1% from a shaded one. A ripe crop is picked and resown by itself.
 - A scorched roof mends by itself after a day, and can't smoke meanwhile.
 - There's at most one feast a day, and none while a roof is smoking or scorched.
 - Newcomers get the six homes in turn. When a basket is picked, each keeper of a lens that's lighting that garden earns one thanks, unless it's their own home's.
-- Mounting, sliding, tilting or unhooding a lens makes you its keeper for three days of the valley's time. Hooding doesn't. After that `lenses` marks it free, but it counts toward your four until someone takes it. A hooded lens stays hooded when it's moved.
-- Nobody may touch a lens that someone else is keeping, except to hood it while it shines on a smoking roof.
+- Mounting, sliding, tilting or unhooding a lens makes you its keeper for three days of the valley's time. Hooding doesn't. After that `lenses` marks it free, but it counts toward your four until someone takes it. A hooded lens stays hooded when it's moved. While a lens is kept, others can only hood it, and only while it shines on a smoking roof.
 - A keeper's own hood isn't tied even if the lens has become free, so long as nobody else has taken it. Nor is a hood on a free lens that lights no smoking roof.
 - Only someone who could otherwise unhood or unmount a lens is told that its hood is tied. Anyone else hears that it's kept, or that their hands are full.
 - A tie runs out without any news. Hoods that were saved before there were ties aren't tied.
 - `who` lists the 20 most thanked, and you. Ties go by name, from Z to A.
 - Every move is announced to the town, in the name of whoever made it.
+- The game is for people who mostly trust each other. There are no invitations, no limits on a person's names or a name's connections, and remarks aren't wrapped. Players at one address share a quota, so one of them can get another's `hood` refused.
 - A name is 1 to 12 letters and digits, in either case. Names are never removed, and a lost key can't be replaced. Nothing stops one person from joining under several names.
 - A guest can look and listen, and is disconnected after ten minutes without typing. A signed-in neighbor may stay silent.
 - The connection is closed after a wrong key, a line of over 512 bytes, or a first line that isn't a command.
