@@ -1,7 +1,7 @@
 # Notes
 
 ## Open questions about the spec
-- **Should a lens that's dark for a moment be open to a tie?** A neighbor's hood is refused, or on a free lens isn't tied, unless the lens lights a smoking roof at that very moment. So a keeper with two lenses on a roof can still scorch it, by hooding or turning away each one just as a neighbor reaches for it, or by bringing up another lens before the last is hooded. That's left as it is, since players mostly trust each other.
+None.
 
 ## Rules that must always hold
 1. A ray meets lenses and obstacles in the order they lie along its path. It never passes through one to reach another.
@@ -13,11 +13,23 @@
 7. Nothing that another player is sent, and nothing in the log, gives away my key.
 8. A hood that I put on a neighbor's lens to save a smoking roof stays on for six ticks, and no light goes through that lens meanwhile, whatever anyone does.
 9. Once those six ticks are over, the keeper can take the hood off.
+10. The larder always holds 12, plus what was picked this winter, less what was eaten, and is never below zero.
+11. No crash loses or repeats a basket or a supper.
+12. If nobody touches a lens, a day brings exactly the light that its forecast gave, and no roof smokes that the outlook didn't name.
 
 ## Other rules
 - There is one town, with six homes, six towers and twelve lenses, so that it fits an 80-column terminal. Later arrivals share homes.
 - The sun moves whenever the server runs, even when nobody is connected, and stands still while it's stopped. A warning is given to the town and saved in its news, whoever is there.
-- A day has 48 ticks of light, from 08:00 to 16:00, and 4 of night. The sun climbs from 8 to 15 degrees, and is twice as bright at noon as at sunrise.
+- A day has 48 ticks of light, from 08:00 to 16:00, and 4 of night. On a winter's first day the sun climbs from 8 to 15 degrees. It's always twice as bright at noon as at sunrise.
+- On a winter's twelve days the sun stands 0, 1, 2, 3, 4, 5, 6, 5, 4, 3, 2 and 1 degrees lower than that, all day. Day numbers keep counting, so day 13 begins winter 2.
+- The weather's five days run on from day 1, regardless of winters. It scales each ray's light, which is then rounded down.
+- A night belongs to the day before it, for its date, its sky, its winter and the almanac.
+- Supper comes after the day's last picking. A supper that takes the last basket isn't a hungry night.
+- The larder, its counts and supper change to the new winter's at its first sunrise. Lenses, keepers, ties, crops, roofs, thanks and the best day carry over.
+- The sunset's news is followed by supper's, then the end of the winter if it's over, and then the outlook.
+- A forecast starts from cool, whole roofs, so it and the outlook may name a roof that will still be scorched, and so can't smoke. Only today's has the lines about a roof that's already hot.
+- A forecast's growth is the plain sum of a garden's 48 steps. It ignores scorching, picking, and that a crop can't fall below 0%.
+- A town that was saved before there were winters keeps its date, and takes that date's sky at once. It has 12 baskets, none picked or eaten, no hungry nights, and a supper of 4. What's left of that winter counts as a whole one toward a bigger supper.
 - Light on gardens is delivered. Light on roofs, walls, rock, bare ground, hoods and in glass is absorbed. Light that leaves the valley is lost.
 - A lens absorbs a tenth of each ray, rounded up, and works from either side. Towers cast no shade. A ray that's exactly edge-on to something goes past it.
 - A lens turns a beam by as much as it's tilted, always clockwise for a positive tilt. A beam may leave a lens on the side that it came from, as from a mirror.
@@ -27,6 +39,7 @@
 - There's at most one feast a day, and none while a roof is smoking or scorched.
 - Newcomers get the six homes in turn. When a basket is picked, each keeper of a lens that's lighting that garden earns one thanks, unless it's their own home's.
 - Mounting, sliding, tilting or unhooding a lens makes you its keeper for three days of the valley's time. Hooding doesn't. After that `lenses` marks it free, but it counts toward your four until someone takes it. A hooded lens stays hooded when it's moved. While a lens is kept, others can only hood it, and only while it shines on a smoking roof.
+- A lens that's dark at that moment can't be tied. A neighbor's hood is refused, or on a free lens isn't tied, unless the lens lights a smoking roof just then. So a keeper with two lenses can still scorch a roof, by darkening each one as a neighbor reaches for it.
 - A keeper's own hood isn't tied even if the lens has become free, so long as nobody else has taken it. Nor is a hood on a free lens that lights no smoking roof.
 - Only someone who could otherwise unhood or unmount a lens is told that its hood is tied. Anyone else hears that it's kept, or that their hands are full.
 - A tie runs out without any news. Hoods that were saved before there were ties aren't tied.
@@ -39,4 +52,4 @@
 - A player who connects is told of every roof that's smoking. So is one who falls more than 1,000 lines behind the news, and they miss the older lines. `news` shows the last 20.
 - The server takes at most one connection for each 4 MB of its memory. Later arrivals are told that the valley is too crowded.
 - If the disk fails, the sun stands still until a tick can be saved.
-- Quotas: the town holds 100,000 names. A name may make 60 moves or remarks at once, and then 2 a second. An address may send 2,000 commands at once, and then 50 a second, where a forecast counts as 20. It may join 200 times, and then 60 an hour.
+- Quotas: the town holds 100,000 names. A name may make 60 moves or remarks at once, and then 2 a second. An address may send 2,000 commands at once, and then 50 a second, where a forecast counts as 20, whichever day it names, and even if that day is refused. It may join 200 times, and then 60 an hour.
