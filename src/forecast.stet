@@ -3,20 +3,35 @@ import unicode
 import ./homes { Home }
 import ./light { Tally }
 import ./roofs
-import ./sun
+import ./seasons { Day }
+import ./sun { Tick }
 import ./town { Town }
 
-pub fn report(town: Town) -> Text {
-  day = List.filled_by(sun.daylight_ticks, tick => town.light_at(tick).tally)
+// The day that's forecast unless another is asked for: today, or at night tomorrow.
+pub fn usual_day(now: Tick) -> Day {
+  sun.day_of(now) + if sun.is_night(now) { 1 } else { 0 }
+}
+
+// The light at each tick from that day's sunrise to its sunset.
+fn light_through(town: Town, day: Day) -> List<Tally> {
+  List.filled_by(sun.daylight_ticks, tick => town.light_at(sun.sunrise_on(day) + tick).tally)
+}
+
+pub fn report(town: Town, day: Day) -> Text {
+  tallies = light_through(town, day)
   var rows: List<List<Text>> = [[Text()] + Home.all.map(home => copy home.title)]
   for tick in 0..sun.daylight_ticks by sun.ticks_per_hour {
-    rows.push([sun.clock(tick)] + Home.all.map(home => cell(day[tick], Int(home))))
+    rows.push([sun.clock(tick)] + Home.all.map(home => cell(tallies[tick], Int(home))))
   }
 
-  dangers = Home.all.filter_map(home => danger(home, day))
-    + Home.all.filter_map(home => danger_today(town, home, day))
+  var dangers = Home.all.filter_map(home => danger(home, tallies))
+  if day == sun.day_of(town.tick) {
+    dangers += Home.all.filter_map(home => danger_today(town, home, tallies))
+  }
+
+  weather = seasons.weather_on(day)
   [
-    "Light on each garden/roof through a whole day, if nothing is moved:",
+    "Light on each garden/roof through day {day} ({weather.name}), if nothing is moved:",
     unicode.format_table(rows, []).trim_end(),
     if dangers.is_empty() { "No roof would smoke." } else { dangers.join("\n") },
   ].join("\n")
@@ -24,8 +39,8 @@ pub fn report(town: Town) -> Text {
 
 fn cell(tally: Tally, i: Int) -> Text { "{tally.gardens[i]}/{tally.roofs[i]}" }
 
-fn danger(home: Home, day: [Tally]) -> Text? {
-  changes = roofs.history(day.map(tally => tally.roofs[Int(home)]))
+fn danger(home: Home, tallies: [Tally]) -> Text? {
+  changes = roofs.history(tallies.map(tally => tally.roofs[Int(home)]))
   smoke = try changes.find(:smoking)
   start = "The {home.title} roof would smoke at {end_of(smoke)}"
   scorch = changes.find(:scorched) else return "{start}, but not scorch."
@@ -33,13 +48,13 @@ fn danger(home: Home, day: [Tally]) -> Text? {
 }
 
 // A whole day begins with cool roofs, so one that's hot now may come to harm sooner.
-fn danger_today(town: Town, home: Home, day: [Tally]) -> Text? {
+fn danger_today(town: Town, home: Home, tallies: [Tally]) -> Text? {
   if town.had_break[Int(home)] { return none }
 
   var roof = town.roofs[Int(home)], harms = List<Text>()
   for tick in town.tick % sun.day_ticks..sun.daylight_ticks {
     if not roof.is_hot() { break }
-    change = roof.bask(day[tick].roofs[Int(home)])
+    change = roof.bask(tallies[tick].roofs[Int(home)])
     if change == :smoking { harms.push("smoke at {end_of(tick)}") }
     if change == :scorched { harms.push("SCORCH at {end_of(tick)}") }
   }

@@ -10,7 +10,7 @@ fn town_with(lens: Lens, pose: Pose) -> Town {
 
 test "a forecast lists each hour, and when a roof would scorch" {
   lines =
-    report(town_with(:k, Pose { tower: 2, height: 28, tilt: 43 })).lines().map(line => copy line)
+    report(town_with(:k, Pose { tower: 2, height: 28, tilt: 43 }), 1).lines().map(line => copy line)
   expect lines.size == 11
   expect lines[1].words().list() == ["Holly", "Ivy", "Moss", "Rowan", "Sloe", "Yew"]
   expect lines[2].words().list() == ["08:00", "0/0", "0/0", "0/900", "585/0", "0/0", "0/0"]
@@ -19,7 +19,7 @@ test "a forecast lists each hour, and when a roof would scorch" {
 
 test "the day turns out as forecast" {
   var town = town_with(each(Lens.a, :k), Pose { tower: 2, height: 28, tilt: each(38, 43, 50, 60) })
-  forecast = report(town)
+  forecast = report(town, 1)
 
   var events = List<Event>()
   for _ in 0..sun.daylight_ticks { events += town.advance() }
@@ -31,7 +31,7 @@ test "each roof first smokes and scorches at the time that's forecast" {
   var endings = Set<Text>()
   for tilt in 25..75 {
     var town = town_with(:k, Pose { tower: 2, height: 28, tilt })
-    forecast = report(town)
+    forecast = report(town, 1)
     var times = Map<(Home, roofs.Change), Text>()
     for _ in 0..sun.daylight_ticks {
       for event in town.advance() {
@@ -61,7 +61,7 @@ test "a forecast counts the heat that a roof already has" {
   var town = town_with(:k, Pose { tower: 2, height: 28, tilt: 43 })
   for _ in 0..13 { _ = town.advance() }
   town.handle_lens("ann", :k, :tilt(36))
-  forecast = report(town)
+  forecast = report(town, 1)
 
   expect (town.advance() + town.advance()).has(:roof(:moss, :scorched))
   expect sun.clock(town.tick) == "10:30" and forecast.contains("SCORCH at 10:30.")
@@ -70,11 +70,12 @@ test "a forecast counts the heat that a roof already has" {
 test "a forecast says nothing more of a hot roof that has had a break, or is about to cool" {
   var town = town_with(:k, Pose { tower: 2, height: 28, tilt: 43 })
   for _ in 0..13 { _ = town.advance() }
-  expect report(town).ends_with("\nThe Moss roof is already hot: today it would SCORCH at 10:30.")
+  expect report(town, 1)
+    .ends_with("\nThe Moss roof is already hot: today it would SCORCH at 10:30.")
 
   actions: List<rig.Action> = each([:hood, :unhood], [:tilt(44)])
   for action in actions { town.handle_lens("ann", :k, action) }
-  expect not report(town).contains("already hot")
+  expect not report(town, 1).contains("already hot")
 }
 
 // The earliest time that the forecast gives after these words, in its lines about that roof.
@@ -91,7 +92,7 @@ test "whenever a lens was moved, no roof smokes or scorches sooner than forecast
   var town = town_with(:k, Pose { tower: 2, height: 28, tilt: each(36, 42, 44) })
   for _ in 0..each(0..sun.day_ticks) { _ = town.advance() }
   town.handle_lens("ann", :k, :tilt(each(36, 41, 45)))
-  forecast = report(town)
+  forecast = report(town, 1)
   while not sun.is_night(town.tick) {
     for event in town.advance() {
       :roof(home, change) = event else continue

@@ -1,9 +1,10 @@
 import ./geometry { Point }
 import ./lenses { Glass }
+import ./seasons
 import ./valley
 
 test "without lenses, no sun reaches a garden or a roof" {
-  tick = each(0..sun.day_ticks)
+  tick = each(0..seasons.winter_days * sun.day_ticks)
   tally = shine(Scene.of(valley.terrain), sun.at(tick)).tally
   expect tally.delivered() == 0 and tally.roofs.sum() == 0
   expect (tally.lost > 0) == not sun.is_night(tick)
@@ -21,7 +22,8 @@ test "a small lens drops its beam on the garden below" {
 }
 
 test "the sun's rays begin below the ridge's top, and reach above every place for a lens" {
-  rays = (sun.at(each(0..sun.daylight_ticks)) else panic("it's daytime")).rays()
+  tick = sun.sunrise_on(each(1..=seasons.winter_days)) + each(0..sun.daylight_ticks)
+  rays = (sun.at(tick) else panic("it's daytime")).rays()
   scene = Scene.of(valley.terrain)
   expect scene.end_of(scene.follow(rays[0], 1)[0]) == :ridge
 

@@ -4,7 +4,7 @@ import sha256
 import tasks
 import server/scenarios {
   checkpoint, close, count_writes_containing, kill, power_loss, send_sigterm, set_disk_fault, start,
-  wait, write_bytes,
+  wait, write_bytes, write_bytes_until,
 }
 
 with scenarios
@@ -622,8 +622,8 @@ test "the ticks of the night count toward a tie" {
 test "a hood on a free lens is tied too, and stays so for whoever takes the lens over" {
   with_server(() => {
     smoke_moss(burn_moss)
-    wait_ticks(208)
-    expect is_now("Day 5, 08:30")
+    wait_ticks(218)
+    expect is_now("Day 5, 10:10")  // It has just begun to smoke again.
     for name in ["bo", "cy"] { expect answer(name, "hood k") == "Lens K {tied_for_six}" }
     expect answer("cy", "tilt k 50") == "Lens K {tied_for_six}"
     expect send("cy", "lenses").contains("50    cy\n")
@@ -654,6 +654,48 @@ test "when a neighbor hoods a burning lens as its keeper unhoods it, the hood st
 test "help explains the tie" {
   with_server(() => {
     expect send("guest", "help").contains("the hood is then tied on for 6 ticks")
+  })
+}
+
+// ## Winters
+
+// Returns all that Ann hears until the end of the tick that brings these words. Each tick also
+// takes a moment to save, so over many days a count of minutes would fall behind.
+fn hear_until(words: Str) -> Text {
+  reply = write_bytes_until("ann", "", 1h, it => it.bytes().contains(words))
+  expect reply.bytes().contains(words)
+  "{reply.bytes().utf8_lossy()}{receive("ann")}".trim_end()
+}
+
+fn pass_days(count: Int) {
+  for _ in 0..count { _ = hear_until("The sun rises") }
+}
+
+test "the light that enters follows the weather, whichever winter it is" {
+  with_server(() => {
+    _ = join("ann")
+    for (days, ticks, line) in [
+      (0, 0, "Day 1, 08:00. Light entered: 6850"),
+      (1, 1, "Day 2, 08:10. Light entered: 5069"),
+      (1, 24, "Day 3, 12:00. Light entered: 19180"),
+      (2, 0, "Day 5, 08:00. Light entered: 3425"),
+      (8, 0, "Day 13, 08:00. Light entered: 9590"),
+    ] {
+      pass_days(days)
+      wait_ticks(ticks)
+      expect send("ann", "light").starts_with("{line}\n")
+    }
+  })
+}
+
+test "a night has the sky of the day before, and its forecast is for the day after" {
+  with_server(() => {
+    wait_ticks(51)
+    expect send("guest", "look").lines()[0].ends_with(" Sky: clear.")
+    expect send("guest", "forecast")
+      .starts_with("Light on each garden/roof through day 2 (hazy), if nothing is moved:\n")
+    wait(1m)
+    expect send("later", "look").lines()[0].ends_with(" Sky: hazy.")
   })
 }
 

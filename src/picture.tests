@@ -10,7 +10,7 @@ test "the picture shows sunlight, a beam on a thriving garden, and a hooded lens
   expect "{draw(town, town.light())}\n" == expected
 }
 
-test "any arrangement fits an 80-column terminal" (poses: List<(Lens, Pose)>, tick: u8) {
+test "any arrangement fits an 80-column terminal" (poses: List<(Lens, Pose)>, tick: u16) {
   var town = Town()
   for (lens, pose) in poses {
     town.handle_lens(lens.name, lens, :mount(pose)) catch _ {}

@@ -10,6 +10,7 @@ import ./optics { Surface }
 import ./picture
 import ./rig { Action }
 import ./roofs { Roof }
+import ./seasons
 import ./sun { Tick }
 import ./town { Event, Town }
 
@@ -18,8 +19,9 @@ pub fn date(tick: Tick) -> Text { "Day {sun.day_of(tick)}, {sun.clock(tick)}" }
 pub fn view(town: Town) -> Text {
   light = town.light()
   tally = light.tally
+  baskets = "Baskets today: {town.baskets_today}. Best day: {town.best_day}."
   [
-    "{date(town.tick)}. Baskets today: {town.baskets_today}. Best day: {town.best_day}.",
+    "{date(town.tick)}. {baskets} Sky: {seasons.weather_on(sun.day_of(town.tick)).name}.",
     picture.draw(town, light),
     under_homes("garden", i => garden_state(town, tally, i)),
     under_homes("  light", i => "{tally.gardens[i]}"),

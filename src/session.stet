@@ -138,7 +138,7 @@ pub fn Session.answer(edit self, state: State, question: Question) -> Text {
     :watch => @toggle_watching(town)
     :trace(lens) => reports.ray_through(town, lens)
     :lenses => reports.lens_list(town)
-    :forecast => forecast.report(town)
+    :forecast => forecast.report(town, forecast.usual_day(town.tick))
     :light => reports.light_account(town.tick, town.light().tally)
     :who => @neighbor_list(state)
     :news => recent_news(state)

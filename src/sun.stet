@@ -1,5 +1,6 @@
 // The time of day, and the rays that the sun sends over the ridge.
 import ./geometry { degree, Heading, Point, Ray, yard }
+import ./seasons { Day }
 
 // Time passes in ticks, counted from the first sunrise. By day a tick is ten minutes, and the night
 // is cut short.
@@ -9,7 +10,10 @@ pub const day_ticks = daylight_ticks + 4
 pub const ticks_per_hour = 6
 pub const sunrise_hour = 8
 
-pub fn day_of(tick: Tick) -> Int { tick / day_ticks + 1 }
+// A night belongs to the day before it.
+pub fn day_of(tick: Tick) -> Day { tick / day_ticks + 1 }
+
+pub fn sunrise_on(day: Day) -> Tick { (day - 1) * day_ticks }
 
 pub fn is_night(tick: Tick) -> Bool { tick % day_ticks >= daylight_ticks }
 
@@ -22,12 +26,19 @@ pub fn clock(tick: Tick) -> Text {
 // `heading` is also the sun's height above the horizon, and `power` is the light in each ray.
 pub data Sun { heading: Heading, power: Size }
 
+// The sun's height at sunrise and at noon, in degrees.
+pub fn heights_on(day: Day) -> (Int, Int) {
+  drop = seasons.sun_drop(day)
+  (8 - drop, 15 - drop)
+}
+
 pub fn at(tick: Tick) -> Sun? {
   if is_night(tick) { return none }
-  since_sunrise = tick % day_ticks
+  (day, since_sunrise) = (day_of(tick), tick % day_ticks)
+  (low, high) = heights_on(day)
   Sun {
-    heading: rise_and_fall(since_sunrise, 8 * degree, 15 * degree),
-    power: rise_and_fall(since_sunrise, 50, 100),
+    heading: rise_and_fall(since_sunrise, low * degree, high * degree),
+    power: rise_and_fall(since_sunrise, 50, 100) * seasons.weather_on(day).percent / 100,
   }
 }
 
@@ -54,3 +65,8 @@ expect [0, 1, 24, 47, 48, 51, 52].map(clock)
 
 expect at(0) == Sun { heading: 80, power: 50 } and at(24) == Sun { heading: 150, power: 100 }
 expect at(48) is none and day_of(51) == 1 and day_of(52) == 2
+
+// A clear sky's 54 is rounded down before the haze takes its share, and again afterward.
+expect at(sunrise_on(2) + 1) == Sun { heading: 75, power: 37 }
+expect at(sunrise_on(7) + 24) == Sun { heading: 90, power: 70 }
+expect at(sunrise_on(13)) == Sun { heading: 80, power: 70 }

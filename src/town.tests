@@ -64,9 +64,13 @@ test "the town feasts once a day when every garden thrives" {
   town.mount("cy", :j, 4, 34, 37)
   town.mount("cy", :k, 6, 25, 47)
   town.mount("cy", :l, 2, 33, 55)
-  events = town.pass(2 * sun.day_ticks)
-  expect events.count(event => event is :feast) == 2
-  expect not events.any(event => event is :roof(_, _))
+
+  // Day 2 is too hazy for one.
+  for feasts in [1, 0, 1] {
+    events = town.pass(sun.day_ticks)
+    expect events.count(event => event is :feast) == feasts
+    expect not events.any(event => event is :roof(_, _))
+  }
 }
 
 // ## Checks on any arrangement, which use none of the tracing code's own arithmetic
@@ -94,7 +98,7 @@ fn straddles(line: Segment, other: Segment) -> Bool {
 
 test "no ray passes through anything, and each home gets what lands on it" (
   poses: List<(Lens, Pose)>,
-  tick: u8,
+  tick: u16,
 ) {
   light = town_with(poses).light_at(tick)
   var gardens = [0; 6], roofs = [0; 6]
@@ -131,7 +135,7 @@ test "no ray passes through anything, and each home gets what lands on it" (
 test "hooding a lens never adds light to a garden or a roof" (
   poses: List<(Lens, Pose)>,
   lens: Lens,
-  tick: u8,
+  tick: u16,
 ) {
   var town = town_with(poses)
   before = town.light_at(tick).tally

@@ -74,13 +74,15 @@ try:
         for mount in MOUNTS[4 * number : 4 * number + 4]:
             player.ask("mount " + mount, "Lens " + mount[0].upper())
 
+    player.ask("forecast", "through day 1 (clear)")
+    player.wait_for("No roof would smoke.")
+
     server.kill()
     server.wait()
     server = start_server("--tick", "50ms")
     player = Player()
     player.ask(logins[0], "Welcome back, keeper0.")
     assert player.ask("lenses", "great monocle").split()[5:9] == ["2", "33", "55", "keeper2"]
-    player.ask("forecast", "No roof would smoke.")
 
     with ThreadPoolExecutor(150) as pool:
         list(pool.map(spend_a_day, range(150)))
