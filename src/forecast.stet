@@ -1,5 +1,6 @@
 // What a whole day would bring, if the lenses were left as they are.
 import unicode
+import ./gardens
 import ./homes { Home }
 import ./light { Tally }
 import ./roofs
@@ -24,6 +25,8 @@ pub fn report(town: Town, day: Day) -> Text {
     rows.push([sun.clock(tick)] + Home.all.map(home => cell(tallies[tick], Int(home))))
   }
 
+  rows.push([Text("growth")] + Home.all.map(home => growth(home, tallies)))
+
   var dangers = Home.all.filter_map(home => danger(home, tallies))
   if day == sun.day_of(town.tick) {
     dangers += Home.all.filter_map(home => danger_today(town, home, tallies))
@@ -38,6 +41,12 @@ pub fn report(town: Town, day: Day) -> Text {
 }
 
 fn cell(tally: Tally, i: Int) -> Text { "{tally.gardens[i]}/{tally.roofs[i]}" }
+
+// This ignores scorching, and that a crop can't shrink below nothing.
+fn growth(home: Home, tallies: [Tally]) -> Text {
+  percent = tallies.sum(tally => gardens.health_in(tally.gardens[Int(home)]).growth)
+  if percent > 0 { "+{percent}%" } else { "{percent}%" }
+}
 
 fn danger(home: Home, tallies: [Tally]) -> Text? {
   changes = roofs.history(tallies.map(tally => tally.roofs[Int(home)]))

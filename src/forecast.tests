@@ -11,10 +11,10 @@ fn town_with(lens: Lens, pose: Pose) -> Town {
 test "a forecast lists each hour, and when a roof would scorch" {
   lines =
     report(town_with(:k, Pose { tower: 2, height: 28, tilt: 43 }), 1).lines().map(line => copy line)
-  expect lines.size == 11
+  expect lines.size == 12
   expect lines[1].words().list() == ["Holly", "Ivy", "Moss", "Rowan", "Sloe", "Yew"]
   expect lines[2].words().list() == ["08:00", "0/0", "0/0", "0/900", "585/0", "0/0", "0/0"]
-  expect lines[10] == "The Moss roof would smoke at 08:30, and SCORCH at 10:30."
+  expect lines[11] == "The Moss roof would smoke at 08:30, and SCORCH at 10:30."
 }
 
 test "the day turns out as forecast" {
@@ -103,4 +103,35 @@ test "whenever a lens was moved, no roof smokes or scorches sooner than forecast
       expect earliest(forecast, home, words) is some(told) and told <= time
     }
   }
+}
+
+test "only today's forecast says that a roof is already hot" {
+  var town = town_with(:k, Pose { tower: 2, height: 28, tilt: 43 })
+  for _ in 0..13 { _ = town.advance() }
+  day = each(1..=7)
+  expect report(town, day).contains("already hot") == (day == 1)
+}
+
+// The cells of the row that has this label.
+fn row(forecast: Str, label: Str) -> List<Text> {
+  line = forecast.lines().first_where(it => it.starts_with("{label} ")) else panic("no {label} row")
+  line.words().map(word => copy word).last_items(6).map(word => copy word)
+}
+
+test "a forecast has its own day's light, growth and smoke" {
+  town = town_with(:a, Pose { tower: 1, height: 30, tilt: 66 })
+  today = report(town, 1)
+  expect row(today, "12:00")[0] == "1350/450" and today.ends_with("\nNo roof would smoke.")
+  expect row(today, "growth") == ["+122%", "-48%", "-48%", "-48%", "-48%", "-48%"]
+
+  frosty = report(town, 3)
+  expect row(frosty, "12:00")[0] == "1512/882" and row(frosty, "growth")[..2] == ["+112%", "-26%"]
+  expect frosty.ends_with("\nThe Holly roof would smoke at 09:30, and SCORCH at 11:30.")
+
+  expect row(report(town, 7), "08:00")[..2] == ["0/155", "248/0"]
+}
+
+test "growth that comes to nothing has no sign" {
+  lit = town_with(:a, Pose { tower: 1, height: 30, tilt: 66 }).light_at(24).tally
+  expect growth(:holly, List.filled(12, lit) + List.filled(36, Town().light().tally)) == "0%"
 }

@@ -312,7 +312,7 @@ test "whatever fails, a roof never smokes without a warning in the news" {
 
 test "an address that asks for too much is slowed down, but can still leave" {
   with_server(() => {
-    replies = send("guest", "{"forecast\n".repeat(101)}quit")
+    replies = send("guest", "{each("forecast\n", "forecast 7\n").repeat(101)}quit")
     expect replies.count("No roof would smoke.") == 100
     expect replies.ends_with("! That's too much at once. Wait a little, and try again.\nGoodbye.")
   })
@@ -696,6 +696,27 @@ test "a night has the sky of the day before, and its forecast is for the day aft
       .starts_with("Light on each garden/roof through day 2 (hazy), if nothing is moved:\n")
     wait(1m)
     expect send("later", "look").lines()[0].ends_with(" Sky: hazy.")
+  })
+}
+
+test "a guest can have a forecast for any of seven days, and no other" {
+  with_server(() => {
+    for word in ["0", "8", "soon"] {
+      expect send("guest", "forecast {word}") == "! A day is a whole number from 1 to 7."
+    }
+
+    expect send("guest", "forecast") == send("guest", "forecast 1")
+    expect send("guest", "forecast 3")
+      .starts_with("Light on each garden/roof through day 3 (frosty), if nothing is moved:\n")
+
+    _ = join("ann")
+    pass_days(1)
+    _ = hear_until("The sun sets")
+    expect send("ann", "forecast") == send("ann", "forecast 3")
+    expect send("ann", "forecast 1") == "! A day is a whole number from 2 to 8."
+    for day in [2, 8] {
+      expect send("ann", "forecast {day}").contains(" through day {day} ")
+    }
   })
 }
 

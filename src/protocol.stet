@@ -6,6 +6,7 @@ import ./names { Name }
 import ./refusal { Refusal }
 import ./rig { Action, Pose, ticks_tied }
 import ./roofs { safe_light }
+import ./seasons { Day, days_foreseen }
 import ./valley { Height, max_height, min_height, Tower, tower_count }
 
 pub type Request =
@@ -17,7 +18,16 @@ pub type Request =
   | quit
 
 // A request that anyone may make, and that saves nothing.
-pub type Question = look | watch | lenses | trace(Lens) | forecast | light | who | news | help
+pub type Question =
+  | look
+  | watch
+  | lenses
+  | trace(Lens)
+  | forecast(day: Text?)  // as it was typed, since `parse_day` needs the date
+  | light
+  | who
+  | news
+  | help
 
 // Each command's form, and what it does.
 const commands: List<(Text, Text)> = [
@@ -33,7 +43,7 @@ const commands: List<(Text, Text)> = [
   ("hood LENS", "cover it"),
   ("unhood LENS", "uncover it"),
   ("unmount LENS", "put it back on the heap"),
-  ("forecast", "see what a whole day would bring if nothing moved"),
+  ("forecast [DAY]", "see what a whole day would bring if nothing moved"),
   ("light", "account for all the light that came in"),
   ("say WORDS", "talk to the whole town"),
   ("who", "list the most thanked neighbors"),
@@ -74,7 +84,8 @@ pub fn parse(line: Str) -> Request fails Refusal {
     ["watch"] => :ask(:watch)
     ["lenses"] => :ask(:lenses)
     ["trace", lens] => :ask(:trace(parse_lens(lens)))
-    ["forecast"] => :ask(:forecast)
+    ["forecast"] => :ask(:forecast(none))
+    ["forecast", day] => :ask(:forecast(day))
     ["light"] => :ask(:light)
     ["who"] => :ask(:who)
     ["news"] => :ask(:news)
@@ -106,6 +117,10 @@ fn parse_tower(word: Str) -> Tower { parse_number(word, "tower", 1, tower_count)
 fn parse_height(word: Str) -> Height { parse_number(word, "height", min_height, max_height) }
 
 fn parse_tilt(word: Str) -> Tilt { parse_number(word, "tilt", -max_tilt, max_tilt) }
+
+pub fn parse_day(word: Str, today: Day) -> Day fails Refusal {
+  parse_number(word, "day", today, today + days_foreseen - 1)
+}
 
 fn parse_number(word: Str, what: Str, low: Int, high: Int) -> Int {
   if word.to_int() is some(number) and low <= number <= high { return number }

@@ -29,3 +29,12 @@ test "a remark loses only the blank space around it" {
   request = parse("{space}{space}SAY{space}Été{space}") catch :unknown_command { return }
   expect request == :say("Été")
 }
+
+expect parse("forecast") == :ask(:forecast(none)) and parse("Forecast 3") == :ask(:forecast("3"))
+expect parse("forecast 3 4") fails :usage("forecast [DAY]")
+expect parse_day("12", 12) == 12 and parse_day("18", 12) == 18
+
+test "a day has to be one of the seven that begin with today" {
+  word = each("11", "19", "-12", "12.5", "soon", "99999999999999999999")
+  expect parse_day(word, 12) fails :out_of_range("day", 12, 18)
+}

@@ -4,6 +4,9 @@
 pub type Day = Int where it >= 1
 pub const winter_days = 12
 
+// How many days players can plan for, beginning with today.
+pub const days_foreseen = 7
+
 pub fn winter_of(day: Day) -> Int { (day - 1) / winter_days + 1 }
 
 pub fn day_in_winter(day: Day) -> Int { (day - 1) % winter_days + 1 }

@@ -27,7 +27,13 @@ pub fn key_changes_no_answer(
   }
 
   var one = copy session, other = copy session
-  one.answer(state, question) == other.answer(changed, question) and one == other
+  ask(edit one, state, question) == ask(edit other, changed, question) and one == other
+}
+
+type Reply = answer(Text) | refusal(Refusal)
+
+fn ask(edit session: Session, state: State, question: Question) -> Reply {
+  :answer(session.answer(state, question) catch refusal { return :refusal(refusal) })
 }
 
 pub fn key_changes_no_update(

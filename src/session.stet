@@ -138,7 +138,8 @@ pub fn Session.answer(edit self, state: State, question: Question) -> Text {
     :watch => @toggle_watching(town)
     :trace(lens) => reports.ray_through(town, lens)
     :lenses => reports.lens_list(town)
-    :forecast => forecast.report(town, forecast.usual_day(town.tick))
+    :forecast(none) => forecast.report(town, forecast.usual_day(town.tick))
+    :forecast(some(day)) => forecast.report(town, protocol.parse_day(day, sun.day_of(town.tick)))
     :light => reports.light_account(town.tick, town.light().tally)
     :who => @neighbor_list(state)
     :news => recent_news(state)
@@ -158,7 +159,7 @@ fn Session.watch(edit self, town: Town) -> Text {
 
 // A forecast traces the light for every tick of a day, where other requests do so about once.
 fn cost_of(request: Request) -> Int {
-  if request is :ask(:forecast) { 20 } else if request is :quit { 0 } else { 1 }
+  if request is :ask(:forecast(_)) { 20 } else if request is :quit { 0 } else { 1 }
 }
 
 // Returns who a change is made by. Everyone hears of each change, so their pace is limited.
