@@ -28,7 +28,7 @@ pub fn report(town: Town, day: Day) -> Text {
   rows.push([Text("growth")] + Home.all.map(home => growth(home, tallies)))
 
   var dangers = Home.all.filter_map(home => danger(home, tallies))
-  if day == sun.day_of(town.tick) {
+  if day == town.today() {
     dangers += Home.all.filter_map(home => danger_today(town, home, tallies))
   }
 

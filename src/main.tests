@@ -720,6 +720,32 @@ test "a guest can have a forecast for any of seven days, and no other" {
   })
 }
 
+test "a town that does nothing eats its stores in three days, and then goes hungry" {
+  with_server(() => {
+    expect send("guest", "look")
+      .starts_with("Day 1, 08:00. Baskets today: 0. Best day: 0. Larder: 12. Sky: clear.\n")
+
+    _ = join("ann")
+    pass_days(2)
+    expect hear_until("The sun sets") == """
+      * The sun sets. The town picked 0 baskets.
+      * Supper takes 4 baskets, and leaves 0.
+      """
+
+    pass_days(9)
+    expect hear_until("The sun sets") == """
+      * The sun sets. The town picked 0 baskets.
+      * The town goes hungry, 4 baskets short.
+      * Winter 1 is over. Hungry nights: 9.
+      """
+
+    expect send("ann", "look").contains(" Larder: 0. ")
+    expect hear_until("The sun rises")
+      == "* The sun rises behind the ridge.\n* Winter 2 begins. Supper is 4 baskets."
+    expect send("ann", "look").contains(" Larder: 12. ")
+  })
+}
+
 // ## Limits
 
 test "a guest is disconnected after ten minutes without typing, even while watching, and a neighbor isn't" {

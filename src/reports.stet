@@ -20,8 +20,9 @@ pub fn view(town: Town) -> Text {
   light = town.light()
   tally = light.tally
   baskets = "Baskets today: {town.baskets_today}. Best day: {town.best_day}."
+  sky = seasons.weather_on(town.today())
   [
-    "{date(town.tick)}. {baskets} Sky: {seasons.weather_on(sun.day_of(town.tick)).name}.",
+    "{date(town.tick)}. {baskets} Larder: {town.larder.baskets()}. Sky: {sky.name}.",
     picture.draw(town, light),
     under_homes("garden", i => garden_state(town, tally, i)),
     under_homes("  light", i => "{tally.gardens[i]}"),
@@ -71,6 +72,7 @@ pub fn is_warning(text: Str, home: Home) -> Bool {
 pub fn event(town: Town, happened: Event) -> Text {
   claim if happened is :roof(home, :smoking) { is_warning(result, home) }
 
+  winter = seasons.winter_of(town.today())
   match happened {
     :roof(home, :smoking) => warning(town, home)
     :roof(home, :cooled) => "The {home.title} roof has stopped smoking."
@@ -82,11 +84,19 @@ pub fn event(town: Town, happened: Event) -> Text {
     :feast => "All six gardens are thriving at once! The town will feast tonight."
     :sunset(baskets, earlier_best) => {
       verdict = if baskets > earlier_best { ", its best day yet!" } else { "." }
-      "The sun sets. The town picked {baskets.with_noun("basket", "baskets")}{verdict}"
+      "The sun sets. The town picked {in_baskets(baskets)}{verdict}"
     }
+    :supper(:full(eaten, left)) => "Supper takes {in_baskets(eaten)}, and leaves {left}."
+    :supper(:hungry(short)) => "The town goes hungry, {in_baskets(short)} short."
+    :winter_ends => "Winter {winter} is over. Hungry nights: {town.larder.hungry_nights}."
     :sunrise => "The sun rises behind the ridge."
+    :winter_begins => "Winter {winter} begins. Supper is {in_baskets(town.larder.supper)}."
   }
 }
+
+fn in_baskets(count: Size) -> Text { count.with_noun("basket", "baskets") }
+
+expect event(Town(), :supper(:hungry(1))) == "The town goes hungry, 1 basket short."
 
 // The warnings that still stand, for a player who may not have heard them.
 pub fn standing_warnings(town: Town) -> List<Text> {

@@ -2,12 +2,14 @@
 import server/store
 import ./gardens { Garden }
 import ./homes { Home, home_count }
+import ./larder { Larder, Meal }
 import ./lenses { Lens }
 import ./light { Light }
 import ./names { Name }
 import ./optics { Scene }
 import ./rig { Action, Rig }
 import ./roofs { Roof }
+import ./seasons { Day }
 import ./sun { Tick }
 import ./valley
 
@@ -18,6 +20,7 @@ pub type Town {
   pub readonly gardens: [Garden; home_count] = [Garden {}; home_count],
   pub readonly baskets_today: Size = 0,
   pub readonly best_day: Size = 0,  // the most baskets of any day that has ended
+  pub readonly larder: Larder = Larder(),
   has_feasted_today: Bool = false,
 
   // Whether each roof was hot when this tick began, and has had safe light at some moment since.
@@ -33,9 +36,14 @@ pub type Event =
   | harvest(Home, helpers: List<Name>)  // They keep the lenses that were lighting the garden.
   | feast                               // All the gardens thrive at once, and no roof smokes.
   | sunset(baskets: Size, earlier_best: Size)
+  | supper(Meal)
+  | winter_ends
   | sunrise
+  | winter_begins
 
 pub fn Town.new() -> Town { Town {} }
+
+pub fn Town.today(self) -> Day { sun.day_of(@tick) }
 
 // The light as it would fall at that tick, with everything left where it is now.
 pub fn Town.light_at(self, tick: Tick) -> Light {
@@ -142,7 +150,7 @@ pub fn Town.is_burning(self, lens: Lens) -> Bool {
 // Lets the light that's falling now do its work, and moves the sun on by one tick.
 pub fn Town.advance(edit self) -> List<Event> {
   claim @tick == old @tick + 1 and identical(@rig, old @rig)
-  claim result.size <= 14  // so that one tick's news can't crowd out its own warnings
+  claim result.size <= 16  // so that one tick's news can't crowd out its own warnings
 
   // Each roof gets the light that falls on it, unless it has had a break.
   claim every i in 0..home_count {
@@ -166,8 +174,7 @@ pub fn Town.advance(edit self) -> List<Event> {
 
   @had_break = [false; home_count]
   if not sun.is_night(@tick) { events += @grow_gardens(light) }
-  if @move_sun() is some(event) { events.push(event) }
-  events
+  events + @move_sun()
 }
 
 fn Town.grow_gardens(edit self, light: Light) -> List<Event> {
@@ -177,6 +184,7 @@ fn Town.grow_gardens(edit self, light: Light) -> List<Event> {
       @gardens[i] = Garden {}  // The thatchers trample it.
     } else if @gardens[i].grow(light.tally.gardens[i]) {
       @baskets_today += 1
+      @larder.add_basket()
       events.push(:harvest(home, @keepers_lighting(light, home)))
     }
   }
@@ -204,19 +212,28 @@ fn Town.keepers_lighting(self, light: Light, home: Home) -> List<Name> {
   keepers
 }
 
-fn Town.move_sun(edit self) -> Event? {
+fn Town.move_sun(edit self) -> List<Event> {
   was_night = sun.is_night(@tick)
   @tick += 1
-  if sun.is_night(@tick) == was_night { return none }
+  if sun.is_night(@tick) == was_night { return [] }
+  if was_night { @begin_day() } else { @end_day() }
+}
 
-  if was_night {
-    @baskets_today = 0
-    @has_feasted_today = false
-    return :sunrise
-  }
+fn Town.begin_day(edit self) -> List<Event> {
+  @baskets_today = 0
+  @has_feasted_today = false
+  if seasons.day_in_winter(@today()) != 1 { return [:sunrise] }
 
+  @larder.begin_winter()
+  [:sunrise, :winter_begins]
+}
+
+fn Town.end_day(edit self) -> List<Event> {
   earlier_best = replace(edit @best_day, max(@best_day, @baskets_today))
-  :sunset(@baskets_today, earlier_best)
+  meal = @larder.serve_supper()
+  var events: List<Event> = [:sunset(@baskets_today, earlier_best), :supper(meal)]
+  if seasons.day_in_winter(@today()) == seasons.winter_days { events.push(:winter_ends) }
+  events
 }
 
 // ## What the rules mean over time

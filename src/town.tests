@@ -13,7 +13,14 @@ fn Town.pass(edit self, ticks: Int) -> List<Event> {
 
 test "with no lenses, the days go by and nothing grows" {
   var town = Town()
-  expect town.pass(2 * sun.day_ticks) == [:sunset(0, 0), :sunrise, :sunset(0, 0), :sunrise]
+  expect town.pass(2 * sun.day_ticks) == [
+    :sunset(0, 0),
+    :supper(:full(4, 8)),
+    :sunrise,
+    :sunset(0, 0),
+    :supper(:full(4, 4)),
+    :sunrise,
+  ]
 }
 
 test "a lit garden gives a basket, which counts toward the town's best day" {
@@ -22,6 +29,25 @@ test "a lit garden gives a basket, which counts toward the town's best day" {
   events = town.pass(sun.day_ticks)
   expect events.has(:harvest(:holly, ["ann"])) and events.has(:sunset(1, 0))
   expect town.baskets_today == 0 and town.best_day == 1
+}
+
+test "a basket goes into the larder as it's picked" {
+  var town = Town()
+  town.mount("ann", :a, 1, 30, 66)
+  while town.advance().is_empty() { expect town.larder.baskets() == 12 }
+  expect town.baskets_today == 1 and town.larder.baskets() == 13 and not sun.is_night(town.tick)
+}
+
+test "a new winter changes the larder at its first sunrise, and leaves the rest of the town alone" {
+  var town = Town()
+  town.mount("ann", :a, 1, 30, 66)
+  _ = town.pass(12 * sun.day_ticks - 1)
+  night = copy town
+  expect night.larder.hungry_nights > 0 and night.gardens[0].grown > 0 and night.best_day > 0
+
+  expect town.advance() == [:sunrise, :winter_begins] and town.larder == Larder()
+  expect town.rig.mounts == night.rig.mounts and town.gardens == night.gardens
+  expect town.best_day == night.best_day
 }
 
 test "a garden under a scorched roof loses its crop, and grows nothing until that's mended" {
