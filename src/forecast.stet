@@ -18,6 +18,17 @@ fn light_through(town: Town, day: Day) -> List<Tally> {
   List.filled_by(sun.daylight_ticks, tick => town.light_at(sun.sunrise_on(day) + tick).tally)
 }
 
+// What would happen at each tick to that home's roof, if it began the day cool.
+fn roof_history(home: Home, tallies: [Tally]) -> List<roofs.Change?> {
+  roofs.history(tallies.map(tally => tally.roofs[Int(home)]))
+}
+
+// The homes whose roofs smoke in that day's forecast.
+pub fn smoke_expected(town: Town, day: Day) -> List<Home> {
+  tallies = light_through(town, day)
+  Home.all.filter(home => roof_history(home, tallies).has(:smoking))
+}
+
 pub fn report(town: Town, day: Day) -> Text {
   tallies = light_through(town, day)
   var rows: List<List<Text>> = [[Text()] + Home.all.map(home => copy home.title)]
@@ -49,7 +60,7 @@ fn growth(home: Home, tallies: [Tally]) -> Text {
 }
 
 fn danger(home: Home, tallies: [Tally]) -> Text? {
-  changes = roofs.history(tallies.map(tally => tally.roofs[Int(home)]))
+  changes = roof_history(home, tallies)
   smoke = try changes.find(:smoking)
   start = "The {home.title} roof would smoke at {end_of(smoke)}"
   scorch = changes.find(:scorched) else return "{start}, but not scorch."

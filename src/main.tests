@@ -730,6 +730,7 @@ test "a town that does nothing eats its stores in three days, and then goes hung
     expect hear_until("The sun sets") == """
       * The sun sets. The town picked 0 baskets.
       * Supper takes 4 baskets, and leaves 0.
+      * Tomorrow will be hazy.
       """
 
     pass_days(9)
@@ -737,12 +738,41 @@ test "a town that does nothing eats its stores in three days, and then goes hung
       * The sun sets. The town picked 0 baskets.
       * The town goes hungry, 4 baskets short.
       * Winter 1 is over. Hungry nights: 9.
+      * Tomorrow will be frosty.
       """
 
     expect send("ann", "look").contains(" Larder: 0. ")
     expect hear_until("The sun rises")
       == "* The sun rises behind the ridge.\n* Winter 2 begins. Supper is 4 baskets."
     expect send("ann", "look").contains(" Larder: 12. ")
+  })
+}
+
+test "the outlook names a roof that will smoke, but isn't a warning" {
+  with_server(() => {
+    for name in ["ann", "bo"] { _ = join(name) }
+    _ = send("ann", "mount A 1 30 66")
+    expect hear_until("The sun sets").ends_with("""
+      * The sun sets. The town picked 1 basket, its best day yet!
+      * Supper takes 4 baskets, and leaves 9.
+      * Tomorrow will be hazy.
+      """)
+
+    expect hear_until("The sun sets").ends_with("""
+      * Supper takes 4 baskets, and leaves 6.
+      * Tomorrow will be frosty. As the lenses stand, expect smoke at Holly.
+      """)
+
+    expect answer("bo", "hood A") == "! That lens is kept by ann. Ask them with say."
+    expect answer("ann", "forecast") == "The Holly roof would smoke at 09:30, and SCORCH at 11:30."
+
+    _ = hear_until("* WARNING: the Holly roof is smoking, and may scorch in 12 ticks.")
+    expect send("ann", "light").starts_with("Day 3, 09:30.")
+    _ = hear_until("* The Holly roof is SCORCHED.")
+    expect send("ann", "light").starts_with("Day 3, 11:30.")
+
+    pass_days(1)
+    expect hear_until("The sun sets").contains("\n* The town goes hungry, 2 baskets short.\n")
   })
 }
 

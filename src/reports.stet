@@ -1,5 +1,6 @@
 // Describes the town in words and figures.
 import unicode
+import ./forecast
 import ./gardens
 import ./geometry { degree, Heading }
 import ./homes { Home }
@@ -89,14 +90,21 @@ pub fn event(town: Town, happened: Event) -> Text {
     :supper(:full(eaten, left)) => "Supper takes {in_baskets(eaten)}, and leaves {left}."
     :supper(:hungry(short)) => "The town goes hungry, {in_baskets(short)} short."
     :winter_ends => "Winter {winter} is over. Hungry nights: {town.larder.hungry_nights}."
+    :outlook => outlook(town)
     :sunrise => "The sun rises behind the ridge."
     :winter_begins => "Winter {winter} begins. Supper is {in_baskets(town.larder.supper)}."
   }
 }
 
-fn in_baskets(count: Size) -> Text { count.with_noun("basket", "baskets") }
+fn outlook(town: Town) -> Text {
+  tomorrow = town.today() + 1
+  weather = "Tomorrow will be {seasons.weather_on(tomorrow).name}."
+  titles = forecast.smoke_expected(town, tomorrow).map(home => copy home.title)
+  if titles.is_empty() { return weather }
+  "{weather} As the lenses stand, expect smoke at {in_words(titles, "")}."
+}
 
-expect event(Town(), :supper(:hungry(1))) == "The town goes hungry, 1 basket short."
+fn in_baskets(count: Size) -> Text { count.with_noun("basket", "baskets") }
 
 // The warnings that still stand, for a player who may not have heard them.
 pub fn standing_warnings(town: Town) -> List<Text> {

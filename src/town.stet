@@ -38,6 +38,7 @@ pub type Event =
   | sunset(baskets: Size, earlier_best: Size)
   | supper(Meal)
   | winter_ends
+  | outlook  // for tomorrow
   | sunrise
   | winter_begins
 
@@ -150,7 +151,7 @@ pub fn Town.is_burning(self, lens: Lens) -> Bool {
 // Lets the light that's falling now do its work, and moves the sun on by one tick.
 pub fn Town.advance(edit self) -> List<Event> {
   claim @tick == old @tick + 1 and identical(@rig, old @rig)
-  claim result.size <= 16  // so that one tick's news can't crowd out its own warnings
+  claim result.size <= 17  // so that one tick's news can't crowd out its own warnings
 
   // Each roof gets the light that falls on it, unless it has had a break.
   claim every i in 0..home_count {
@@ -233,7 +234,7 @@ fn Town.end_day(edit self) -> List<Event> {
   meal = @larder.serve_supper()
   var events: List<Event> = [:sunset(@baskets_today, earlier_best), :supper(meal)]
   if seasons.day_in_winter(@today()) == seasons.winter_days { events.push(:winter_ends) }
-  events
+  events + [:outlook]
 }
 
 // ## What the rules mean over time

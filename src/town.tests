@@ -13,14 +13,9 @@ fn Town.pass(edit self, ticks: Int) -> List<Event> {
 
 test "with no lenses, the days go by and nothing grows" {
   var town = Town()
-  expect town.pass(2 * sun.day_ticks) == [
-    :sunset(0, 0),
-    :supper(:full(4, 8)),
-    :sunrise,
-    :sunset(0, 0),
-    :supper(:full(4, 4)),
-    :sunrise,
-  ]
+  for left in [8, 4] {
+    expect town.pass(sun.day_ticks) == [:sunset(0, 0), :supper(:full(4, left)), :outlook, :sunrise]
+  }
 }
 
 test "a lit garden gives a basket, which counts toward the town's best day" {
