@@ -389,7 +389,7 @@ test "a key is sent to its owner once, and reaches no other player, log or file"
     for connection in ["guest", "bo", "ann"] {
       seen += send(
         connection,
-        "look\nlenses\ntrace k\nforecast\nlight\nwho\nnews\nhelp\njoin ann\ntilt k 0",
+        "look\nlenses\ntrace k\nforecast\nalmanac\nlight\nwho\nnews\nhelp\njoin ann\ntilt k 0",
       )
     }
 
@@ -773,6 +773,65 @@ test "the outlook names a roof that will smoke, but isn't a warning" {
 
     pass_days(1)
     expect hear_until("The sun sets").contains("\n* The town goes hungry, 2 baskets short.\n")
+  })
+}
+
+test "a guest can read the almanac, and help explains the goal" {
+  with_server(() => {
+    expect send("guest", "almanac") == """
+      Winter 1, day 1 of 12. Supper: 4. Hungry nights: 0.
+      Larder: 12 (12 stored, 0 picked, 0 eaten).
+      Day 1: clear, sun 8 to 15 degrees.
+      Day 2: hazy, sun 7 to 14 degrees.
+      Day 3: frosty, sun 6 to 13 degrees.
+      Day 4: hazy, sun 5 to 12 degrees.
+      Day 5: cloudy, sun 4 to 11 degrees.
+      Day 6: clear, sun 3 to 10 degrees.
+      Day 7: hazy, sun 2 to 9 degrees.
+      """
+
+    expect send("guest", "help").contains("get through a winter of 12 days without a hungry night")
+  })
+}
+
+const feed_the_town = "mount G 1 34 28\nmount E 2 27 37\nmount F 4 33 49\nmount D 1 24 73"
+
+test "a winter with no hungry night makes supper bigger, and it never shrinks" {
+  with_server(() => {
+    login = join("ann")
+    _ = send("ann", feed_the_town)
+    pass_days(11)
+    wait_ticks(47)
+    _ = receive("ann")
+    expect hear_until("The sun sets") == """
+      * The Sloe garden gives a basket of sprouts, thanks to ann.
+      * The sun sets. The town picked 4 baskets.
+      * Supper takes 4 baskets, and leaves 3.
+      * Winter 1 is over. Hungry nights: 0.
+      * Tomorrow will be frosty. As the lenses stand, expect smoke at Moss.
+      """
+
+    kill()
+    start([])
+    close("ann")
+    _ = send("ann", login)
+    expect send("ann", "almanac").starts_with("""
+      Winter 1, day 12 of 12. Supper: 4. Hungry nights: 0.
+      Larder: 3 (12 stored, 39 picked, 48 eaten).
+      Day 12: hazy, sun 7 to 14 degrees.
+      Day 13: frosty, sun 8 to 15 degrees.
+      """)
+
+    expect hear_until("The sun rises")
+      == "* The sun rises behind the ridge.\n* Winter 2 begins. Supper is 5 baskets."
+    expect send("ann", "almanac").starts_with("""
+      Winter 2, day 1 of 12. Supper: 5. Hungry nights: 0.
+      Larder: 12 (12 stored, 0 picked, 0 eaten).
+      """)
+
+    pass_days(11)
+    expect hear_until("The sun sets").contains("\n* Winter 2 is over. Hungry nights: 4.\n")
+    expect hear_until("The sun rises").ends_with("\n* Winter 3 begins. Supper is 5 baskets.")
   })
 }
 

@@ -1,12 +1,13 @@
 // Turns a line from a player into a request. Upper and lower case mean the same.
 import unicode
 import ./gardens { light_to_grow, light_to_thrive }
+import ./larder { baskets_stored }
 import ./lenses { Lens, max_tilt, Tilt }
 import ./names { Name }
 import ./refusal { Refusal }
 import ./rig { Action, Pose, ticks_tied }
 import ./roofs { safe_light }
-import ./seasons { Day, days_foreseen }
+import ./seasons { Day, days_foreseen, winter_days }
 import ./valley { Height, max_height, min_height, Tower, tower_count }
 
 pub type Request =
@@ -24,6 +25,7 @@ pub type Question =
   | lenses
   | trace(Lens)
   | forecast(day: Text?)  // as it was typed, since `parse_day` needs the date
+  | almanac
   | light
   | who
   | news
@@ -44,6 +46,7 @@ const commands: List<(Text, Text)> = [
   ("unhood LENS", "uncover it"),
   ("unmount LENS", "put it back on the heap"),
   ("forecast [DAY]", "see what a whole day would bring if nothing moved"),
+  ("almanac", "see the larder, and the sky for seven days"),
   ("light", "account for all the light that came in"),
   ("say WORDS", "talk to the whole town"),
   ("who", "list the most thanked neighbors"),
@@ -56,6 +59,11 @@ pub fn help() -> Text {
   list = unicode.format_table(commands.map(((form, meaning)) => [form, meaning]), []).trim_end()
   """
     {list}
+
+    The goal is to get through a winter of {winter_days} days without a hungry night. The
+    larder begins each winter with {baskets_stored} baskets, and gets every one that's picked.
+    Supper comes out of it at sunset, and is bigger after a winter without hunger.
+    The sun's height and the weather change each day, so plan by the almanac.
 
     A garden grows in {light_to_grow} light, and thrives in {light_to_thrive}. A roof that keeps getting
     more than {safe_light} smokes, and then scorches. Can you make all six gardens thrive?
@@ -86,6 +94,7 @@ pub fn parse(line: Str) -> Request fails Refusal {
     ["trace", lens] => :ask(:trace(parse_lens(lens)))
     ["forecast"] => :ask(:forecast(none))
     ["forecast", day] => :ask(:forecast(day))
+    ["almanac"] => :ask(:almanac)
     ["light"] => :ask(:light)
     ["who"] => :ask(:who)
     ["news"] => :ask(:news)

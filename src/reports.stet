@@ -4,6 +4,7 @@ import ./forecast
 import ./gardens
 import ./geometry { degree, Heading }
 import ./homes { Home }
+import ./larder { baskets_stored }
 import ./lenses { Lens }
 import ./light { Beam, Light, Tally }
 import ./names { Name }
@@ -11,7 +12,7 @@ import ./optics { Surface }
 import ./picture
 import ./rig { Action }
 import ./roofs { Roof }
-import ./seasons
+import ./seasons { Day }
 import ./sun { Tick }
 import ./town { Event, Town }
 
@@ -60,6 +61,24 @@ pub fn light_account(tick: Tick, tally: Tally) -> Text {
       absorbed: {tally.absorbed()} (roofs {tally.roofs.sum()}, lenses {tally.glass}, stone {tally.stone})
       lost: {tally.lost}
     """
+}
+
+pub fn almanac(town: Town) -> Text {
+  (today, larder) = (town.today(), town.larder)
+  day = "day {seasons.day_in_winter(today)} of {seasons.winter_days}"
+  suppers = "Supper: {larder.supper}. Hungry nights: {larder.hungry_nights}."
+  account = "{baskets_stored} stored, {larder.picked} picked, {larder.eaten} eaten"
+  skies = List.filled_by(seasons.days_foreseen, ahead => sky_on(today + ahead))
+  """
+    Winter {seasons.winter_of(today)}, {day}. {suppers}
+    Larder: {larder.baskets()} ({account}).
+    {skies.join("\n")}
+    """
+}
+
+fn sky_on(day: Day) -> Text {
+  (low, high) = sun.heights_on(day)
+  "Day {day}: {seasons.weather_on(day).name}, sun {low} to {high} degrees."
 }
 
 // ## Events

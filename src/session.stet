@@ -140,6 +140,7 @@ pub fn Session.answer(edit self, state: State, question: Question) -> Text {
     :lenses => reports.lens_list(town)
     :forecast(none) => forecast.report(town, forecast.usual_day(town.tick))
     :forecast(some(day)) => forecast.report(town, protocol.parse_day(day, town.today()))
+    :almanac => reports.almanac(town)
     :light => reports.light_account(town.tick, town.light().tally)
     :who => @neighbor_list(state)
     :news => recent_news(state)
