@@ -35,6 +35,12 @@ pub State is saved_state.Stored {
       tx.keeps_rule("a neighbor's hood is tied on for six ticks", respects_ties(before, after))
     proved require kept_ties
 
+    kept_larder = tx.keeps_rule(
+      "the larder changes only by a tick's baskets, supper or new winter",
+      larder_follows_ticks(before.town, after.town),
+    )
+    proved require kept_larder
+
     keys_stay = after.neighbors.all_changes(before.neighbors, (_, was, now) => {
       was is none or now?.key_hash == was?.key_hash
     })
@@ -59,6 +65,15 @@ fn remembers_breaks(before: Town, after: Town) -> Bool {
 
   (after.rig.mounts == before.rig.mounts and after.had_break == before.had_break)
     or after.notes_breaks(before)
+}
+
+fn larder_follows_ticks(before: Town, after: Town) -> Bool {
+  if after.tick == before.tick {
+    return after.larder == before.larder and after.baskets_today == before.baskets_today
+  }
+
+  baskets = if after.tick % 52 == 0 { 0 } else { after.baskets_today - before.baskets_today }
+  larder.is_fair_step(before.larder, before.tick, baskets, after.larder)
 }
 
 fn warns_of_smoke(before: State, after: State) -> Bool {

@@ -5,6 +5,7 @@ import sha256
 import server/saved_state
 import server/store
 import ./homes { Home, home_count }
+import ./larder
 import ./lenses { Lens }
 import ./names { Name }
 import ./refusal { Refusal }

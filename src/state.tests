@@ -171,3 +171,31 @@ test "a neighbor can't be removed or given another key" {
   impostor = Neighbor { key_hash: [2; 32], home: :holly }
   expect broken_by(hot_for(0), (edit it) => it.neighbors.put("ann", impostor)) == rule
 }
+
+// Ann's lens A has fed the Holly garden for this many ticks, and has then been put away.
+fn fed_for(ticks: Int, until: Int) -> State {
+  var state = State.new()
+  state.join("ann", [1; 32])
+  state.handle_lens("ann", :a, :mount(Pose { tower: 1, height: 30, tilt: 66 }))
+  for tick in 0..until {
+    if tick == ticks { state.handle_lens("ann", :a, :unmount) }
+    state.advance()
+  }
+
+  state
+}
+
+test "a tick keeps the rules through every basket and supper of a winter, and into the next" {
+  var state = fed_for(0, until: 0)
+  for _ in 0..13 * 52 {
+    expect broken_by(state, (edit it) => it.advance()) is none
+    state.advance()
+  }
+}
+
+test "a basket can't be made up or lost, with or without a tick" {
+  rule = "the larder changes only by a tick's baskets, supper or new winter"
+  (one, other) = each((0, 48), (48, 0))
+  before = fed_for(one, until: 53)
+  expect broken_by(before, (edit it) => it.town = fed_for(other, until: each(53, 54)).town) == rule
+}

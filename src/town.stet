@@ -148,6 +148,8 @@ pub fn Town.is_burning(self, lens: Lens) -> Bool {
   @smoking_homes().any(home => beam.tally.roofs[Int(home)] > 0)
 }
 
+spec fn baskets_in(events: [Event]) -> Int { events.count(event => event is :harvest(_, _)) }
+
 // Lets the light that's falling now do its work, and moves the sun on by one tick.
 pub fn Town.advance(edit self) -> List<Event> {
   claim @tick == old @tick + 1 and identical(@rig, old @rig)
@@ -166,19 +168,33 @@ pub fn Town.advance(edit self) -> List<Event> {
     }
   }
 
+  // Each basket that the town hears of goes into the larder, and only supper takes any out.
+  claim larder.is_fair_step(old @larder, old @tick, baskets_in(result), @larder)
+  claim @baskets_today == if @tick % 52 == 0 { 0 } else { old @baskets_today + baskets_in(result) }
+
   light = @light()
   var events = List<Event>()
   for i, home in Home.all {
+    invariant baskets_in(events) == 0
+
     heat = if @had_break[i] { 0 } else { light.tally.roofs[i] }
     if @roofs[i].bask(heat) is some(change) { events.push(:roof(home, change)) }
   }
 
+  prove baskets_in(events) == 0
   @had_break = [false; home_count]
   if not sun.is_night(@tick) { events += @grow_gardens(light) }
+  prove @larder.picked == old @larder.picked + baskets_in(events)
+  prove @baskets_today == old @baskets_today + baskets_in(events)
   events + @move_sun()
 }
 
 fn Town.grow_gardens(edit self, light: Light) -> List<Event> {
+  claim @baskets_today == old @baskets_today + baskets_in(result)
+  claim @larder.picked == old @larder.picked + baskets_in(result)
+  claim @larder.eaten == old @larder.eaten and @larder.supper == old @larder.supper
+  claim @larder.hungry_nights == old @larder.hungry_nights
+
   var events = List<Event>()
   for i, home in Home.all {
     if @roofs[i].is_scorched() {
@@ -214,6 +230,8 @@ fn Town.keepers_lighting(self, light: Light, home: Home) -> List<Name> {
 }
 
 fn Town.move_sun(edit self) -> List<Event> {
+  claim baskets_in(result) == 0 and larder.is_fair_step(old @larder, old @tick, 0, @larder)
+
   was_night = sun.is_night(@tick)
   @tick += 1
   if sun.is_night(@tick) == was_night { return [] }
