@@ -15,6 +15,10 @@ pub fn usual_day(now: Tick) -> Day {
 
 // The light at each tick from that day's sunrise to its sunset.
 fn light_through(town: Town, day: Day) -> List<Tally> {
+  claim result.size == 48 and every tick in 0..48 {
+    identical(result[tick], town.light_at(sun.sunrise_on(day) + tick).tally)
+  }
+
   List.filled_by(sun.daylight_ticks, tick => town.light_at(sun.sunrise_on(day) + tick).tally)
 }
 
@@ -25,6 +29,11 @@ fn roof_history(home: Home, tallies: [Tally]) -> List<roofs.Change?> {
 
 // The homes whose roofs smoke in that day's forecast.
 pub fn smoke_expected(town: Town, day: Day) -> List<Home> {
+  claim every home: Home {
+    lights = light_through(town, day).map(tally => tally.roofs[Int(home)])
+    result.has(home) == any at in 0..48 { roofs.has_hot_spell(lights, at) }
+  }
+
   tallies = light_through(town, day)
   Home.all.filter(home => roof_history(home, tallies).has(:smoking))
 }
@@ -86,4 +95,52 @@ fn danger_today(town: Town, home: Home, tallies: [Tally]) -> Text? {
 // A tick's light does its work as the tick ends.
 fn end_of(tick: Int) -> Text {
   if tick + 1 == sun.daylight_ticks { "sunset" } else { sun.clock(tick + 1) }
+}
+
+// ## What a forecast promises
+
+// If nobody touches a lens, then at every tick of its day the light is just what was forecast, in
+// every account. Nothing calls this code, which is here to be proved.
+pub fn a_day_is_as_forecast(edit town: Town, day: Day, ticks: Size) -> ProofOnly<Bool> {
+  claim result
+
+  forecast = light_through(town, day)
+  for _ in 0..ticks {
+    invariant identical(town.rig, old town.rig)
+
+    _ = town.advance()
+  }
+
+  tally = town.light().tally
+  if town.today() != day or sun.is_night(town.tick) { return proof_only(true) }
+  proof_only(identical(tally, forecast[town.tick % 52]))
+}
+
+// If nobody touches a lens from one sunset to the next, no roof smokes that the outlook didn't
+// name, whatever state the roofs were in. This too is only here to be proved.
+pub fn the_outlook_names_all_smoke(edit town: Town, home: Home, ticks: Size) {
+  require town.tick % 52 == 48, 1 <= ticks <= 52
+  claim if town.roofs[Int(home)].is_smoking() {
+    smoke_expected(old town, (old town).today() + 1).has(home)
+  }
+
+  tomorrow = town.today() + 1
+  lights = light_through(town, tomorrow).map(tally => tally.roofs[Int(home)])
+  for done in 0..ticks {
+    // The night takes four ticks, and cools the roof. All its heat since then was forecast.
+    invariant identical(town.rig, old town.rig) and town.tick == old town.tick + done
+    invariant if done > 0 {
+      heat = 15 - town.roofs[Int(home)].ticks_left()
+      heat <= max(done - 4, 0) and every tick in done - 4 - heat..done - 4 { lights[tick] > 800 }
+    }
+
+    now = town.light()
+    prove sun.is_night(town.tick) == (done < 4)
+    prove if done < 4 { now.tally.entered == 0 and now.tally.roofs[Int(home)] == 0 }
+    prove if done >= 4 { town.tick == sun.sunrise_on(tomorrow) + (done - 4) }
+    prove if done >= 4 { now.tally.roofs[Int(home)] == lights[done - 4] }
+    _ = town.advance()
+  }
+
+  prove if town.roofs[Int(home)].is_smoking() { roofs.has_hot_spell(lights, ticks - 5) }
 }

@@ -1,4 +1,5 @@
 import ./lenses { Lens }
+import ./reports
 import ./rig { Pose }
 import ./town { Event }
 
@@ -134,4 +135,58 @@ test "a forecast has its own day's light, growth and smoke" {
 test "growth that comes to nothing has no sign" {
   lit = town_with(:a, Pose { tower: 1, height: 30, tilt: 66 }).light_at(24).tally
   expect growth(:holly, List.filled(12, lit) + List.filled(36, Town().light().tally)) == "0%"
+}
+
+type Date = Int where 1 <= it <= 60  // The sun and the weather repeat together after sixty days.
+
+// The proofs are about the figures. This reads what a player would be sent, having mounted these
+// lenses at sunrise on `eve`, and holds the next day to it.
+fn expect_day_as_told(poses: [(Lens, Pose)], eve: Date) {
+  var town = Town()
+  for _ in 0..(eve - 1) * 52 { _ = town.advance() }
+  for (lens, pose) in poses {
+    town.handle_lens(lens.name, lens, :mount(pose)) catch :would_touch(_) {}
+  }
+
+  forecast = report(town, eve + 1)
+  for _ in 0..48 { _ = town.advance() }
+  outlook = reports.event(town, :outlook)
+  for _ in 0..4 { _ = town.advance() }
+
+  var steps = [0; 6]
+  for tick in 0..48 {
+    tally = town.light().tally
+    if tick % 6 == 0 {
+      expect row(forecast, sun.clock(tick))
+        == List.filled_by(6, i => "{tally.gardens[i]}/{tally.roofs[i]}")
+    }
+
+    _ = town.advance()
+    for i, home in Home.all {
+      steps[i] += if tally.gardens[i] >= 500 { 3 } else if tally.gardens[i] >= 150 { 1 } else { -1 }
+      if town.roofs[i].is_smoking() { expect outlook.contains(home.title) }
+    }
+  }
+
+  for i, home in Home.all {
+    expect row(forecast, "growth")[i].trim_suffix("%").to_int() == steps[i]
+    expect outlook.contains(home.title) == forecast.contains("The {home.title} roof would smoke")
+  }
+}
+
+test "any arrangement gets the light, growth and smoke that it was told of the day before" (
+  poses: List<(Lens, Pose)>,
+  eve: Date,
+) {
+  expect_day_as_told(poses, eve)
+}
+
+// Few random arrangements make smoke.
+test "roofs that often smoke do so only as they were told, under every sky" {
+  poses: List<(Lens, Pose)> = [
+    (:a, Pose { tower: 1, height: 30, tilt: 66 }),
+    (:d, Pose { tower: 3, height: 34, tilt: 64 }),
+    (:k, Pose { tower: 5, height: 28, tilt: 43 }),
+  ]
+  expect_day_as_told(poses, each(1..=60))
 }

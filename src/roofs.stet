@@ -82,6 +82,11 @@ spec fn was_fairly_warned(lights: [Size], changes: [Change?], at: Int) -> Bool {
     and every tick in at - 11..at { changes[tick] is none }
 }
 
+// Whether that tick and the two before it all have too much light.
+pub spec fn has_hot_spell(lights: [Size], at: Int) -> Bool {
+  2 <= at < lights.size and lights[at - 2] > 800 and lights[at - 1] > 800 and lights[at] > 800
+}
+
 // What happens at each tick to a new roof, if it gets these amounts of light.
 pub fn history(lights: [Size]) -> List<Change?> {
   claim result.size == lights.size
@@ -92,6 +97,9 @@ pub fn history(lights: [Size]) -> List<Change?> {
     if result[at] == :scorched { was_fairly_warned(lights, result, at) }
   }
 
+  // It smokes at some time exactly if it has three such ticks in a row.
+  claim result.has(:smoking) == any at in 0..lights.size { has_hot_spell(lights, at) }
+
   var roof = Roof(), changes = List<Change?>()
   for now, light in lights {
     invariant changes.size == now and roof.hot_ticks <= now
@@ -99,6 +107,12 @@ pub fn history(lights: [Size]) -> List<Change?> {
       lights[tick] > 800
         and changes[tick] == if tick == now - roof.hot_ticks + 2 { :smoking } else { none }
     }
+
+    invariant changes.has(:smoking) == any at in 0..now { has_hot_spell(lights, at) }
+    invariant changes.has(:smoking)
+      or (not roof.is_smoking()
+        and not roof.is_scorched()
+        and (now == roof.hot_ticks or lights[now - roof.hot_ticks - 1] <= 800))
 
     changes.push(roof.bask(light))
   }
