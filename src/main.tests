@@ -1084,3 +1084,82 @@ test "a hood is tied for just as long as README.md says, through any moves and c
     }
   })
 }
+
+// ## The larder through crashes
+
+test "whatever fails, a basket and a supper are each counted once, along with their news" {
+  set_time_limit(120s)
+  with_server(() => {
+    // Mounted now, the lens ripens Holly's crop one tick before sunset.
+    _ = join("ann")
+    wait_ticks(11)
+    _ = send("ann", "mount a 1 30 66")
+    wait_ticks(35)
+    wait(55s)
+    simulate(() => wait(70s))
+
+    // A slow save may still be under way, so both of these are asked at one moment.
+    seen = send("guest", "almanac\nnews")
+    (baskets, suppers) = (seen.count(" gives a basket "), seen.count("\n  Supper takes 4 baskets"))
+    expect suppers <= baskets <= 1 and suppers == seen.count("\n  The sun sets.")
+    expect seen.contains("(12 stored, {baskets} picked, {4 * suppers} eaten).")
+
+    wait_ticks(3)
+    expect send("later", "almanac").contains("Larder: 9 (12 stored, 1 picked, 4 eaten).")
+  })
+}
+
+// The larder, as someone would reckon it who had README.md and the news of each basket and sunset.
+data Ledger { day: Int = 1, held: Int = 12, picked: Int = 0, hungry: Int = 0, supper: Int = 4 }
+
+fn Ledger.hear(edit self, news: Str) {
+  for line in news.lines() {
+    if line.contains(" gives a basket ") {
+      @held += 1
+      @picked += 1
+    } else if line.starts_with("* The sun sets.") {
+      short = @supper - @held
+      expect news.contains(
+        if short > 0 {
+          "{line}\n* The town goes hungry, {short} basket"
+        } else {
+          "{line}\n* Supper takes {@supper} baskets, and leaves {-short}.\n"
+        }
+      )
+
+      @held = max(-short, 0)
+      if short > 0 { @hungry += 1 }
+    } else if line.starts_with("* The sun rises") {
+      @day += 1
+      if @day % 12 == 1 {
+        self = Ledger { day: @day, supper: if @hungry == 0 { @supper + 1 } else { @supper } }
+      }
+    }
+  }
+}
+
+fn Ledger.account(self) -> Text {
+  """
+    day {(@day - 1) % 12 + 1} of 12. Supper: {@supper}. Hungry nights: {@hungry}.
+    Larder: {@held} (12 stored, {@picked} picked, {12 + @picked - @held} eaten).
+    """
+}
+
+test "the larder follows the news for a winter, though the server crashes after each piece of it" {
+  set_time_limit(120s)
+  (lenses, is_power_lost) = each((feed_the_town, true), ("mount a 1 30 66", false))
+  with_server(() => {
+    login = join("ann")
+    _ = send("ann", lenses)
+    var ledger = Ledger {}
+    while ledger.day <= 13 {
+      ledger.hear(hear_until("* "))
+      if is_power_lost { power_loss() } else { kill() }
+      start([])
+      close("ann")
+      expect send("ann", "{login}\nalmanac").contains(ledger.account())
+    }
+
+    expect ledger.supper == if lenses == feed_the_town { 5 } else { 4 }
+  })
+}
