@@ -29,7 +29,7 @@ None.
 - The sunset's news is followed by supper's, then the end of the winter if it's over, and then the outlook.
 - A forecast starts from cool, whole roofs, so it and the outlook may name a roof that will still be scorched, and so can't smoke. Only today's has the lines about a roof that's already hot.
 - A forecast's growth is the plain sum of a garden's 48 steps. It ignores scorching, picking, and that a crop can't fall below 0%.
-- A town that was saved before there were winters keeps its date, and takes that date's sky at once. It has 12 baskets, none picked or eaten, no hungry nights, and a supper of 4. What's left of that winter counts as a whole one toward a bigger supper.
+- A town that was saved before there were winters keeps its date, and takes that date's sky at once. It has 12 baskets, none picked or eaten, no hungry nights, and a supper of 4. What's left of that winter counts as a whole one toward a bigger supper. A hot roof whose light was safe when that town was saved has had its break, whatever the new sky brings.
 - Light on gardens is delivered. Light on roofs, walls, rock, bare ground, hoods and in glass is absorbed. Light that leaves the valley is lost.
 - A lens absorbs a tenth of each ray, rounded up, and works from either side. Towers cast no shade. A ray that's exactly edge-on to something goes past it.
 - A lens turns a beam by as much as it's tilted, always clockwise for a positive tilt. A beam may leave a lens on the side that it came from, as from a mirror.

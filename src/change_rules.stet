@@ -61,10 +61,18 @@ fn roofs_follow_light(before: Town, after: Town) -> Bool {
 }
 
 fn remembers_breaks(before: Town, after: Town) -> Bool {
+  // This happens just once, as a town from before there was weather leaves the sky of day 1.
+  if after.predates_weather != before.predates_weather {
+    return before.predates_weather
+      and after.tick == before.tick
+      and after.rig.mounts == before.rig.mounts
+      and after.notes_breaks(before, before.tick % 52)
+  }
+
   if after.tick != before.tick { return not after.had_break.has(true) }
 
   (after.rig.mounts == before.rig.mounts and after.had_break == before.had_break)
-    or after.notes_breaks(before)
+    or after.notes_breaks(before, before.tick)
 }
 
 fn larder_follows_ticks(before: Town, after: Town) -> Bool {

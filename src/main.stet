@@ -40,6 +40,10 @@ fn move_sun(tick: Duration) {
 }
 
 fn serve(address: net.Address, tick: Duration) {
+  if database.state().town.predates_weather {
+    database.change(rules.no_caller(), (state, _) => state.take_up_weather())
+  }
+
   has_listened = listener.serve(
     address.host,
     address.port,

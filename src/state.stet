@@ -105,6 +105,8 @@ pub fn State.advance(edit self) {
   }
 }
 
+pub fn State.take_up_weather(edit self) { @town.take_up_weather() }
+
 pub fn State.handle_lens(edit self, who: Name, lens: Lens, action: Action) {
   // The move is the one that was asked for, and the news gives it in the name of whoever asked.
   spec before = old @town.rig.mounts[Int(lens)]

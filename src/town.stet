@@ -4,7 +4,7 @@ import ./gardens { Garden }
 import ./homes { Home, home_count }
 import ./larder { Larder, Meal }
 import ./lenses { Lens }
-import ./light { Light }
+import ./light { Light, Tally }
 import ./names { Name }
 import ./optics { Scene }
 import ./rig { Action, Rig }
@@ -25,6 +25,9 @@ pub type Town {
 
   // Whether each roof was hot when this tick began, and has had safe light at some moment since.
   pub readonly had_break: [Bool; home_count] = [false; home_count],
+
+  // Only a town that was saved before there was weather has this default, until it's next opened.
+  pub readonly predates_weather: Bool = true,
 }
   // Only the passing of time changes a roof.
   claim every method except [advance] { @roofs == old @roofs }
@@ -42,7 +45,7 @@ pub type Event =
   | sunrise
   | winter_begins
 
-pub fn Town.new() -> Town { Town {} }
+pub fn Town.new() -> Town { Town { predates_weather: false } }
 
 pub fn Town.today(self) -> Day { sun.day_of(@tick) }
 
@@ -114,20 +117,38 @@ pub fn Town.handle_lens(edit self, who: Name, lens: Lens, action: Action) {
     succeeds == (@tick >= was.tied_until)
   }
 
-  claim if succeeds { @notes_breaks(old self) }
+  claim if succeeds { @notes_breaks(old self, @tick) }
 
   // This is the light from before the move. The next move or the tick's end sees what it leaves.
   tally = @light().tally
   @rig.apply(who, lens, action, @tick, @is_burning(lens))
+  @note_breaks(tally)
+}
+
+// The new sky mustn't undo a break that a roof was having when its town was saved. Until then,
+// every day had the sky of day 1.
+pub fn Town.take_up_weather(edit self) {
+  claim identical(self, Town { ..old self, had_break: @had_break, predates_weather: false })
+  claim if old @predates_weather {
+    @notes_breaks(old self, @tick % 52)
+  } else {
+    @had_break == old @had_break
+  }
+
+  if @predates_weather { @note_breaks(@light_at(@tick % sun.day_ticks).tally) }
+  @predates_weather = false
+}
+
+fn Town.note_breaks(edit self, tally: Tally) {
   for i, roof in @roofs {
     if roof.is_hot() and tally.roofs[i] <= roofs.safe_light { @had_break[i] = true }
   }
 }
 
 // The rule for breaks, to which every saved move is held: those of `before` stand, and there's one
-// for each hot roof whose light was safe there.
-pub fn Town.notes_breaks(self, before: Town) -> Bool {
-  tally = before.light().tally
+// for each hot roof whose light was safe there, under that tick's sun.
+pub fn Town.notes_breaks(self, before: Town, tick: Tick) -> Bool {
+  tally = before.light_at(tick).tally
   every i in 0..home_count {
     @had_break[i] == (before.had_break[i] or (before.roofs[i].is_hot() and tally.roofs[i] <= 800))
   }
