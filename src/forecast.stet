@@ -105,11 +105,7 @@ pub fn a_day_is_as_forecast(edit town: Town, day: Day, ticks: Size) -> ProofOnly
   claim result
 
   forecast = light_through(town, day)
-  for _ in 0..ticks {
-    invariant identical(town.rig, old town.rig)
-
-    _ = town.advance()
-  }
+  for _ in 0..ticks { _ = town.advance() }
 
   tally = town.light().tally
   if town.today() != day or sun.is_night(town.tick) { return proof_only(true) }

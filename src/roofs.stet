@@ -108,7 +108,7 @@ pub fn history(lights: [Size]) -> List<Change?> {
         and changes[tick] == if tick == now - roof.hot_ticks + 2 { :smoking } else { none }
     }
 
-    invariant changes.has(:smoking) == any at in 0..now { has_hot_spell(lights, at) }
+    // Until the first smoke, the roof has counted every hot tick since its last safe one.
     invariant changes.has(:smoking)
       or (not roof.is_smoking()
         and not roof.is_scorched()
