@@ -87,6 +87,10 @@ try:
     with ThreadPoolExecutor(150) as pool:
         list(pool.map(spend_a_day, range(150)))
 
+    account = player.ask("almanac", "Larder:")
+    held, stored, picked, eaten = map(int, re.findall(r"\d+", account))
+    assert stored == 12 and held == stored + picked - eaten, account
+
     player.ask("who", "Population: 153")
     player.ask("news", "Lately:")
     server.terminate()
