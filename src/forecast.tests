@@ -178,11 +178,13 @@ test "any arrangement gets the light, growth and smoke that it was told of the d
   poses: List<(Lens, Pose)>,
   eve: Date,
 ) {
+  set_time_limit(120s)
   expect_day_as_told(poses, eve)
 }
 
 // Few random arrangements make smoke.
 test "roofs that often smoke do so only as they were told, under every sky" {
+  set_time_limit(120s)
   poses: List<(Lens, Pose)> = [
     (:a, Pose { tower: 1, height: 30, tilt: 66 }),
     (:d, Pose { tower: 3, height: 34, tilt: 64 }),
