@@ -1,7 +1,7 @@
 # Notes
 
 ## Open questions about the spec
-None.
+- Should an undo ever tie a hood? It does when it hoods someone else's free lens that's lighting a smoking roof, as `hood` would, so that rule 8 has no exception. But that undo also makes me the keeper, and a keeper's own hood isn't tied.
 
 ## Rules that must always hold
 1. A ray meets lenses and obstacles in the order they lie along its path. It never passes through one to reach another.
@@ -16,6 +16,8 @@ None.
 10. The larder always holds 12, plus what was picked this winter, less what was eaten, and is never below zero.
 11. No crash loses or repeats a basket or a supper.
 12. If nobody touches a lens, a day brings exactly the light that its forecast gave, and no roof smokes that the outlook didn't name.
+13. An undo that goes through leaves that lens just where and how it stood before my last move, and changes no other lens.
+14. No move is taken back twice, even across a crash.
 
 ## Other rules
 - There is one town, with six homes, six towers and twelve lenses, so that it fits an 80-column terminal. Later arrivals share homes.
@@ -38,13 +40,17 @@ None.
 - A scorched roof mends by itself after a day, and can't smoke meanwhile.
 - There's at most one feast a day, and none while a roof is smoking or scorched.
 - Newcomers get the six homes in turn. When a basket is picked, each keeper of a lens that's lighting that garden earns one thanks, unless it's their own home's.
-- Mounting, sliding, tilting or unhooding a lens makes you its keeper for three days of the valley's time. Hooding doesn't. After that `lenses` marks it free, but it counts toward your four until someone takes it. A hooded lens stays hooded when it's moved. While a lens is kept, others can only hood it, and only while it shines on a smoking roof.
+- Mounting, sliding, tilting or unhooding a lens makes you its keeper for three days of the valley's time. So does an undo that leaves it on a tower. Hooding doesn't. After that `lenses` marks it free, but it counts toward your four until someone takes it. A hooded lens stays hooded when it's moved. While a lens is kept, others can only hood it, and only while it shines on a smoking roof.
 - A lens that's dark at that moment can't be tied. A neighbor's hood is refused, or on a free lens isn't tied, unless the lens lights a smoking roof just then. So a keeper with two lenses can still scorch a roof, by darkening each one as a neighbor reaches for it.
 - A keeper's own hood isn't tied even if the lens has become free, so long as nobody else has taken it. Nor is a hood on a free lens that lights no smoking roof.
 - Only someone who could otherwise unhood or unmount a lens is told that its hood is tied. Anyone else hears that it's kept, or that their hands are full.
+- Rules 4, 5 and 8 outrank an undo. It's refused, in the same words and order as a move, if someone else keeps the lens, if the lens would be my fifth or would touch another, or if it would lose a hood that's tied on. So I can't undo my hood on a lens that a neighbor keeps. A refused undo can be tried again later.
+- What others have done to the lens since my move doesn't otherwise stop my undo, even if the lens is already back where it was.
+- An undo never brings back an earlier keeper or tie, and never shortens a tie.
+- A move that changed nothing is still my last move. A refused one isn't, and nor is an undo. In a town that was saved before there was undo, nobody has a last move yet.
 - A tie runs out without any news. Hoods that were saved before there were ties aren't tied.
 - `who` lists the 20 most thanked, and you. Ties go by name, from Z to A.
-- Every move is announced to the town, in the name of whoever made it.
+- Every move and undo is announced to the town, in the name of whoever made it.
 - The game is for people who mostly trust each other. There are no invitations, no limits on a person's names or a name's connections, and remarks aren't wrapped. Players at one address share a quota, so one of them can get another's `hood` refused.
 - A name is 1 to 12 letters and digits, in either case. Names are never removed, and a lost key can't be replaced. Nothing stops one person from joining under several names.
 - A guest can look and listen, and is disconnected after ten minutes without typing. A signed-in neighbor may stay silent.
@@ -52,4 +58,4 @@ None.
 - A player who connects is told of every roof that's smoking. So is one who falls more than 1,000 lines behind the news, and they miss the older lines. `news` shows the last 20.
 - The server takes at most one connection for each 4 MB of its memory. Later arrivals are told that the valley is too crowded.
 - If the disk fails, the sun stands still until a tick can be saved.
-- Quotas: the town holds 100,000 names. A name may make 60 moves or remarks at once, and then 2 a second. An address may send 2,000 commands at once, and then 50 a second, where a forecast counts as 20, whichever day it names, and even if that day is refused. It may join 200 times, and then 60 an hour.
+- Quotas: the town holds 100,000 names. A name may make 60 moves, undos or remarks at once, and then 2 a second, counting those that the game refuses. An address may send 2,000 commands at once, and then 50 a second, where a forecast counts as 20, whichever day it names, and even if that day is refused. It may join 200 times, and then 60 an hour.
