@@ -155,6 +155,10 @@ fn respects_tie(before: State, after: State, lens: Lens) -> Bool {
 fn is_moved_by(before: State, after: State, lens: Lens, who: Name) -> Bool {
   if after.news_count - before.news_count != 1 { return false }
   item = after.news.get(before.news_count) else return false
+  if item.text == reports.action(who, lens, :restore(after.town.rig.setting_of(lens))) {
+    return true
+  }
+
   mount =
     after.town.rig.mounts[Int(lens)] else return item.text == reports.action(who, lens, :unmount)
 

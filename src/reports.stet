@@ -10,7 +10,7 @@ import ./light { Beam, Light, Tally }
 import ./names { Name }
 import ./optics { Surface }
 import ./picture
-import ./rig { Action }
+import ./rig { Action, Pose }
 import ./roofs { Roof }
 import ./seasons { Day }
 import ./sun { Tick }
@@ -156,13 +156,22 @@ pub fn action(who: Name, lens: Lens, taken: Action) -> Text {
 
   it = "lens {lens.letter()}"
   match taken {
-    :mount(pose) => "{who} mounts {it} on tower {pose.tower}, {pose.height} up, tilted {pose.tilt}."
+    :mount(pose) => "{who} mounts {it} {on_tower(pose)}."
     :slide(height) => "{who} slides {it} to {height}."
     :tilt(tilt) => "{who} tilts {it} to {tilt}."
     :hood => "{who} hoods {it}."
     :unhood => "{who} unhoods {it}."
     :unmount => "{who} puts {it} back on the heap."
+    :restore(none) => "{who} undoes a move. Lens {lens.letter()} is on the heap."
+    :restore(some(setting)) => {
+      hood = if setting.is_hooded { ", and hooded" } else { "" }
+      "{who} undoes a move. Lens {lens.letter()} is {on_tower(setting.pose)}{hood}."
+    }
   }
+}
+
+fn on_tower(pose: Pose) -> Text {
+  "on tower {pose.tower}, {pose.height} up, tilted {pose.tilt}"
 }
 
 // Finishes a sentence that begins with the lens.

@@ -23,7 +23,17 @@ pub data Mount {
   tied_until: Tick = 0,  // the first tick at which its hood may come off
 }
 
-pub type Action = mount(Pose) | slide(Height) | tilt(Tilt) | hood | unhood | unmount
+// What an undo puts back. The keeper and the tie aren't part of it, since time isn't taken back.
+pub data Setting { pose: Pose, is_hooded: Bool }
+
+pub type Action =
+  | mount(Pose)
+  | slide(Height)
+  | tilt(Tilt)
+  | hood
+  | unhood
+  | unmount
+  | restore(Setting?)  // An undo does this. With none, the lens goes back on the heap.
 
 // There's a place for each lens, which is none while the lens is on the heap.
 pub type Rig { pub readonly mounts: [Mount?; lens_count] = [none; lens_count] }
@@ -50,6 +60,11 @@ pub fn Rig.new() -> Rig { Rig {} }
 
 pub fn Rig.mount_of(self, lens: Lens) -> Mount? { @mounts[Int(lens)] }
 
+pub fn Rig.setting_of(self, lens: Lens) -> Setting? {
+  mount = try @mount_of(lens)
+  Setting { pose: mount.pose, is_hooded: mount.is_hooded }
+}
+
 fn is_kept_by(place: Mount?, name: Name) -> Bool { place is some(mount) and mount.keeper == name }
 
 fn would_touch(one: Lens, one_pose: Pose, other: Lens, other_pose: Pose) -> Bool {
@@ -72,13 +87,14 @@ spec fn pose_asked(place: Mount?, action: Action) -> Pose? {
     :slide(height) => Pose { ..(try place).pose, height }
     :tilt(tilt) => Pose { ..(try place).pose, tilt }
     :unhood => place?.pose
+    :restore(setting) => setting?.pose
     :hood | :unmount => none
   }
 }
 
 // Whether `after` is what the action asks for. Setting a lens makes you its keeper as of that tick,
-// and hooding it doesn't. Hooding someone else's lens as it burns a roof ties the hood on for six
-// ticks, and nothing else changes a tie.
+// and hooding it doesn't. Putting a hood on someone else's lens as it burns a roof, even by an
+// undo, ties that hood on for six ticks, and nothing else changes a tie.
 pub spec fn is_as_asked(
   before: Mount?,
   after: Mount?,
@@ -96,6 +112,16 @@ pub spec fn is_as_asked(
           == if is_burning and who != mount.keeper { now + 6 } else { mount.tied_until }
     }
     :unmount => before is not none and after is none
+    :restore(none) => after is none
+    :restore(some(setting)) => {
+      is_rescue = setting.is_hooded and is_burning and before is some(was) and who != was.keeper
+      after is some(mount)
+        and mount.keeper == who
+        and mount.tended == now
+        and mount.pose == setting.pose
+        and mount.is_hooded == setting.is_hooded
+        and mount.tied_until == if is_rescue { now + 6 } else { before?.tied_until else 0 }
+    }
     else => {
       after is some(mount)
         and mount.keeper == who
@@ -127,10 +153,11 @@ spec fn Rig.has_room(self, who: Name, lens: Lens, pose: Pose) -> Bool {
 // Whether there's no reason to refuse the action, once `who` is allowed to touch the lens.
 pub spec fn Rig.is_possible(self, who: Name, lens: Lens, action: Action, now: Tick) -> Bool {
   place = @mounts[Int(lens)]
-  if action is :unhood | :unmount and place is some(mount) and now < mount.tied_until {
-    return false
-  }
+  loses_hood =
+    action is :unhood | :unmount or (action is :restore(setting) and setting?.is_hooded != true)
+  if loses_hood and place is some(mount) and now < mount.tied_until { return false }
 
+  if action is :restore(none) { return true }
   if action is :hood | :unmount { return place is not none }
   pose_asked(place, action) is some(pose) and @has_room(who, lens, pose)
 }
@@ -182,30 +209,46 @@ pub fn Rig.apply(edit self, who: Name, lens: Lens, action: Action, now: Tick, is
   if changed is some(mount) { @check_room(lens, mount) }
 
   // This comes last, since waiting out the tie wouldn't help anyone who's refused above.
-  if action is :unhood | :unmount and place is some(mount) and mount.tie_left(now) is some(ticks) {
+  if action.takes_hood_off() and place is some(mount) and mount.tie_left(now) is some(ticks) {
     fail Refusal.tied(ticks)
   }
 
   @mounts[Int(lens)] = changed
 }
 
+fn Action.takes_hood_off(self) -> Bool {
+  match self {
+    :unhood | :unmount | :restore(none) => true
+    :restore(some(setting)) => not setting.is_hooded
+    :mount(_) | :slide(_) | :tilt(_) | :hood => false
+  }
+}
+
 fn after_action(place: Mount?, action: Action, who: Name, now: Tick, is_burning: Bool) -> Mount? {
-  mount = place else {
-    :mount(pose) = action else fail Refusal.not_mounted
-    return Mount { pose, keeper: who, tended: now }
+  mount = place else return match action {
+    :mount(pose) => Mount { pose, keeper: who, tended: now }
+    :restore(some(Setting { pose, is_hooded })) => {
+      Mount { pose, keeper: who, tended: now, is_hooded }
+    }
+    :restore(none) => none
+    else => fail Refusal.not_mounted
   }
 
   tended = Mount { ..mount, keeper: who, tended: now }
+
+  // If the action puts a hood on, it's tied until then.
+  tied_until = if is_burning and who != mount.keeper { now + ticks_tied } else { mount.tied_until }
   match action {
     :mount(pose) => Mount { ..tended, pose }
     :slide(height) => Mount { ..tended, pose: Pose { ..mount.pose, height } }
     :tilt(tilt) => Mount { ..tended, pose: Pose { ..mount.pose, tilt } }
-    :hood if is_burning and who != mount.keeper => {
-      Mount { ..mount, is_hooded: true, tied_until: now + ticks_tied }
-    }
-    :hood => Mount { ..mount, is_hooded: true }
+    :hood => Mount { ..mount, is_hooded: true, tied_until }
     :unhood => Mount { ..tended, is_hooded: false }
-    :unmount => none
+    :restore(some(Setting { pose, is_hooded: true })) => {
+      Mount { ..tended, pose, is_hooded: true, tied_until }
+    }
+    :restore(some(Setting { pose, is_hooded: false })) => Mount { ..tended, pose, is_hooded: false }
+    :unmount | :restore(none) => none
   }
 }
 

@@ -83,6 +83,55 @@ test "lenses on a tower need room, and a keeper has at most four" {
   rig.apply("ann", :d, at(6, 12), 10, false)
 }
 
+fn back_to(tower: Tower, height: Height, is_hooded: Bool = false) -> Action {
+  :restore(Setting { pose: Pose { tower, height, tilt: 40 }, is_hooded })
+}
+
+test "a lens is restored from a tower or the heap, and is then kept by whoever did it" {
+  var rig = each(Rig(), rig_with_anns_lens())
+  (who, now, is_hooded) = (each("ann", "bo"), 10 + three_days, each(false, true))
+  rig.apply(who, :a, back_to(2, 20, is_hooded), now, false)
+  pose = Pose { tower: 2, height: 20, tilt: 40 }
+  expect rig.mount_of(:a) == Mount { pose, keeper: who, tended: now, is_hooded }
+
+  for _ in 0..2 {
+    rig.apply(who, :a, :restore(none), now, false)
+    expect rig.mount_of(:a) is none
+  }
+}
+
+test "restoring doesn't take a neighbor's lens, even just to hood it as it burns a roof" {
+  var rig = rig_with_anns_lens()
+  action = each(back_to(2, 20), back_to(1, 30, is_hooded: true), :restore(none))
+  expect rig.apply("bo", :a, action, 9 + three_days, each(false, true)) fails :kept_by("ann")
+}
+
+test "restoring a lens needs room on the tower, and a free hand" {
+  var rig = rig_with_anns_lens()
+  expect rig.apply("bo", :g, back_to(1, 24), 10, false) fails :would_touch(:a)
+  for i, lens in [Lens.b, :c, :d] { rig.apply("ann", lens, at(i + 2, 30), 10, false) }
+  expect rig.apply("ann", :g, back_to(1, 23), 10, false) fails :hands_full(4)
+  rig.apply("ann", :a, back_to(6, 12), 10, false)
+}
+
+test "restoring a lens neither takes a tied hood off nor changes the tie" {
+  var rig = rig_with_anns_lens()
+  rig.apply("bo", :a, :hood, 11, true)
+  rig.apply("ann", :a, back_to(2, 20, is_hooded: true), 12, false)
+  action = each(back_to(1, 30), :restore(none))
+  expect rig.apply("ann", :a, action, 16, false) fails :tied(1)
+  rig.apply("ann", :a, action, 17, false)
+}
+
+test "a restored hood is tied only on someone else's burning lens" {
+  var rig = rig_with_anns_lens()
+  (who, is_burning, is_hooded) = (each("ann", "bo"), each(false, true), each(false, true))
+  free = 10 + three_days
+  rig.apply(who, :a, back_to(1, 30, is_hooded), free, is_burning)
+  expect rig.mount_of(:a)?.tied_until
+    == if who == "bo" and is_burning and is_hooded { free + 6 } else { 0 }
+}
+
 fn yards_between(point: Point, segment: Segment) -> F64 {
   (x, y) = (F64(point.x - segment.a.x), F64(point.y - segment.a.y))
   (span_x, span_y) = (F64(segment.b.x - segment.a.x), F64(segment.b.y - segment.a.y))

@@ -1,7 +1,7 @@
 // A rule that allowed too much would be proved too, so these tests make changes that break each
 // one.
 import server/saved_state { fake_tx, run_rules }
-import ./rig { Pose }
+import ./rig { Pose, Setting }
 
 // The name of the first rule that the change breaks.
 fn broken_by(before: State, change: fn(edit State)) -> Text? {
@@ -99,6 +99,8 @@ test "a kept lens is changed only in its keeper's name, unless it's hooded as it
     :hood,
     :unhood,
     :unmount,
+    :restore(none),
+    :restore(Setting { pose: Pose { tower: 1, height: 20, tilt: 0 }, is_hooded: true }),
   )
   expect broken_by(hot_for(2), (edit it) => it.act_as("ann", "ann", action)) is none
   expect broken_by(hot_for(2), (edit it) => it.town.handle_lens("ann", :k, action)) == lens_rule
@@ -113,7 +115,15 @@ test "a kept lens is changed only in its keeper's name, unless it's hooded as it
 test "news that only begins with the keeper's name doesn't let a lens be changed" {
   broken = broken_by(hot_for(2), (edit it) => {
     it.town.handle_lens("ann", :k, each(Action.unmount, :tilt(0)))
-    it.announce(each("ann says: hello", "ann loses lens K to bo.", "ann tilts lens A to 0."))
+    it.announce(
+      each(
+        "ann says: hello",
+        "ann loses lens K to bo.",
+        "ann tilts lens A to 0.",
+        "ann undoes a move. Lens A is on the heap.",
+        "ann undoes a move. Lens K is on tower 2, 28 up, tilted 0, and hooded.",
+      )
+    )
   })
 
   expect broken == lens_rule
@@ -136,7 +146,7 @@ fn hooded_by(who: Name, ticks: Int) -> State {
 }
 
 test "a tied hood can't come off early, even in its keeper's name" {
-  (action, ticks) = (each(Action.unhood, :unmount), each(1..6))
+  (action, ticks) = (each(Action.unhood, :unmount, :restore(none)), each(1..6))
   broken = broken_by(hooded_by("bo", ticks), (edit it) => {
     it.town = hooded_by("ann", ticks).town
     it.act_as("ann", "ann", action)
