@@ -18,7 +18,8 @@ import ./town { Town }
 // `respond` proves who is asking, so nothing else may act in a player's name.
 claim never uses State.say except [Session.respond]
 claim never uses State.handle_lens except [Session.respond]
-claim never uses Town.handle_lens except [State.handle_lens]
+claim never uses State.undo except [Session.respond]
+claim never uses Town.handle_lens except [State.handle_lens, State.undo]
 
 // Nothing that a player sends can hurry the sun, and so use up the time to act on a warning.
 claim never uses State.advance except [move_sun]

@@ -835,6 +835,124 @@ test "a winter with no hungry night makes supper bigger, and it never shrinks" {
   })
 }
 
+// ## Undo
+
+const mount_a = "mount A 1 30 66"
+const a_feeds = "Lens A catches 850 and feeds Holly garden 180, Holly roof 360 and Ivy garden 90."
+const a_is_back = "* ann undoes a move. Lens A is on tower 1, 30 up, tilted 66"
+const nothing_to_undo = "! You have nothing to undo."
+
+// Ann and Bo join, and Ann types these lines. Returns the line that signs her in again.
+fn ann_types(lines: [Str]) -> Text {
+  login = join("ann")
+  _ = join("bo")
+  for line in lines { _ = send("ann", line) }
+  for name in ["ann", "bo"] { _ = receive(name) }
+  login
+}
+
+test "an undo needs a name, a move and no other words, and help lists it" {
+  with_server(() => {
+    _ = ann_types([])
+    expect send("guest", "undo") == "! First join NAME, or login NAME KEY."
+    expect send("ann", "undo") == nothing_to_undo
+    expect send("ann", "undo A") == "! Type it like this: undo"
+    expect receive("bo") == "" and send("guest", "help").contains("\nundo  ")
+  })
+}
+
+test "an undo takes back one move, even one that changed nothing" {
+  with_server(() => {
+    _ = ann_types([mount_a, "tilt A 50"])
+    expect send("ann", "undo") == "{a_is_back}.\n{a_feeds}" and receive("bo") == "{a_is_back}."
+    expect send("ann", "undo") == nothing_to_undo
+    expect answer("ann", "tilt A 50\ntilt A 50\nundo")
+      == "Lens A catches 1200 and feeds Ivy garden 405, Ivy roof 450 and Moss garden 90."
+  })
+}
+
+test "each neighbor undoes their own last move" {
+  with_server(() => {
+    _ = ann_types([mount_a])
+    _ = send("bo", "mount L 3 33 55")
+    _ = receive("ann")
+    expect send("ann", "undo")
+      == "* ann undoes a move. Lens A is on the heap.\nLens A is on the heap."
+    expect send("guest", "lenses").contains("55    bo\nL catches ")
+    expect answer("bo", "undo") == "Lens L is on the heap."
+  })
+}
+
+test "a refused move, a remark or a forecast isn't the last move" {
+  with_server(() => {
+    _ = ann_types([mount_a])
+    forecast = send("ann", "forecast 3")
+    _ = send("ann", "mount A 5 20 40")
+    for line in ["slide A 99", "tilt B 0", "mount B 5 21 0"] {
+      expect send("ann", line).starts_with("! ")
+    }
+
+    _ = send("ann", "say hello")
+    expect send("ann", "forecast 3") != forecast
+    expect answer("ann", "undo") == a_feeds and send("ann", "forecast 3") == forecast
+  })
+}
+
+test "an undo puts a hood back on, or takes it off" {
+  with_server(() => {
+    _ = ann_types([mount_a, "hood A"])
+    for line in ["unmount A", "unhood A"] {
+      _ = send("ann", line)
+      expect send("ann", "undo") == "{a_is_back}, and hooded.\nLens A is hooded."
+    }
+
+    expect answer("ann", "unhood A\nhood A\nundo") == a_feeds
+  })
+}
+
+test "a last move outlasts a crash, and so does its undoing" {
+  with_server(() => {
+    login = ann_types([mount_a, "slide A 20"])
+    kill()
+    start([])
+    expect answer("again", "{login}\nundo") == a_feeds
+
+    kill()
+    start([])
+    expect send("guest", "lenses").contains(" 1      30      66    ann\n")
+    expect answer("once-more", "{login}\nundo") == nothing_to_undo
+  })
+}
+
+test "an undo doesn't take time back, and keeps the lens for three days from then" {
+  with_server(() => {
+    _ = ann_types([mount_a, "hood A", "tilt A 50"])
+    pass_days(2)
+    expect send("ann", "undo") == "{a_is_back}, and hooded.\nLens A is hooded."
+    expect send("ann", "look")
+      .starts_with("Day 3, 08:00. Baskets today: 0. Best day: 0. Larder: 4.")
+
+    pass_days(2)
+    wait_ticks(47)
+    expect is_now("Day 5, 15:50")
+    expect answer("bo", "tilt A 40") == "! That lens is kept by ann. Ask them with say."
+    pass_days(1)
+    expect send("ann", "light").starts_with("Day 6, 08:00.")
+    expect answer("bo", "tilt A 40") == "Lens A is hooded."
+  })
+}
+
+test "an undo costs as much quota as a move, and one that's too fast can be tried again" {
+  with_server(() => {
+    _ = ann_types([])
+    replies = send("ann", "say hi\n{"{mount_a}\nundo\n".repeat(30)}")
+    expect replies.count("\nLens A is on the heap.") == 29
+    expect replies.ends_with("! That's too much at once. Wait a little, and try again.")
+    wait(1s)
+    expect answer("ann", "undo") == "Lens A is on the heap."
+  })
+}
+
 // ## Limits
 
 test "a guest is disconnected after ten minutes without typing, even while watching, and a neighbor isn't" {

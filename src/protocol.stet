@@ -5,7 +5,7 @@ import ./larder { baskets_stored }
 import ./lenses { Lens, max_tilt, Tilt }
 import ./names { Name }
 import ./refusal { Refusal }
-import ./rig { Action, Pose, ticks_tied }
+import ./rig { Move, Pose, ticks_tied }
 import ./roofs { safe_light }
 import ./seasons { Day, days_foreseen, winter_days }
 import ./valley { Height, max_height, min_height, Tower, tower_count }
@@ -13,7 +13,8 @@ import ./valley { Height, max_height, min_height, Tower, tower_count }
 pub type Request =
   | join(Name)
   | login(Name, key: Text)
-  | handle_lens(Lens, Action)
+  | handle_lens(Lens, Move)
+  | undo
   | say(Text)
   | ask(Question)
   | quit
@@ -45,6 +46,7 @@ const commands: List<(Text, Text)> = [
   ("hood LENS", "cover it"),
   ("unhood LENS", "uncover it"),
   ("unmount LENS", "put it back on the heap"),
+  ("undo", "take back your last move"),
   ("forecast [DAY]", "see what a whole day would bring if nothing moved"),
   ("almanac", "see the larder, and the sky for seven days"),
   ("light", "account for all the light that came in"),
@@ -88,6 +90,7 @@ pub fn parse(line: Str) -> Request fails Refusal {
     ["hood", lens] => :handle_lens(parse_lens(lens), :hood)
     ["unhood", lens] => :handle_lens(parse_lens(lens), :unhood)
     ["unmount", lens] => :handle_lens(parse_lens(lens), :unmount)
+    ["undo"] => :undo
     ["look"] => :ask(:look)
     ["watch"] => :ask(:watch)
     ["lenses"] => :ask(:lenses)

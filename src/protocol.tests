@@ -6,6 +6,7 @@ expect parse("tilt a +80") == :handle_lens(:a, :tilt(80))
 expect parse("hood b") == :handle_lens(:b, :hood)
 expect parse("unhood b") == :handle_lens(:b, :unhood)
 expect parse("unmount b") == :handle_lens(:b, :unmount)
+expect parse("Undo") == :undo
 
 expect parse("mount m 1 30 0") fails :bad_lens
 expect parse("mount a 7 30 0") fails :out_of_range("tower", 1, 6)

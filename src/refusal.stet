@@ -19,6 +19,7 @@ pub type Refusal =
   | hands_full(limit: Int)
   | would_touch(Lens)
   | tied(ticks_left: Int)
+  | nothing_to_undo
   | too_fast
 
 pub fn Refusal.message(self) -> Text {
@@ -39,6 +40,7 @@ pub fn Refusal.message(self) -> Text {
     :hands_full(limit) => "You already keep {limit} lenses. Unmount one first."
     :would_touch(other) => "It would knock against lens {other.letter()}."
     :tied(ticks) => "That hood is tied on for {ticks.with_noun("more tick", "more ticks")}."
+    :nothing_to_undo => "You have nothing to undo."
     :too_fast => "That's too much at once. Wait a little, and try again."
   }
 }

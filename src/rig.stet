@@ -35,6 +35,9 @@ pub type Action =
   | unmount
   | restore(Setting?)  // An undo does this. With none, the lens goes back on the heap.
 
+// Any action but an undo's, which leaves nothing to take back.
+pub type Move = Action where it is not :restore(_)
+
 // There's a place for each lens, which is none while the lens is on the heap.
 pub type Rig { pub readonly mounts: [Mount?; lens_count] = [none; lens_count] }
   // Two lenses on one tower can't touch, however they're tilted.

@@ -5,7 +5,7 @@ import ./lenses { Lens }
 import ./names { Name }
 import ./protocol { Question }
 import ./refusal { Refusal }
-import ./rig { Action }
+import ./rig { Move }
 import ./session { neighbor_list_size, Session }
 import ./state { KeyHash, State }
 
@@ -52,13 +52,14 @@ pub fn key_changes_no_update(
 }
 
 // Every way for a player to change the State. Add a case for each new one.
-pub type Change = join(Name, KeyHash) | handle_lens(Name, Lens, Action) | say(Name, Text)
+pub type Change = join(Name, KeyHash) | handle_lens(Name, Lens, Move) | undo(Name) | say(Name, Text)
 
 fn make(edit state: State, change: Change) -> Refusal? {
   {
     match change {
       :join(name, key_hash) => state.join(name, key_hash)
-      :handle_lens(who, lens, action) => state.handle_lens(who, lens, action)
+      :handle_lens(who, lens, move) => state.handle_lens(who, lens, move)
+      :undo(who) => _ = state.undo(who)
       :say(who, words) => state.say(who, words)
     }
   } catch refusal {

@@ -14,7 +14,7 @@ import ./names { Name }
 import ./protocol { Question, Request }
 import ./refusal { Refusal }
 import ./reports
-import ./rig { Action }
+import ./rig { Move }
 import ./state { database, State }
 import ./sun { Tick }
 import ./town { Town }
@@ -95,11 +95,12 @@ fn as_news(text: Str) -> Text {
 
 // The reply is empty if the news says it all.
 pub fn Session.respond(edit self, socket: net.Conn, request: Request) -> Text {
-  // Every move and remark is made in the name that the session is signed in with.
+  // Every move, undo and remark is made in the name that the session is signed in with.
   claim before State.handle_lens(_, who, lens, action) {
     old @name == who and request == :handle_lens(lens, action)
   }
 
+  claim before State.undo(_, who) { old @name == who and request == :undo }
   claim before State.say(_, who, _) { old @name == who }
 
   // A guest gets a name only by founding it, or by giving its key. Then it never changes.
@@ -120,6 +121,7 @@ pub fn Session.respond(edit self, socket: net.Conn, request: Request) -> Text {
     :join(name) => @join(name)
     :login(name, key) => @login(socket, name, key)
     :handle_lens(lens, action) => @handle_lens(lens, action)
+    :undo => @undo()
     :say(words) => {
       name = @permit_change()
       database.change(rules.no_caller(), (state, _) => state.say(name, words))
@@ -170,13 +172,27 @@ fn Session.permit_change(self) -> Name {
   name
 }
 
-fn Session.handle_lens(self, lens: Lens, action: Action) -> Text {
+fn Session.handle_lens(self, lens: Lens, move: Move) -> Text {
   name = @permit_change()
   town = database.change(rules.no_caller(), (state, _) => {
-    state.handle_lens(name, lens, action)
+    state.handle_lens(name, lens, move)
     copy state.town
   })
 
+  describe_lens(town, lens)
+}
+
+fn Session.undo(self) -> Text {
+  name = @permit_change()
+  (lens, town) = database.change(rules.no_caller(), (state, _) => {
+    restored = state.undo(name)
+    (restored, copy state.town)
+  })
+
+  describe_lens(town, lens)
+}
+
+fn describe_lens(town: Town, lens: Lens) -> Text {
   "Lens {lens.letter()} {reports.lens_state(town, town.light(), lens)}."
 }
 

@@ -10,7 +10,7 @@ import ./lenses { Lens }
 import ./names { Name }
 import ./refusal { Refusal }
 import ./reports
-import ./rig { Action, Mount }
+import ./rig { Action, Mount, Move, Setting }
 import ./roofs
 import ./town { Event, Town }
 
@@ -33,6 +33,9 @@ NeighborIndexes is store.Indexes<Name, Neighbor> {
 
 data NewsItem { text: Text }
 
+// `before` is none if the lens was on the heap.
+pub data LastMove { lens: Lens, before: Setting? }
+
 pub type State {
   pub readonly town: Town = Town.new(),
   neighbors: store.Table<Name, Neighbor, store.InMemory, NeighborIndexes> =
@@ -42,6 +45,9 @@ pub type State {
   // what it reports, and each connection follows this table at its own pace.
   news: store.Table<Int, NewsItem> = store.Table(max_rows: max_news),
   pub readonly news_count: Int = 0,
+
+  // What each neighbor's undo would take back.
+  last_moves: store.Table<Name, LastMove> = store.Table(max_rows: max_neighbors),
 }
 
 pub State is store.Tables
@@ -107,7 +113,21 @@ pub fn State.advance(edit self) {
 
 pub fn State.take_up_weather(edit self) { @town.take_up_weather() }
 
-pub fn State.handle_lens(edit self, who: Name, lens: Lens, action: Action) {
+pub fn State.handle_lens(edit self, who: Name, lens: Lens, move: Move) {
+  before = @town.rig.setting_of(lens)
+  @act(who, lens, move)
+  @last_moves.put(who, LastMove { lens, before })
+}
+
+// Returns the lens that was put back.
+pub fn State.undo(edit self, who: Name) -> Lens {
+  last = @last_moves.get(who) else fail Refusal.nothing_to_undo
+  @act(who, last.lens, :restore(last.before))
+  @last_moves.remove(who)
+  last.lens
+}
+
+fn State.act(edit self, who: Name, lens: Lens, action: Action) {
   // The move is the one that was asked for, and the news gives it in the name of whoever asked.
   spec before = old @town.rig.mounts[Int(lens)]
   spec was_burning = (old @town).is_burning(lens)
