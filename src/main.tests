@@ -953,6 +953,123 @@ test "an undo costs as much quota as a move, and one that's too fast can be trie
   })
 }
 
+test "an undo waits while a neighbor keeps the lens, or has another in its place" {
+  (move, refusal, remedy) = each(
+    ("mount A 4 20 0", "! That lens is kept by bo. Ask them with say.", "unmount A"),
+    ("mount B 1 28 0", "! It would knock against lens B.", "unmount B"),
+  )
+
+  with_server(() => {
+    _ = ann_types([mount_a, "unmount A"])
+    _ = send("bo", move)
+    seen = send("guest", "lenses\nnews")
+    expect answer("ann", "undo") == refusal and send("guest", "lenses\nnews") == seen
+
+    _ = send("bo", remedy)
+    expect answer("ann", "undo") == a_feeds
+  })
+}
+
+test "a last move never expires, and its undo takes over a lens that has become free" {
+  with_server(() => {
+    _ = ann_types([mount_a, "hood A", "unmount A"])
+    _ = send("bo", "mount A 6 12 0")
+    pass_days(13)
+    expect send("ann", "undo") == "{a_is_back}, and hooded.\nLens A is hooded."
+    expect answer("bo", "undo") == "! That lens is kept by ann. Ask them with say."
+  })
+}
+
+test "an undo can't make a fifth lens" {
+  with_server(() => {
+    _ = ann_types(["mount G 3 12 0", "mount H 4 12 0", "mount I 5 12 0", "mount J 6 12 0"])
+    _ = send("bo", "mount A 2 12 0")
+    pass_days(3)
+    expect answer("ann", "unmount A") == "Lens A is on the heap."
+    expect answer("ann", "undo") == "! You already keep 4 lenses. Unmount one first."
+
+    _ = send("bo", "unmount G")
+    expect answer("ann", "undo") == "Lens A catches no light."
+  })
+}
+
+test "nobody's undo takes a tied hood off, and afterward only the keeper's does" {
+  (mounts, outcome) =
+    each((burn_moss, "Lens K is on the heap."), ("{burn_moss}\ntilt k 44", "Lens K catches "))
+  with_server(() => {
+    smoke_moss(mounts)
+    _ = send("bo", "hood k")
+    expect answer("bo", "undo") == "! That lens is kept by ann. Ask them with say."
+    wait(5m)
+    expect answer("ann", "undo") == "! That hood is tied on for 1 more tick."
+    wait(1m)
+    expect answer("bo", "undo") == "! That lens is kept by ann. Ask them with say."
+    expect answer("ann", "undo").starts_with(outcome)
+  })
+}
+
+test "I can't undo my own tied hood on a free lens, either" {
+  with_server(() => {
+    smoke_moss(burn_moss)
+    wait_ticks(218)
+    expect answer("bo", "hood k") == "Lens K {tied_for_six}"
+    expect answer("bo", "undo") == "! That hood is tied on for 6 more ticks."
+    wait_ticks(6)
+    expect answer("bo", "undo").starts_with("Lens K catches ")
+    expect send("cy", "lenses").contains("43    bo\n")
+  })
+}
+
+test "a hood that's undone at once is still a break in the light" {
+  with_server(() => {
+    smoke_moss(burn_moss)
+    expect answer("ann", "hood k\nundo").starts_with("Lens K catches ")
+    wait(1m)
+    expect receive("ann") == "* The Moss roof has stopped smoking."
+  })
+}
+
+test "when three of my connections undo at once, the move is taken back once" {
+  with_server(() => {
+    login = ann_types([mount_a, "tilt A 50"])
+    for i in 0..3 { _ = send("ann-{i}", login) }
+    replies = simulate(only: [], () => tasks.map_index(3, i => send("ann-{i}", "undo")))
+    expect replies.count(reply => reply.contains(a_feeds)) == 1
+    expect replies.count(reply => reply.contains(nothing_to_undo)) == 2
+    expect receive("bo") == "{a_is_back}."
+  })
+}
+
+test "when I undo as a neighbor reaches for that lens or its place, one of us gets it" {
+  with_server(() => {
+    _ = ann_types([mount_a, "unmount A"])
+    (names, lines) = (["ann", "bo"], ["undo", each("mount A 2 30 60", "mount B 1 28 60")])
+    replies = simulate(only: [], () => tasks.map_index(2, i => send(names[i], lines[i])))
+    expect replies.count(reply => reply.contains(" catches ")) == 1
+    expect replies.count(reply => reply.contains("\n! ")) == 1
+    expect send("guest", "lenses").count("heap") == 11
+  })
+}
+
+test "whatever fails, a confirmed undo is kept, and trying again takes the move back just once" {
+  with_server(() => {
+    // The sun may move during a fault, so the lens is hooded to keep its reply the same.
+    login = ann_types([mount_a, "hood A", "slide A 20"])
+    reply = simulate(() => send("ann", "undo"))
+    power_loss()
+    start([])
+
+    seen = send("guest", "lenses\nnews")
+    is_undone = seen.contains(" 30      66    ann\n")
+    expect is_undone or not reply.contains("Lens A")
+    expect is_undone == seen.contains("ann undoes a move.")
+    expect answer("again", "{login}\nundo")
+      == if is_undone { nothing_to_undo } else { "Lens A is hooded." }
+    expect send("again", "news").count("ann undoes a move.") == 1
+    expect send("again", "lenses").contains(" 30      66    ann\n")
+  })
+}
+
 // ## Limits
 
 test "a guest is disconnected after ten minutes without typing, even while watching, and a neighbor isn't" {
