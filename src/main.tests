@@ -1115,7 +1115,7 @@ type Player = ann | bo
 type Few = a | b | g | h | i
 type Spot = Int where 0 <= it < 8
 type Move = mount(Spot) | slide(Spot) | tilt(Spot) | hood | unhood | unmount
-type Step = move(Player, Few, Move) | kill | power_loss
+type Step = move(Player, Few, Move) | undo(Player) | kill | power_loss
 type Steps = List<Step> where it.size <= 24
 
 data Placed { tower: Int, height: Int, tilt: Int, keeper: Player, is_hooded: Bool }
@@ -1154,7 +1154,20 @@ fn try_move(edit model: Map<Few, Placed>, who: Player, lens: Few, move: Move) ->
     :unmount => return model.swap_remove(lens) is not none
   }
 
-  if model.count((other, it) => other != lens and it.keeper == who) == 4 { return false }
+  try_place(edit model, lens, placed)
+}
+
+// Puts the lens back as it was, or on the heap, if README.md allows it.
+fn try_undo(edit model: Map<Few, Placed>, who: Player, lens: Few, was: Placed?) -> Bool {
+  if model.get(lens) is some(it) and it.keeper != who { return false }
+  if was is some(placed) { return try_place(edit model, lens, placed) }
+
+  _ = model.swap_remove(lens)
+  true
+}
+
+fn try_place(edit model: Map<Few, Placed>, lens: Few, take placed: Placed) -> Bool {
+  if model.count((other, it) => other != lens and it.keeper == placed.keeper) == 4 { return false }
   for other, it in model {
     gap = 2 * (it.height - placed.height).abs() - width_of(other) - width_of(lens)
     if other != lens and it.tower == placed.tower and gap <= 0 { return false }
@@ -1199,13 +1212,24 @@ fn come_back(logins: [Text]) -> List<Text> {
 fn play_against_model(steps: [Step]) {
   with_server(() => {
     logins = Player.all.map(player => join(player.name))
-    var model = Map<Few, Placed>()
+    var model = Map<Few, Placed>(), last_moves = Map<Player, (Few, Placed?)>()
     for step in opening + steps {
       if step is :move(who, lens, move) {
         reply = send(who.name, command(lens, move))
+        was = model.get(lens)
         is_made = try_move(edit model, who, lens, move)
         expect reply.lines().last() is some(line)
           and line.starts_with(if is_made { "Lens " } else { "! " })
+        if is_made { last_moves[who] = (lens, was) }
+      } else if step is :undo(who) {
+        reply = answer(who.name, "undo")
+        expect (reply == nothing_to_undo) == not last_moves.has(who)
+        if last_moves.get(who) is some((lens, was)) and try_undo(edit model, who, lens, was) {
+          expect reply.starts_with("Lens {lens.name.upper_ascii()} ")
+          _ = last_moves.swap_remove(who)
+        } else {
+          expect reply.starts_with("! ")
+        }
       } else {
         if step is :kill { kill() } else { power_loss() }
         close("guest")
@@ -1217,7 +1241,7 @@ fn play_against_model(steps: [Step]) {
   })
 }
 
-test "the lenses are where the confirmed moves put them, whenever the server crashes" (
+test "the lenses are where the confirmed moves and undos put them, whenever the server crashes" (
   steps: Steps,
 ) {
   play_against_model(steps)
@@ -1239,13 +1263,20 @@ test "a neighbor's hands are still full after a crash" {
 // ## Ties against a plain model
 
 // Ann and Bo quarrel over lens K. `aim` mounts it to burn the Moss roof, and `turn` tilts it away.
-type Act = aim | turn | hood | unhood | unmount
+type Act = aim | turn | hood | unhood | unmount | undo
 type Ticks = Int where 1 <= it <= 4
 type Quarrel = act(Player, Act) | pass(Ticks) | power_loss
 type Quarrels = List<Quarrel> where it.size <= 24  // so three days never pass
 
+type Stood = on_heap | bare | hooded
+
 // It's on the heap if it has no keeper. `tie` counts down.
-data LensK { keeper: Player? = none, is_hooded: Bool = false, tie: Int = 0 }
+data LensK {
+  keeper: Player? = none,
+  is_hooded: Bool = false,
+  tie: Int = 0,
+  before_last_move: [Stood?; 2] = [none; 2],  // for each player
+}
 
 table line_for(act: Act) -> Str {
   :aim     => "mount k 2 28 43"
@@ -1253,6 +1284,7 @@ table line_for(act: Act) -> Str {
   :hood    => "hood k"
   :unhood  => "unhood k"
   :unmount => "unmount k"
+  :undo    => "undo"
 }
 
 fn LensK.ticks_left(self) -> Text {
@@ -1261,7 +1293,9 @@ fn LensK.ticks_left(self) -> Text {
 
 // Does what README.md says, and returns the refusal if there is one.
 fn LensK.act(edit self, who: Player, act: Act, is_burning: Bool) -> Text? {
-  if @keeper is none and act is not :aim {
+  undone = @before_last_move[Int(who)]
+  if act is :undo and undone is none { return nothing_to_undo }
+  if @keeper is none and act is not (:aim | :undo) {
     return "! That lens is still on the heap. Mount it first."
   }
 
@@ -1273,12 +1307,20 @@ fn LensK.act(edit self, who: Player, act: Act, is_burning: Bool) -> Text? {
     @tie = 6
   }
 
-  if act is :unhood | :unmount and @tie > 0 { return "! That hood is tied on for {@ticks_left()}." }
+  bares = act is :unhood | :unmount or (act is :undo and undone != :hooded)
+  if bares and @tie > 0 { return "! That hood is tied on for {@ticks_left()}." }
+
+  stood: Stood = if @keeper is none { :on_heap } else if @is_hooded { :hooded } else { :bare }
+  @before_last_move[Int(who)] = if act is :undo { none } else { stood }
   match act {
     :aim | :turn => @keeper = who
     :hood => @is_hooded = true
     :unhood => @is_hooded = false
-    :unmount => self = LensK {}
+    :unmount => self = LensK { before_last_move: @before_last_move }
+    :undo => {
+      @keeper = if undone == :on_heap { none } else { who }
+      @is_hooded = undone == :hooded
+    }
   }
 
   none

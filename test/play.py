@@ -83,6 +83,8 @@ try:
     player = Player()
     player.ask(logins[0], "Welcome back, keeper0.")
     assert player.ask("lenses", "great monocle").split()[5:9] == ["2", "33", "55", "keeper2"]
+    assert player.ask("undo", "undoes") == "* keeper0 undoes a move. Lens D is on the heap."
+    player.ask("mount " + MOUNTS[3], "mounts lens D")
 
     with ThreadPoolExecutor(150) as pool:
         list(pool.map(spend_a_day, range(150)))
