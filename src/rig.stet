@@ -136,6 +136,11 @@ pub spec fn is_as_asked(
   }
 }
 
+// Whether the lens is where and how the setting says, or on the heap if there's none.
+pub spec fn stands_as(place: Mount?, setting: Setting?) -> Bool {
+  place?.pose == setting?.pose and place?.is_hooded == setting?.is_hooded
+}
+
 // Whether someone other than `who` set this lens less than three days ago. A day is 52 ticks.
 pub spec fn is_anothers(place: Mount?, who: Name, now: Tick) -> Bool {
   place is some(mount) and mount.keeper != who and now < mount.tended + 3 * 52

@@ -77,6 +77,7 @@ spec fn look_alike(one: State, other: State) -> Bool {
     and every name: Name {
       one.neighbor(name)?.home == other.neighbor(name)?.home
         and one.neighbor(name)?.thanks == other.neighbor(name)?.thanks
+        and one.last_move_of(name) == other.last_move_of(name)
     }
 }
 

@@ -113,14 +113,75 @@ pub fn State.advance(edit self) {
 
 pub fn State.take_up_weather(edit self) { @town.take_up_weather() }
 
+pub spec fn State.last_move_of(self, name: Name) -> LastMove? { @last_moves.row(name) }
+
 pub fn State.handle_lens(edit self, who: Name, lens: Lens, move: Move) {
-  before = @town.rig.setting_of(lens)
+  // The move is the one that was asked for, and the news gives it in the name of whoever asked.
+  spec before = old @town.rig.mounts[Int(lens)]
+  spec was_burning = (old @town).is_burning(lens)
+  claim if succeeds {
+    rig.is_as_asked(before, @town.rig.mounts[Int(lens)], who, move, @town.tick, was_burning)
+      and @news_item(old @news_count) == reports.action(who, lens, move)
+  }
+
+  claim if not rig.is_anothers(before, who, @town.tick) {
+    succeeds == (old @town.rig).is_possible(who, lens, move, @town.tick)
+  }
+
+  // Unless it's refused, it becomes their last move. Nobody else's changes.
+  claim if succeeds {
+    @last_move_of(who) is some(last) and last.lens == lens and rig.stands_as(before, last.before)
+  }
+
+  claim every name: Name {
+    if fails or name != who { @last_move_of(name) == (old self).last_move_of(name) }
+  }
+
+  claim if succeeds { respects_keepers(old self, self) }  // for the proof of that saved rule
+
+  setting = @town.rig.setting_of(lens)
   @act(who, lens, move)
-  @last_moves.put(who, LastMove { lens, before })
+  @last_moves.put(who, LastMove { lens, before: setting })
 }
 
 // Returns the lens that was put back.
 pub fn State.undo(edit self, who: Name) -> Lens {
+  spec undone = (old self).last_move_of(who)
+  claim if fails { identical(self, old self) }
+
+  // It's refused only if there's nothing to undo, or for a reason that a move would be.
+  claim succeeds
+    == (undone is some(last)
+      and not rig.is_anothers(old @town.rig.mounts[Int(last.lens)], who, @town.tick)
+      and (old @town.rig).is_possible(who, last.lens, :restore(last.before), @town.tick))
+
+  // The lens is put back, is kept by whoever asked, and the news gives it in their name.
+  claim if succeeds {
+    place = @town.rig.mounts[Int(result)]
+    undone is some(last)
+      and result == last.lens
+      and rig.stands_as(place, last.before)
+      and (place is none or (place?.keeper == who and place?.tended == @town.tick))
+      and @news_item(old @news_count) == reports.action(who, result, :restore(last.before))
+  }
+
+  // No other lens changes, and time isn't taken back.
+  claim every i in 0..lenses.lens_count {
+    if succeeds and i != Int(result) { @town.rig.mounts[i] == old @town.rig.mounts[i] }
+  }
+
+  claim @town.tick == old @town.tick and @town.roofs == old @town.roofs
+  claim @town.gardens == old @town.gardens and @town.larder == old @town.larder
+  claim identical(@neighbors, old @neighbors)
+
+  // Their last move is used up, and nobody else's changes.
+  claim if succeeds { @last_move_of(who) is none }
+  claim every name: Name {
+    if name != who { @last_move_of(name) == (old self).last_move_of(name) }
+  }
+
+  claim if succeeds { respects_keepers(old self, self) }  // for the proof of that saved rule
+
   last = @last_moves.get(who) else fail Refusal.nothing_to_undo
   @act(who, last.lens, :restore(last.before))
   @last_moves.remove(who)
@@ -128,19 +189,8 @@ pub fn State.undo(edit self, who: Name) -> Lens {
 }
 
 fn State.act(edit self, who: Name, lens: Lens, action: Action) {
-  // The move is the one that was asked for, and the news gives it in the name of whoever asked.
-  spec before = old @town.rig.mounts[Int(lens)]
-  spec was_burning = (old @town).is_burning(lens)
-  claim if succeeds {
-    rig.is_as_asked(before, @town.rig.mounts[Int(lens)], who, action, @town.tick, was_burning)
-      and @news_item(old @news_count) == reports.action(who, lens, action)
-  }
-
-  claim if not rig.is_anothers(before, who, @town.tick) {
-    succeeds == (old @town.rig).is_possible(who, lens, action, @town.tick)
-  }
-
   // The rules for saved changes can tell from the news who made the move.
+  spec before = old @town.rig.mounts[Int(lens)]
   claim if succeeds { is_moved_by(old self, self, lens, who) }
   claim if succeeds and before is some(was) and was.keeper != who {
     not is_moved_by(old self, self, lens, was.keeper)
@@ -269,4 +319,66 @@ pub fn State.news_from(self, first: Int) -> List<Text> {
   }
 
   @news.all().from(first).values().map(item => item.text)
+}
+
+// ## What undo means over time
+
+// Anything that can happen to a State while the server runs.
+pub type Step = move(Name, Lens, Move) | undo(Name) | say(Name, Text) | join(Name, KeyHash) | tick
+
+// Returns whether the step was a move of mine that wasn't refused.
+fn undergo(edit state: State, step: Step, me: Name) -> Bool {
+  match step {
+    :move(who, lens, move) => state.handle_lens(who, lens, move) catch _ { return false }
+    :undo(who) => _ = state.undo(who) catch _ { return false }
+    :say(who, words) => state.say(who, words)
+    :join(name, key_hash) => state.join(name, key_hash) catch _ {}
+    :tick => state.advance()
+  }
+
+  step is :move(who, _, _) and who == me
+}
+
+// Whatever has happened since my last move, an undo that goes through leaves that lens where and
+// how it stood before it. Nothing calls this code, which is here to be proved.
+pub fn an_undo_puts_the_lens_back(
+  edit state: State,
+  me: Name,
+  lens: Lens,
+  move: Move,
+  steps: [Step],
+) -> Bool {
+  spec was = old state.town.rig.mounts[Int(lens)]
+  claim if succeeds and result {
+    place = state.town.rig.mounts[Int(lens)]
+    place?.pose == was?.pose and place?.is_hooded == was?.is_hooded
+  }
+
+  state.handle_lens(me, lens, move)
+  for step in steps {
+    invariant if state.last_move_of(me) is some(last) {
+      last.lens == lens and rig.stands_as(was, last.before)
+    }
+
+    if undergo(edit state, step, me) { return false }
+  }
+
+  _ = state.undo(me)
+  true
+}
+
+// After an undo, no other of mine goes through until I've made another move, whatever anyone does.
+// This too is only here to be proved.
+pub fn no_move_is_undone_twice(edit state: State, me: Name, steps: [Step]) -> Bool {
+  claim if succeeds { not result }
+
+  _ = state.undo(me)
+  for step in steps {
+    invariant state.last_move_of(me) is none
+
+    if undergo(edit state, step, me) { return false }
+  }
+
+  _ = state.undo(me)
+  true
 }
