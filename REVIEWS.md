@@ -20,3 +20,23 @@ These could hurt a player, but are written down or look deliberate. Each begins 
 5. **An undo can tie its maker's own hood,** which is the open question in NOTES.md. Bo mounts `K 2 28 43`, hoods it and unmounts it, and ann mounts it there again. At 12:40 on day 6 it's free and the Moss roof smokes. Bo's `undo` makes him its keeper, and his `unhood K` gets `! That hood is tied on for 6 more ticks.`
 6. **One person can take all twelve lenses** under three names, and a padded remark can look like a warning. README.md says both.
 7. **A half-sent line ends a neighbor's connection after five minutes,** with `! You've been quiet for a long time. Goodbye.`, though NOTES.md says that a neighbor may stay silent. This affects only a client that sends each key as it's typed.
+
+## 2027-01-07, at 193b5f7
+No bug found. The code is the same as in the review above, so I looked where that one didn't.
+
+### What I tried
+All of it was on the built server, over sockets.
+- **Optics.** 150 random arrangements, against a ray tracer of my own in floating point. Of 14,400 forecast figures, 97% were equal, and none was more than three rays out. I followed up one of the worst, and a tenth of a degree accounts for it. Traces lost a tenth at each lens, the light added up, and README.md's picture is what `look` draws.
+- **The limits.** With 100,000 names, each with a last move, the next join was refused and every key worked. It restarted in 0.3 s, and 2,000 of those names each undid the right move, once. Of 7,000 watchers, 965 were told that it's too crowded, and all the rest got a warning.
+- **A long run.** After 977 days it had used 7 MB of memory and 4 MB of disk. There was one feast on each day that all six gardens were seen to thrive, and none on any other.
+- **Failures.** While writes failed, a roof that was smoking got no worse, and joins, hoods and undos were refused and left no trace. It recovered without a restart. The sun didn't hurry after the process was paused. Through 30 shutdowns amid 20,000 joins, no name was saved without its key being sent.
+- **Other builds.** Towns from fd240bc, 7293f48 and d2fe0a0 kept their lenses, keys, news and any tie, and had nothing to undo. Those builds refused a town that this one had changed, and did it no harm.
+- **Input.** Every Unicode character around `say`, a join followed by `quit` or a long line and then a flood, the server's own output sent back to it, and bad options.
+
+### For the owner to decide
+These are besides the seven above. They could hurt a player, but are written down or look deliberate. Each begins in a new town.
+1. **Today's forecast can leave out this afternoon's scorching.** At 12:00 on day 3, ann types `mount K 2 31 65`. `look` calls every roof cool, and `forecast` ends with just `The Ivy roof would smoke at 08:30, and SCORCH at 10:30.` Those times have passed, and the lens wasn't up then. The roof really smokes at 13:40 and scorches at 15:40. The hourly figures show the heat, but no line gives those times until 13:20. README.md tells players to check the forecast before they leave. Unlike number 4 above, this lasts for eight ticks, and the roof isn't hot meanwhile.
+2. **A rescue can put a harmless lens out of use for three days.** At 08:00 ann types `mount A 1 30 66`, is told by `forecast` that no roof would smoke, and stops playing. Bo types `mount K 2 24 78`, and at 09:30 the warning for Holly says `Anyone may hood lens A or K.` Bo types `hood A` and `unmount K`. Once the tie is over, his `unhood A` and everyone else's get `! That lens is kept by ann. Ask them with say.` A stays hooded until day 4, and nothing is picked. A well-meaning rescuer who chooses A does the same harm, and the roof smokes again at 11:00.
+3. **A forecast promises growth to a trampled garden.** At 13:00 ann types `mount K 2 28 43`, and the Moss roof scorches at 15:30. At 15:50 she types `mount K 2 28 52`. `forecast 2` gives Moss `+144%`, with no word of the scorched roof, and it grows 12%. NOTES.md says that growth ignores scorching, but neither README.md nor `help` does.
+4. **A client that sends anything before the first command is disconnected.** With a byte order mark or Telnet's option bytes in front of it, a first `join` gets `! That isn't a command. Goodbye.` The player can't see those bytes, so can't tell what's wrong. NOTES.md allows this, but README.md says that any line-by-line client will do.
+5. **A full server drops a guest who has only listened,** to make room for a later arrival. The guest gets `! The valley is too crowded just now. Goodbye.` NOTES.md says only that later arrivals are turned away. This is the server library's default.
