@@ -1070,6 +1070,71 @@ test "whatever fails, a confirmed undo is kept, and trying again takes the move 
   })
 }
 
+// ## Today's forecast
+
+const no_smoke_today = "No roof would smoke for the rest of today."
+
+// The lines below the table, in the forecast that Ann gets by typing this.
+fn forecast_says(line: Str = "forecast") -> Text {
+  from_last_row = send("ann", line).cut_text("\ngrowth ").1 else panic("no table")
+  from_last_row.cut('\n').1 else panic("nothing below the table")
+}
+
+test "after a move at noon, today's forecast has this afternoon's smoke, and the whole day's table" {
+  with_server(() => {
+    _ = ann_types([])
+    pass_days(2)
+    wait_ticks(24)
+    _ = send("ann", "mount K 2 31 65")
+    expect forecast_says() == "The Ivy roof would smoke at 13:40, and SCORCH at 15:40."
+    expect send("ann", "forecast").lines()[4].words().list()[..3] == ["10:00", "0/0", "0/2592"]
+
+    _ = hear_until("* WARNING: the Ivy roof is smoking")
+    expect is_now("Day 3, 13:40")
+    expect forecast_says() == "The Ivy roof is smoking, and would SCORCH at 15:40."
+    _ = hear_until("* The Ivy roof is SCORCHED.")
+    expect is_now("Day 3, 15:40")
+  })
+}
+
+test "today's forecast counts a move, a hood or an undo in the tick that it's made" {
+  with_server(() => {
+    _ = ann_types([])
+    wait_ticks(24)
+    _ = send("ann", burn_moss)
+    expect forecast_says() == "The Moss roof would smoke at 12:30, and SCORCH at 14:30."
+
+    wait_ticks(3)
+    expect is_now("Day 1, 12:30") and answer("ann", "hood K") == "Lens K is hooded."
+    expect forecast_says() == no_smoke_today
+    expect answer("ann", "undo").starts_with("Lens K catches ")
+    expect forecast_says() == "The Moss roof would smoke at 13:10, and SCORCH at 15:10."
+  })
+}
+
+test "today's forecast says whether a smoking roof would scorch" {
+  with_server(() => {
+    _ = ann_types([burn_moss])
+    wait_ticks(13)
+    expect is_now("Day 1, 10:10")
+    expect forecast_says() == "The Moss roof is smoking, and would SCORCH at 10:30."
+    _ = send("ann", "tilt K 44")
+    expect forecast_says() == "The Moss roof is smoking, but wouldn't scorch."
+  })
+}
+
+test "today's forecast waits for a scorched roof to be mended, and has no smoke at night" {
+  with_server(() => {
+    _ = ann_types([burn_moss])
+    _ = hear_until("The sun sets")
+    expect forecast_says("forecast 1") == no_smoke_today
+    expect forecast_says() == forecast_says("forecast 2")
+
+    pass_days(1)
+    expect forecast_says() == "The Moss roof would smoke at 11:00, and SCORCH at 13:00."
+  })
+}
+
 // ## Limits
 
 test "a guest is disconnected after ten minutes without typing, even while watching, and a neighbor isn't" {
