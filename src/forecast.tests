@@ -79,30 +79,94 @@ test "a forecast says nothing more of a hot roof that has had a break, or is abo
   expect not report(town, 1).contains("already hot")
 }
 
-// The earliest time that the forecast gives after these words, in its lines about that roof.
-fn earliest(forecast: Str, home: Home, words: Str) -> Text? {
-  lines = forecast.lines().filter(line => line.starts_with("The {home.title} roof "))
-  lines
-    .filter_map(line => (try line.cut_text(words).1).first_bytes(6).trim_chars(ascii_set(",.")))
-    .map(time => copy time)
-    .min()
+// What happened to a roof as one tick ended.
+data Seen { home: Home, change: roofs.Change, tick: Tick }
+
+fn Seen.time(self) -> Text {
+  if sun.is_night(@tick) { "sunset" } else { sun.clock(@tick) }
+}
+
+fn watch_until_sunset(take town: Town) -> List<Seen> {
+  var seen = List<Seen>()
+  while not sun.is_night(town.tick) {
+    for event in town.advance() {
+      if event is :roof(home, change) { seen.push(Seen { home, change, tick: town.tick }) }
+    }
+  }
+
+  seen
+}
+
+// Tells in a forecast's words what became of that roof, which began as it is in `town`.
+fn smoke_seen(town: Town, home: Home, seen: [Seen]) -> Text? {
+  smokes = seen.filter(it => it.home == home and it.change is :smoking)
+  scorches = seen.filter(it => it.home == home and it.change is :scorched)
+  scorching = scorches.map(it => "SCORCH at {it.time()}").join(", ")
+  has_stopped =
+    sun.is_night(town.tick) or seen.has(Seen { home, change: :cooled, tick: town.tick + 1 })
+
+  roof = "The {home.title} roof"
+  if town.roofs[Int(home)].is_smoking() and not has_stopped {
+    if scorches.is_empty() { return "{roof} is smoking, but wouldn't scorch." }
+    return "{roof} is smoking, and would {scorching}."
+  }
+
+  start = "{roof} would smoke at {(try smokes.first()).time()}"
+  if scorches.is_empty() { "{start}, but not scorch." } else { "{start}, and {scorching}." }
+}
+
+// All that today's forecast says below its table has to be what then happens, and nothing else may.
+fn expect_rest_of_day_as_told(town: Town) {
+  seen = watch_until_sunset(town)
+  var lines = Home.all.filter_map(home => smoke_seen(town, home, seen))
+  if lines.is_empty() { lines.push("No roof would smoke for the rest of today.") }
+  expect report(town, town.today()).lines()[11..].join("\n") == lines.join("\n")
 }
 
 // Each of these tilts is too much for the Moss roof at some time of day.
-test "whenever a lens was moved, no roof smokes or scorches sooner than forecast" {
+test "whenever a lens was moved, roofs smoke and scorch just when today's forecast says" {
+  set_time_limit(120s)
   var town = town_with(:k, Pose { tower: 2, height: 28, tilt: each(36, 42, 44) })
   for _ in 0..each(0..sun.day_ticks) { _ = town.advance() }
   town.handle_lens("ann", :k, :tilt(each(36, 41, 45)))
-  forecast = report(town, 1)
-  while not sun.is_night(town.tick) {
-    for event in town.advance() {
-      :roof(home, change) = event else continue
-      if change is :cooled | :mended { continue }
+  expect_rest_of_day_as_told(town)
+}
 
-      words = if change is :smoking { "smoke at " } else { "SCORCH at " }
-      time: Text = if sun.is_night(town.tick) { "sunset" } else { sun.clock(town.tick) }
-      expect earliest(forecast, home, words) is some(told) and told <= time
+// Few random arrangements make smoke, so these steps keep three lenses aimed at or near a roof.
+table Burner | lens: Lens | tower: Int | height: Int | least_tilt: Int {
+  first      | :c         | 1          | 30          | 54
+  second     | :k         | 2          | 28          | 35
+  third      | :d         | 4          | 34          | 58
+}
+
+type Aim = Int where 0 <= it < 12
+type Wait = Int where 1 <= it <= 20
+type Step = aim(Burner, Aim) | hood(Burner) | blink(Burner) | pass(Wait) | pass_night
+type Steps = List<Step> where it.size <= 10
+
+fn take_step(edit town: Town, step: Step) {
+  match step {
+    :aim(it, aim) => {
+      pose = Pose { tower: it.tower, height: it.height, tilt: it.least_tilt + aim }
+      town.handle_lens("ann", it.lens, :mount(pose))
     }
+    :hood(it) => town.handle_lens("ann", it.lens, :hood)
+    :blink(it) => for move in [rig.Action.hood, :unhood] { town.handle_lens("ann", it.lens, move) }
+    :pass(ticks) => for _ in 0..ticks { _ = town.advance() }
+    :pass_night => for _ in town.tick % 52..52 { _ = town.advance() }
+  }
+}
+
+test "whatever heat, break or mending the roofs have, today's forecast is just what happens" (
+  aims: [Aim; 3],
+  steps: Steps,
+) {
+  set_time_limit(120s)
+  var town = Town()
+  for i, burner in Burner.all { take_step(edit town, :aim(burner, aims[i])) }
+  for step in steps + [:pass(1)] {
+    take_step(edit town, step)
+    expect_rest_of_day_as_told(town)
   }
 }
 
