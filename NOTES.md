@@ -18,6 +18,7 @@
 12. If nobody touches a lens, a day brings exactly the light that its forecast gave, and no roof smokes that the outlook didn't name.
 13. An undo that goes through leaves that lens just where and how it stood before my last move, and changes no other lens.
 14. No move is taken back twice, even across a crash.
+15. If nobody touches a lens, a roof scorches today just when today's forecast said, and not otherwise. One that wasn't smoking next smokes just when it said, and not otherwise.
 
 ## Other rules
 - There is one town, with six homes, six towers and twelve lenses, so that it fits an 80-column terminal. Later arrivals share homes.
@@ -29,7 +30,8 @@
 - Supper comes after the day's last picking. A supper that takes the last basket isn't a hungry night.
 - The larder, its counts and supper change to the new winter's at its first sunrise. Lenses, keepers, ties, crops, roofs, thanks and the best day carry over.
 - The sunset's news is followed by supper's, then the end of the winter if it's over, and then the outlook.
-- A forecast starts from cool, whole roofs, so it and the outlook may name a roof that will still be scorched, and so can't smoke. Only today's has the lines about a roof that's already hot.
+- A later day's forecast starts from cool, whole roofs, so it and the outlook may name a roof that will still be scorched, and so can't smoke.
+- Today's forecast has at most one line about each roof's smoke, in the homes' order. It says that a roof is smoking only if that won't stop as this tick ends, and otherwise gives its next smoke. Either line gives any scorching before sunset, even if the roof cools and smokes again first. At night it says that no roof would smoke for the rest of today.
 - A forecast's growth is the plain sum of a garden's 48 steps. It ignores scorching, picking, and that a crop can't fall below 0%.
 - A town that was saved before there were winters keeps its date, and takes that date's sky at once. It has 12 baskets, none picked or eaten, no hungry nights, and a supper of 4. What's left of that winter counts as a whole one toward a bigger supper. A hot roof whose light was safe when that town was saved has had its break, whatever the new sky brings.
 - Light on gardens is delivered. Light on roofs, walls, rock, bare ground, hoods and in glass is absorbed. Light that leaves the valley is lost.

@@ -27,6 +27,19 @@ fn roof_history(home: Home, tallies: [Tally]) -> List<roofs.Change?> {
   roofs.history(tallies.map(tally => tally.roofs[Int(home)]))
 }
 
+// What would happen at each of today's ticks to that home's roof, from the state that it's in now.
+// Nothing more happens at a tick that has passed.
+fn roof_future(town: Town, home: Home, tallies: [Tally]) -> List<roofs.Change?> {
+  now = town.tick % sun.day_ticks
+  var roof = town.roofs[Int(home)], changes = List<roofs.Change?>()
+  for tick, tally in tallies {
+    light = if tick == now and town.had_break[Int(home)] { 0 } else { tally.roofs[Int(home)] }
+    changes.push(if tick < now { none } else { roof.bask(light) })
+  }
+
+  changes
+}
+
 // The homes whose roofs smoke in that day's forecast.
 pub fn smoke_expected(town: Town, day: Day) -> List<Home> {
   claim every home: Home {
@@ -47,16 +60,11 @@ pub fn report(town: Town, day: Day) -> Text {
 
   rows.push([Text("growth")] + Home.all.map(home => growth(home, tallies)))
 
-  var dangers = Home.all.filter_map(home => danger(home, tallies))
-  if day == town.today() {
-    dangers += Home.all.filter_map(home => danger_today(town, home, tallies))
-  }
-
   weather = seasons.weather_on(day)
   [
     "Light on each garden/roof through day {day} ({weather.name}), if nothing is moved:",
     unicode.format_table(rows, []).trim_end(),
-    if dangers.is_empty() { "No roof would smoke." } else { dangers.join("\n") },
+    if day == town.today() { smoke_today(town, tallies) } else { smoke_on_later_day(tallies) },
   ].join("\n")
 }
 
@@ -68,28 +76,32 @@ fn growth(home: Home, tallies: [Tally]) -> Text {
   if percent > 0 { "+{percent}%" } else { "{percent}%" }
 }
 
-fn danger(home: Home, tallies: [Tally]) -> Text? {
-  changes = roof_history(home, tallies)
+fn smoke_on_later_day(tallies: [Tally]) -> Text {
+  dangers = Home.all.filter_map(home => danger(home, roof_history(home, tallies)))
+  if dangers.is_empty() { "No roof would smoke." } else { dangers.join("\n") }
+}
+
+fn smoke_today(town: Town, tallies: [Tally]) -> Text {
+  dangers = Home.all.filter_map(home => danger_today(town, home, roof_future(town, home, tallies)))
+  if dangers.is_empty() { "No roof would smoke for the rest of today." } else { dangers.join("\n") }
+}
+
+fn danger(home: Home, changes: [roofs.Change?]) -> Text? {
   smoke = try changes.find(:smoking)
   start = "The {home.title} roof would smoke at {end_of(smoke)}"
   scorch = changes.find(:scorched) else return "{start}, but not scorch."
   "{start}, and SCORCH at {end_of(scorch)}."
 }
 
-// A whole day begins with cool roofs, so one that's hot now may come to harm sooner.
-fn danger_today(town: Town, home: Home, tallies: [Tally]) -> Text? {
-  if town.had_break[Int(home)] { return none }
+fn danger_today(town: Town, home: Home, changes: [roofs.Change?]) -> Text? {
+  keeps_smoking = town.roofs[Int(home)].is_smoking()
+    and not sun.is_night(town.tick)
+    and changes[town.tick % sun.day_ticks] != :cooled
+  if not keeps_smoking { return danger(home, changes) }
 
-  var roof = town.roofs[Int(home)], harms = List<Text>()
-  for tick in town.tick % sun.day_ticks..sun.daylight_ticks {
-    if not roof.is_hot() { break }
-    change = roof.bask(tallies[tick].roofs[Int(home)])
-    if change == :smoking { harms.push("smoke at {end_of(tick)}") }
-    if change == :scorched { harms.push("SCORCH at {end_of(tick)}") }
-  }
-
-  if harms.is_empty() { return none }
-  "The {home.title} roof is already hot: today it would {harms.join(", and ")}."
+  start = "The {home.title} roof is smoking"
+  scorch = changes.find(:scorched) else return "{start}, but wouldn't scorch."
+  "{start}, and would SCORCH at {end_of(scorch)}."
 }
 
 // A tick's light does its work as the tick ends.

@@ -68,15 +68,18 @@ test "a forecast counts the heat that a roof already has" {
   expect sun.clock(town.tick) == "10:30" and forecast.contains("SCORCH at 10:30.")
 }
 
-test "a forecast says nothing more of a hot roof that has had a break, or is about to cool" {
+test "a roof that has had a break, or is about to cool, isn't forecast to scorch at its old time" {
   var town = town_with(:k, Pose { tower: 2, height: 28, tilt: 43 })
   for _ in 0..13 { _ = town.advance() }
-  expect report(town, 1)
-    .ends_with("\nThe Moss roof is already hot: today it would SCORCH at 10:30.")
+  expect report(town, 1).ends_with("%\nThe Moss roof is smoking, and would SCORCH at 10:30.")
 
-  actions: List<rig.Action> = each([:hood, :unhood], [:tilt(44)])
+  (actions, line): (List<rig.Action>, Text) = each(
+    ([:hood, :unhood], "The Moss roof would smoke at 10:50, and SCORCH at 12:50."),
+    ([:tilt(44)], "The Moss roof is smoking, but wouldn't scorch."),
+    ([:tilt(0)], "No roof would smoke for the rest of today."),
+  )
   for action in actions { town.handle_lens("ann", :k, action) }
-  expect not report(town, 1).contains("already hot")
+  expect report(town, 1).ends_with("%\n{line}")
 }
 
 // What happened to a roof as one tick ended.
@@ -170,11 +173,11 @@ test "whatever heat, break or mending the roofs have, today's forecast is just w
   }
 }
 
-test "only today's forecast says that a roof is already hot" {
+test "only today's forecast says that a roof is smoking" {
   var town = town_with(:k, Pose { tower: 2, height: 28, tilt: 43 })
   for _ in 0..13 { _ = town.advance() }
   day = each(1..=7)
-  expect report(town, day).contains("already hot") == (day == 1)
+  expect report(town, day).contains("is smoking") == (day == 1)
 }
 
 // The cells of the row that has this label.
@@ -186,7 +189,9 @@ fn row(forecast: Str, label: Str) -> List<Text> {
 test "a forecast has its own day's light, growth and smoke" {
   town = town_with(:a, Pose { tower: 1, height: 30, tilt: 66 })
   today = report(town, 1)
-  expect row(today, "12:00")[0] == "1350/450" and today.ends_with("\nNo roof would smoke.")
+  expect row(today, "12:00")[0] == "1350/450"
+  expect today.ends_with("\nNo roof would smoke for the rest of today.")
+  expect report(town, 2).ends_with("\nNo roof would smoke.")
   expect row(today, "growth") == ["+122%", "-48%", "-48%", "-48%", "-48%", "-48%"]
 
   frosty = report(town, 3)

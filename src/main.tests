@@ -312,8 +312,9 @@ test "whatever fails, a roof never smokes without a warning in the news" {
 
 test "an address that asks for too much is slowed down, but can still leave" {
   with_server(() => {
-    replies = send("guest", "{each("forecast\n", "forecast 7\n").repeat(101)}quit")
-    expect replies.count("No roof would smoke.") == 100
+    (line, ending) = each(("forecast\n", no_smoke_today), ("forecast 7\n", "No roof would smoke."))
+    replies = send("guest", "{line.repeat(101)}quit")
+    expect replies.count(ending) == 100
     expect replies.ends_with("! That's too much at once. Wait a little, and try again.\nGoodbye.")
   })
 }
@@ -1090,10 +1091,10 @@ test "after a move at noon, today's forecast has this afternoon's smoke, and the
     expect send("ann", "forecast").lines()[4].words().list()[..3] == ["10:00", "0/0", "0/2592"]
 
     _ = hear_until("* WARNING: the Ivy roof is smoking")
-    expect is_now("Day 3, 13:40")
+    expect send("ann", "light").starts_with("Day 3, 13:40.")
     expect forecast_says() == "The Ivy roof is smoking, and would SCORCH at 15:40."
     _ = hear_until("* The Ivy roof is SCORCHED.")
-    expect is_now("Day 3, 15:40")
+    expect send("ann", "light").starts_with("Day 3, 15:40.")
   })
 }
 

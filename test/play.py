@@ -75,7 +75,7 @@ try:
             player.ask("mount " + mount, "Lens " + mount[0].upper())
 
     player.ask("forecast", "through day 1 (clear)")
-    player.wait_for("No roof would smoke.")
+    player.wait_for("No roof would smoke for the rest of today.")
 
     server.kill()
     server.wait()
