@@ -1071,9 +1071,10 @@ test "whatever fails, a confirmed undo is kept, and trying again takes the move 
   })
 }
 
-// ## Today's forecast
+// ## Forecasts from the roofs as they are
 
 const no_smoke_today = "No roof would smoke for the rest of today."
+const moss_trampled = "The Moss roof is scorched, so its garden is trampled until"
 
 // The lines below the table, in the forecast that Ann gets by typing this.
 fn forecast_says(line: Str = "forecast") -> Text {
@@ -1128,11 +1129,35 @@ test "today's forecast waits for a scorched roof to be mended, and has no smoke 
   with_server(() => {
     _ = ann_types([burn_moss])
     _ = hear_until("The sun sets")
-    expect forecast_says("forecast 1") == no_smoke_today
+    expect forecast_says("forecast 1") == "{no_smoke_today}\n{moss_trampled} 10:30 on day 2."
     expect forecast_says() == forecast_says("forecast 2")
 
     pass_days(1)
-    expect forecast_says() == "The Moss roof would smoke at 11:00, and SCORCH at 13:00."
+    expect forecast_says() == """
+      The Moss roof would smoke at 11:00, and SCORCH at 13:00.
+      {moss_trampled} 10:30 on day 2.
+      """
+  })
+}
+
+test "a forecast says how long a garden is trampled, and help says that growth leaves that out" {
+  with_server(() => {
+    _ = ann_types([])
+    wait_ticks(30)
+    _ = send("ann", burn_moss)
+    wait_ticks(17)
+    expect send("ann", "light").contains("Day 1, 15:50.")
+    _ = send("ann", "mount K 2 28 52")
+
+    trampled = "{moss_trampled} 15:30 on day 2."
+    expect send("ann", "forecast 2").lines()[10].words().get(3) == "+144%"
+    expect forecast_says("forecast 2") == "No roof would smoke.\n{trampled}"
+    expect forecast_says("forecast 1") == "{no_smoke_today}\n{trampled}"
+    expect not forecast_says("forecast 3").contains("trampled")
+
+    _ = hear_until("* The Moss roof is mended.")
+    expect send("ann", "light").starts_with("Day 2, 15:30.") and forecast_says() == no_smoke_today
+    expect send("ann", "help").contains("growth is for a garden that's never trampled")
   })
 }
 
