@@ -85,8 +85,8 @@ test "a roof that has had a break, or is about to cool, isn't forecast to scorch
 // What happened to a roof as one tick ended.
 data Seen { home: Home, change: roofs.Change, tick: Tick }
 
-fn Seen.time(self) -> Text {
-  if sun.is_night(@tick) { "sunset" } else { sun.clock(@tick) }
+fn time_at(tick: Tick) -> Text {
+  if sun.is_night(tick) { "sunset" } else { sun.clock(tick) }
 }
 
 fn watch_until_sunset(take town: Town) -> List<Seen> {
@@ -104,7 +104,7 @@ fn watch_until_sunset(take town: Town) -> List<Seen> {
 fn smoke_seen(town: Town, home: Home, seen: [Seen]) -> Text? {
   smokes = seen.filter(it => it.home == home and it.change is :smoking)
   scorches = seen.filter(it => it.home == home and it.change is :scorched)
-  scorching = scorches.map(it => "SCORCH at {it.time()}").join(", ")
+  scorching = scorches.map(it => "SCORCH at {time_at(it.tick)}").join(", ")
   has_stopped =
     sun.is_night(town.tick) or seen.has(Seen { home, change: :cooled, tick: town.tick + 1 })
 
@@ -114,8 +114,22 @@ fn smoke_seen(town: Town, home: Home, seen: [Seen]) -> Text? {
     return "{roof} is smoking, and would {scorching}."
   }
 
-  start = "{roof} would smoke at {(try smokes.first()).time()}"
+  start = "{roof} would smoke at {time_at((try smokes.first()).tick)}"
   if scorches.is_empty() { "{start}, but not scorch." } else { "{start}, and {scorching}." }
+}
+
+// Waits for each scorched roof to be mended, and tells of those that aren't before that day begins.
+fn trampling_seen(town: Town, day: Day) -> List<Text> {
+  Home.all.filter_map(home => {
+    if not town.roofs[Int(home)].is_scorched() { return none }
+
+    var later = copy town
+    while not later.advance().has(:roof(home, :mended)) {}
+    if later.today() < day { return none }
+
+    until = "{time_at(later.tick)} on day {later.today()}"
+    "The {home.title} roof is scorched, so its garden is trampled until {until}."
+  })
 }
 
 // All that today's forecast says below its table has to be what then happens, and nothing else may.
@@ -123,6 +137,7 @@ fn expect_rest_of_day_as_told(town: Town) {
   seen = watch_until_sunset(town)
   var lines = Home.all.filter_map(home => smoke_seen(town, home, seen))
   if lines.is_empty() { lines.push("No roof would smoke for the rest of today.") }
+  lines += trampling_seen(town, town.today())
   expect report(town, town.today()).lines()[11..].join("\n") == lines.join("\n")
 }
 
@@ -171,6 +186,31 @@ test "whatever heat, break or mending the roofs have, today's forecast is just w
     take_step(edit town, step)
     expect_rest_of_day_as_told(town)
   }
+}
+
+fn expect_trampling_as_told(town: Town, day: Day) {
+  (forecast, lines) = (report(town, day), trampling_seen(town, day))
+  expect forecast.count("trampled") == lines.size and forecast.ends_with(lines.join("\n"))
+}
+
+test "whichever roofs are scorched, any day's forecast ends with the gardens that they trample" (
+  aims: [Aim; 3],
+  steps: Steps,
+) {
+  set_time_limit(120s)
+  var town = Town()
+  for i, burner in Burner.all { take_step(edit town, :aim(burner, aims[i])) }
+  for step in [Step.pass(20)] + steps { take_step(edit town, step) }
+  for ahead in 0..7 { expect_trampling_as_told(town, town.today() + ahead) }
+}
+
+test "a roof that scorches at sunset is forecast to trample its garden until the next" {
+  var town = Town()
+  for _ in 0..33 { _ = town.advance() }
+  town.handle_lens("ann", :k, :mount(Pose { tower: 2, height: 28, tilt: 43 }))
+  for _ in 0..15 + each(0, 3, 4, 51) { _ = town.advance() }
+  expect report(town, 2).ends_with(" trampled until sunset on day 2.")
+  for day in town.today()..=3 { expect_trampling_as_told(town, day) }
 }
 
 test "only today's forecast says that a roof is smoking" {
