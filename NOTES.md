@@ -32,7 +32,7 @@
 - The sunset's news is followed by supper's, then the end of the winter if it's over, and then the outlook.
 - A later day's forecast starts from cool, whole roofs, so it and the outlook may name a roof that will still be scorched, and so can't smoke.
 - Today's forecast has at most one line about each roof's smoke, in the homes' order. It says that a roof is smoking only if that won't stop as this tick ends, and otherwise gives its next smoke. Either line gives any scorching before sunset, even if the roof cools and smokes again first. At night it says that no roof would smoke for the rest of today.
-- A forecast's growth is the plain sum of a garden's 48 steps. It ignores scorching, picking, and that a crop can't fall below 0%.
+- A forecast's growth is the plain sum of a garden's 48 steps. It's for a garden that's never trampled, and also ignores picking, and that a crop can't fall below 0%. Only a roof that's scorched now gets a line about trampling, and not one that would scorch.
 - A town that was saved before there were winters keeps its date, and takes that date's sky at once. It has 12 baskets, none picked or eaten, no hungry nights, and a supper of 4. What's left of that winter counts as a whole one toward a bigger supper. A hot roof whose light was safe when that town was saved has had its break, whatever the new sky brings.
 - Light on gardens is delivered. Light on roofs, walls, rock, bare ground, hoods and in glass is absorbed. Light that leaves the valley is lost.
 - A lens absorbs a tenth of each ray, rounded up, and works from either side. Towers cast no shade. A ray that's exactly edge-on to something goes past it.

@@ -61,11 +61,12 @@ pub fn report(town: Town, day: Day) -> Text {
   rows.push([Text("growth")] + Home.all.map(home => growth(home, tallies)))
 
   weather = seasons.weather_on(day)
-  [
+  lines = [
     "Light on each garden/roof through day {day} ({weather.name}), if nothing is moved:",
     unicode.format_table(rows, []).trim_end(),
     if day == town.today() { smoke_today(town, tallies) } else { smoke_on_later_day(tallies) },
-  ].join("\n")
+  ]
+  (lines + Home.all.filter_map(home => trampling(town, home, day))).join("\n")
 }
 
 fn cell(tally: Tally, i: Int) -> Text { "{tally.gardens[i]}/{tally.roofs[i]}" }
@@ -102,6 +103,18 @@ fn danger_today(town: Town, home: Home, changes: [roofs.Change?]) -> Text? {
   start = "The {home.title} roof is smoking"
   scorch = changes.find(:scorched) else return "{start}, but wouldn't scorch."
   "{start}, and would SCORCH at {end_of(scorch)}."
+}
+
+// The growth figures leave this out, so it's given with every day that it reaches into.
+fn trampling(town: Town, home: Home, day: Day) -> Text? {
+  roof = town.roofs[Int(home)]
+  if not roof.is_scorched() { return none }
+
+  last_tick = town.tick + roof.ticks_until_mended() - 1
+  if sun.day_of(last_tick) < day { return none }
+
+  until = "{end_of(last_tick % sun.day_ticks)} on day {sun.day_of(last_tick)}"
+  "The {home.title} roof is scorched, so its garden is trampled until {until}."
 }
 
 // A tick's light does its work as the tick ends.

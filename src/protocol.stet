@@ -69,6 +69,8 @@ pub fn help() -> Text {
 
     A garden grows in {light_to_grow} light, and thrives in {light_to_thrive}. A roof that keeps getting
     more than {safe_light} smokes, and then scorches. Can you make all six gardens thrive?
+    A scorched roof takes a day to mend, and its garden is trampled meanwhile.
+    A forecast's growth is for a garden that's never trampled.
     Anyone may hood a lens that shines on a smoking roof. Unless you're its keeper,
     the hood is then tied on for {ticks_tied} ticks, and nobody can unhood or unmount the lens.
     In the picture, dots are sunlight and strokes are bent light. Capital letters

@@ -28,6 +28,8 @@ pub fn Roof.is_smoking(self) -> Bool { @hot_ticks >= ticks_to_smoke }
 
 pub fn Roof.is_scorched(self) -> Bool { @mending_left > 0 }
 
+pub fn Roof.ticks_until_mended(self) -> Int { @mending_left }
+
 // How many more ticks of too much light would scorch it.
 pub fn Roof.ticks_left(self) -> Int { ticks_to_scorch - @hot_ticks }
 
