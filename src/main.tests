@@ -1021,6 +1021,27 @@ test "I can't undo my own tied hood on a free lens, either" {
   })
 }
 
+test "a hood that's tied on leaves its maker nothing to undo, even after a crash" {
+  with_server(() => {
+    logins = ["ann", "bo"].map(name => join(name))
+    _ = send("ann", burn_moss)
+    _ = send("bo", "mount G 6 12 0")
+    wait_ticks(3)
+    expect answer("bo", "hood K") == "Lens K {tied_for_six}"
+    expect answer("bo", "undo") == nothing_to_undo
+
+    kill()
+    _ = come_back(logins)
+    wait_ticks(6)
+    expect is_now("Day 1, 09:30") and answer("ann", "unmount K") == "Lens K is on the heap."
+    expect answer("bo", "undo") == nothing_to_undo
+    expect answer("cy", "trace K") == "Lens K is on the heap."
+    expect send("cy", "lenses").contains(" 6      12      0     bo\n")
+
+    expect answer("bo", "tilt G 5\nundo").starts_with("Lens G ")
+  })
+}
+
 test "a hood that's undone at once is still a break in the light" {
   with_server(() => {
     smoke_moss(burn_moss)
