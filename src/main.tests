@@ -1411,19 +1411,21 @@ fn LensK.act(edit self, who: Player, act: Act, is_burning: Bool) -> Text? {
     return "! That lens is still on the heap. Mount it first."
   }
 
+  var gets_tied = false
   if @keeper is some(keeper) and keeper != who {
     if act is not :hood or not is_burning {
       return "! That lens is kept by {keeper.name}. Ask them with say."
     }
 
     @tie = 6
+    gets_tied = true
   }
 
   bares = act is :unhood | :unmount or (act is :undo and undone != :hooded)
   if bares and @tie > 0 { return "! That hood is tied on for {@ticks_left()}." }
 
   stood: Stood = if @keeper is none { :on_heap } else if @is_hooded { :hooded } else { :bare }
-  @before_last_move[Int(who)] = if act is :undo { none } else { stood }
+  @before_last_move[Int(who)] = if act is :undo or gets_tied { none } else { stood }
   match act {
     :aim | :turn => @keeper = who
     :hood => @is_hooded = true

@@ -128,9 +128,15 @@ pub fn State.handle_lens(edit self, who: Name, lens: Lens, move: Move) {
     succeeds == (old @town.rig).is_possible(who, lens, move, @town.tick)
   }
 
-  // Unless it's refused, it becomes their last move. Nobody else's changes.
+  // Unless it's refused, it becomes their last move, but a hood that gets tied on leaves them with
+  // none. Nobody else's changes.
   claim if succeeds {
-    @last_move_of(who) is some(last) and last.lens == lens and rig.stands_as(before, last.before)
+    after = @town.rig.mounts[Int(lens)]
+    if move is :hood and before?.is_hooded == false and (after?.tied_until else 0) > @town.tick {
+      @last_move_of(who) is none
+    } else {
+      @last_move_of(who) is some(last) and last.lens == lens and rig.stands_as(before, last.before)
+    }
   }
 
   claim every name: Name {
@@ -373,6 +379,28 @@ pub fn no_move_is_undone_twice(edit state: State, me: Name, steps: [Step]) -> Bo
   claim if succeeds { not result }
 
   _ = state.undo(me)
+  for step in steps {
+    invariant state.last_move_of(me) is none
+
+    if undergo(edit state, step, me) { return false }
+  }
+
+  _ = state.undo(me)
+  true
+}
+
+// Once I've hooded someone else's lens to save a smoking roof, no undo of mine goes through until
+// I've made another move, whatever anyone does. This too is only here to be proved.
+pub fn a_rescue_leaves_nothing_to_undo(
+  edit state: State,
+  me: Name,
+  lens: Lens,
+  steps: [Step],
+) -> Bool {
+  require state.town.is_burning(lens), state.town.rig.mount_of(lens)?.keeper != me
+  claim if succeeds { not result }
+
+  state.handle_lens(me, lens, :hood)
   for step in steps {
     invariant state.last_move_of(me) is none
 
