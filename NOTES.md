@@ -19,6 +19,7 @@
 13. An undo that goes through leaves that lens just where and how it stood before my last move, and changes no other lens.
 14. No move is taken back twice, even across a crash.
 15. If nobody touches a lens, a roof scorches today just when today's forecast said, and not otherwise. One that wasn't smoking next smokes just when it said, and not otherwise.
+16. Once my `hood` is tied on, I have nothing to undo until my next move.
 
 ## Other rules
 - There is one town, with six homes, six towers and twelve lenses, so that it fits an 80-column terminal. Later arrivals share homes.
@@ -46,10 +47,10 @@
 - A lens that's dark at that moment can't be tied. A neighbor's hood is refused, or on a free lens isn't tied, unless the lens lights a smoking roof just then. So a keeper with two lenses can still scorch a roof, by darkening each one as a neighbor reaches for it.
 - A keeper's own hood isn't tied even if the lens has become free, so long as nobody else has taken it. Nor is a hood on a free lens that lights no smoking roof.
 - Only someone who could otherwise unhood or unmount a lens is told that its hood is tied. Anyone else hears that it's kept, or that their hands are full.
-- Rules 4, 5 and 8 outrank an undo. It's refused, in the same words and order as a move, if someone else keeps the lens, if the lens would be my fifth or would touch another, or if it would lose a hood that's tied on. So I can't undo my hood on a lens that a neighbor keeps. A refused undo can be tried again later.
+- Rules 4, 5 and 8 outrank an undo. It's refused, in the same words and order as a move, if someone else keeps the lens, if the lens would be my fifth or would touch another, or if it would lose a hood that's tied on. A refused undo can be tried again later.
 - What others have done to the lens since my move doesn't otherwise stop my undo, even if the lens is already back where it was.
 - An undo never brings back an earlier keeper or tie, and never shortens a tie.
-- A move that changed nothing is still my last move. A refused one isn't, and nor is an undo. In a town that was saved before there was undo, nobody has a last move yet.
+- A move that changed nothing is still my last move. So is a hood on a lens whose hood is already tied. A refused move isn't, and nor is an undo. In a town that was saved before there was undo, nobody has a last move yet. A tied hood that an older server saved as a last move is still one.
 - A tie runs out without any news. Hoods that were saved before there were ties aren't tied.
 - `who` lists the 20 most thanked, and you. Ties go by name, from Z to A.
 - Every move and undo is announced to the town, in the name of whoever made it.

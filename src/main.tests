@@ -1000,11 +1000,11 @@ test "nobody's undo takes a tied hood off, and afterward only the keeper's does"
   with_server(() => {
     smoke_moss(mounts)
     _ = send("bo", "hood k")
-    expect answer("bo", "undo") == "! That lens is kept by ann. Ask them with say."
+    expect answer("bo", "undo") == nothing_to_undo
     wait(5m)
     expect answer("ann", "undo") == "! That hood is tied on for 1 more tick."
     wait(1m)
-    expect answer("bo", "undo") == "! That lens is kept by ann. Ask them with say."
+    expect answer("bo", "undo") == nothing_to_undo
     expect answer("ann", "undo").starts_with(outcome)
   })
 }
@@ -1014,10 +1014,24 @@ test "I can't undo my own tied hood on a free lens, either" {
     smoke_moss(burn_moss)
     wait_ticks(218)
     expect answer("bo", "hood k") == "Lens K {tied_for_six}"
-    expect answer("bo", "undo") == "! That hood is tied on for 6 more ticks."
+    expect answer("bo", "undo") == nothing_to_undo
     wait_ticks(6)
+    expect answer("bo", "undo") == nothing_to_undo
+    expect send("cy", "lenses").contains("43    ann (free)\n")
+  })
+}
+
+test "a hood that doesn't get tied can be undone, though the lens is another's or is already tied" {
+  with_server(() => {
+    smoke_moss(burn_moss)
+    wait_ticks(153)
+    expect answer("bo", "hood k") == "Lens K is hooded."
     expect answer("bo", "undo").starts_with("Lens K catches ")
-    expect send("cy", "lenses").contains("43    bo\n")
+
+    wait_ticks(65)
+    expect is_now("Day 5, 10:10")  // It has just begun to smoke again.
+    for name in ["cy", "bo"] { expect answer(name, "hood k") == "Lens K {tied_for_six}" }
+    expect answer("bo", "undo") == "Lens K {tied_for_six}"
   })
 }
 

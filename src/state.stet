@@ -147,7 +147,14 @@ pub fn State.handle_lens(edit self, who: Name, lens: Lens, move: Move) {
 
   setting = @town.rig.setting_of(lens)
   @act(who, lens, move)
-  @last_moves.put(who, LastMove { lens, before: setting })
+
+  // Taking back a rescue would make the lens theirs, and heat the roof again.
+  is_tied = @town.rig.mount_of(lens)?.tie_left(@town.tick) is not none
+  if move is :hood and setting?.is_hooded == false and is_tied {
+    @last_moves.remove(who)
+  } else {
+    @last_moves.put(who, LastMove { lens, before: setting })
+  }
 }
 
 // Returns the lens that was put back.

@@ -172,6 +172,17 @@ test "a tied lens can be moved, and its hood comes off in time" {
   expect broken_by(hooded_by("bo", 6), (edit it) => it.act_as("ann", "ann", action)) is none
 }
 
+test "a tied hood that an older server saved as a last move can still be undone, under the rules" {
+  var state = hooded_by("bo", 5)
+  before = Setting { pose: Pose { tower: 2, height: 28, tilt: 43 }, is_hooded: false }
+  state.last_moves.put("bo", LastMove { lens: :k, before })
+  expect state.undo("bo") fails :kept_by("ann")
+
+  state.advance()
+  state.handle_lens("ann", :k, :unmount)
+  expect state.undo("bo") == :k and state.town.rig.setting_of(:k) == before
+}
+
 test "a neighbor can't be removed or given another key" {
   rule = "a name and its key are never removed or replaced"
   expect broken_by(hot_for(0), (edit it) => it.join("cy", [3; 32])) is none
