@@ -1223,6 +1223,41 @@ test "a second connection doesn't give a neighbor more moves or remarks" {
   })
 }
 
+const too_much = "! That's too much at once. Wait a little, and try again."
+
+// Sends a line just after a guest at the same address has used up what's left of its quota.
+fn send_amid_flood(connection: Str, line: Str) -> Text {
+  while not send("guest", "light\n".repeat(500)).ends_with(too_much) {}
+  _ = write_bytes("guest", "light\n".repeat(50), 0s)
+  send(connection, line)
+}
+
+test "a guest who floods my address can't get my hood refused, but my own flood can" {
+  with_server(() => {
+    smoke_moss(burn_moss)
+    expect send_amid_flood("bo", "hood K") == "* bo hoods lens K.\nLens K {tied_for_six}"
+
+    replies = send_amid_flood("bo", "hood K\n".repeat(100))
+    expect replies.count("! That lens is kept by ann.") == 60 and replies.count(too_much) == 40
+  })
+}
+
+test "a guest's hood, and a neighbor's other commands, still count against their address" {
+  (who, line) = each(
+    ("ann", "tilt K 0"),
+    ("ann", "unhood K"),
+    ("ann", "undo"),
+    ("ann", "say hi"),
+    ("ann", "look"),
+    ("stranger", "hood K"),
+  )
+  with_server(() => {
+    _ = ann_types([burn_moss])
+    _ = receive(who)
+    expect send_amid_flood(who, line) == too_much
+  })
+}
+
 test "an address may ask to join 200 times at once, and then once a minute" {
   with_server(() => {
     _ = join("ann")
