@@ -7,6 +7,7 @@ import net
 import system
 import tasks
 import server/listener
+import server/rate
 import server/rules
 import server/saved_state
 import ./secrecy
@@ -19,6 +20,7 @@ import ./town { Town }
 claim never uses State.say except [Session.respond]
 claim never uses State.handle_lens except [Session.respond]
 claim never uses State.undo except [Session.respond]
+claim never uses rate.spend except [Session.respond]
 claim never uses Town.handle_lens except [State.handle_lens, State.undo]
 
 // Nothing that a player sends can hurry the sun, and so use up the time to act on a warning.

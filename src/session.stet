@@ -8,6 +8,7 @@ import unicode
 import server/auth_throttle
 import server/rate
 import server/rules
+import server/saved_state
 import ./forecast
 import ./lenses { Lens }
 import ./names { Name }
@@ -113,6 +114,17 @@ pub fn Session.respond(edit self, socket: net.Conn, request: Request) -> Text {
         }
       else => false
     }
+  }
+
+  // A neighbor's hood counts against their name's quota alone, which nobody else can spend. Unless
+  // that has run out, the hood is passed on to the town.
+  spec is_neighbors_hood = old @name is not none and request is :handle_lens(_, :hood)
+  claim before rate.spend(quota, key, _) {
+    if quota.name == changes_per_name.name { old @name == key } else { not is_neighbors_hood }
+  }
+
+  claim if is_neighbors_hood {
+    rate.spend returned false or saved_state.Database.change called
   }
 
   if not rate.spend(requests_per_address, @address, cost_of(request)) { fail Refusal.too_fast }
