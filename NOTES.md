@@ -20,6 +20,7 @@
 14. No move is taken back twice, even across a crash.
 15. If nobody touches a lens, a roof scorches today just when today's forecast said, and not otherwise. One that wasn't smoking next smokes just when it said, and not otherwise.
 16. Once my `hood` is tied on, I have nothing to undo until my next move.
+17. No guest or other name can get my `hood` refused as too much.
 
 ## Other rules
 - There is one town, with six homes, six towers and twelve lenses, so that it fits an 80-column terminal. Later arrivals share homes.
@@ -54,11 +55,11 @@
 - A tie runs out without any news. Hoods that were saved before there were ties aren't tied.
 - `who` lists the 20 most thanked, and you. Ties go by name, from Z to A.
 - Every move and undo is announced to the town, in the name of whoever made it.
-- The game is for people who mostly trust each other. There are no invitations, no limits on a person's names or a name's connections, and remarks aren't wrapped. Players at one address share a quota, so one of them can get another's `hood` refused.
+- The game is for people who mostly trust each other. There are no invitations, no limits on a person's names or a name's connections, and remarks aren't wrapped. Players at one address share a quota, so one of them can get another's commands refused, even `login`, though not a signed-in neighbor's `hood`.
 - A name is 1 to 12 letters and digits, in either case. Names are never removed, and a lost key can't be replaced. Nothing stops one person from joining under several names.
 - A guest can look and listen, and is disconnected after ten minutes without typing. A signed-in neighbor may stay silent.
 - The connection is closed after a wrong key, a line of over 512 bytes, or a first line that isn't a command.
 - A player who connects is told of every roof that's smoking. So is one who falls more than 1,000 lines behind the news, and they miss the older lines. `news` shows the last 20.
 - The server takes at most one connection for each 4 MB of its memory. Later arrivals are told that the valley is too crowded.
 - If the disk fails, the sun stands still until a tick can be saved.
-- Quotas: the town holds 100,000 names. A name may make 60 moves, undos or remarks at once, and then 2 a second, counting those that the game refuses. An address may send 2,000 commands at once, and then 50 a second, where a forecast counts as 20, whichever day it names, and even if that day is refused. It may join 200 times, and then 60 an hour.
+- Quotas: the town holds 100,000 names. A name may make 60 moves, undos or remarks at once, and then 2 a second, counting those that the game refuses. An address may send 2,000 commands at once, and then 50 a second, where a forecast counts as 20, whichever day it names, and even if that day is refused. A signed-in neighbor's `hood` counts against their name alone. An address may join 200 times, and then 60 an hour.

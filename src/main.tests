@@ -1237,6 +1237,7 @@ test "a guest who floods my address can't get my hood refused, but my own flood 
     smoke_moss(burn_moss)
     expect send_amid_flood("bo", "hood K") == "* bo hoods lens K.\nLens K {tied_for_six}"
 
+    wait(1s)  // His name's quota is full again.
     replies = send_amid_flood("bo", "hood K\n".repeat(100))
     expect replies.count("! That lens is kept by ann.") == 60 and replies.count(too_much) == 40
   })

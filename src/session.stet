@@ -127,7 +127,11 @@ pub fn Session.respond(edit self, socket: net.Conn, request: Request) -> Text {
     rate.spend returned false or saved_state.Database.change called
   }
 
-  if not rate.spend(requests_per_address, @address, cost_of(request)) { fail Refusal.too_fast }
+  // Others share this address, and mustn't be able to hold up a rescue.
+  may_be_rescue = @name is not none and request is :handle_lens(_, :hood)
+  if not may_be_rescue and not rate.spend(requests_per_address, @address, cost_of(request)) {
+    fail Refusal.too_fast
+  }
 
   match request {
     :join(name) => @join(name)
