@@ -124,6 +124,24 @@ test "a typo closes the connection only if it's the first line" {
   })
 }
 
+const mark: List<u8> = [0xef, 0xbb, 0xbf]
+const telnet_options: List<u8> = [0xff, 0xfb, 0x1f, 0xff, 0xfd, 0x03]
+const not_a_command = "! That isn't a command. Goodbye.\n"
+
+// What a new connection is sent after the greeting, and whether it's then closed.
+fn open_with(connection: Str, bytes: [u8]) -> (Text, Bool) {
+  reply = write_bytes(connection, bytes, 1s)
+  (reply.bytes().utf8_lossy().cut_text("or help.\n").1 else panic("no greeting"), reply.is_closed())
+}
+
+test "a client can begin with a byte order mark or Telnet's options, but not with another protocol" {
+  with_server(() => {
+    expect open_with("cy", concat([mark, "join cy\r\n"])).0.contains("\nWelcome, cy.")
+    expect open_with("di", concat([telnet_options, "join di\r\n"])).0.contains("\nWelcome, di.")
+    expect open_with("browser", concat([mark, "GET / HTTP/1.1\r\n"])) == (not_a_command, true)
+  })
+}
+
 test "a line that's too long closes the connection" {
   with_server(() => {
     expect send("ann", "join {"a".repeat(600)}") == "! That line is too long. Goodbye."
