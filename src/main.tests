@@ -142,6 +142,71 @@ test "a client can begin with a byte order mark or Telnet's options, but not wit
   })
 }
 
+// What a client may send before its first command.
+type OptionVerb = u8 where 0xfb <= it <= 0xfe
+type OptionCode = u8 where it != '\n'
+type Opening = mark | option(OptionVerb, OptionCode) | space | line_end
+type Openings = List<Opening> where it.size <= 12
+
+fn bytes_of(part: Opening) -> List<u8> {
+  match part {
+    :mark => mark
+    :option(verb, code) => [0xff, verb, code]
+    :space => [' ']
+    :line_end => ['\r', '\n']
+  }
+}
+
+test "whatever marks and options come first, a client is answered as if they hadn't" (
+  openings: Openings,
+) {
+  with_server(() => {
+    before = openings.flat_map(part => bytes_of(part))
+    for i, lines in ["", "trace a\n", "join a*n\nhello\n", "hello\ntrace a\n", "quit\n"] {
+      expect open_with("client-{i}", concat([before, lines])) == open_with("plain-{i}", lines)
+    }
+  })
+}
+
+test "an option may end in any byte that doesn't end the line" {
+  with_server(() => {
+    for code in 0..256 {
+      reply = open_with("client-{code}", concat([[0xff, 0xfe, u8(code)], "quit\n"]))
+      expect reply == (if code == '\n' { not_a_command } else { "Goodbye.\n" }, true)
+    }
+  })
+}
+
+test "bytes that are only like a mark or an option still close the connection" {
+  others: List<List<u8>> = [
+    [0xef, 0xbb],
+    [0xef, 0xbb, 0xbe],
+    [0xff],
+    [0xff, 0xfa, 0x1f],
+    [0xff, 0xff, 0x1f],
+    [0xfe, 0xfb, 0x1f],
+    [0xff, 0xfb, '\r', '\n'],
+    ['q', 0xff, 0xfb, 0x1f],
+  ]
+  with_server(() => {
+    for i, bytes in others {
+      expect open_with("client-{i}", concat([mark, bytes, "quit\n"])) == (not_a_command, true)
+    }
+  })
+}
+
+test "marks and options count toward the line's length, and are skipped only before a first command" {
+  with_server(() => {
+    longest = concat([mark, telnet_options, "trace a".pad_end(503)])
+    expect open_with("long", longest + [' ', '\n']) == ("! That line is too long. Goodbye.\n", true)
+    expect open_with("ann", longest + ['\n']) == ("Lens A is on the heap.\n", false)
+    for before in [mark, telnet_options] {
+      expect write_bytes("ann", concat([before, "quit\n"]), 1s).bytes()
+        == "! That isn't a command. Type help for the list.\n"
+    }
+  })
+}
+
 test "a line that's too long closes the connection" {
   with_server(() => {
     expect send("ann", "join {"a".repeat(600)}") == "! That line is too long. Goodbye."
