@@ -59,6 +59,7 @@
 - A name is 1 to 12 letters and digits, in either case. Names are never removed, and a lost key can't be replaced. Nothing stops one person from joining under several names.
 - A guest can look and listen, and is disconnected after ten minutes without typing. A signed-in neighbor may stay silent.
 - The connection is closed after a wrong key, a line of over 512 bytes, or a first line that isn't a command.
+- Before a connection's first command, byte order marks (EF BB BF) and Telnet's options (FF, one of FB to FE, and any byte but a line's end) are skipped without an answer. They may come in any order, among spaces and blank lines, and count toward their line's length.
 - A player who connects is told of every roof that's smoking. So is one who falls more than 1,000 lines behind the news, and they miss the older lines. `news` shows the last 20.
 - The server takes at most one connection for each 4 MB of its memory. Later arrivals are told that the valley is too crowded.
 - If the disk fails, the sun stands still until a tick can be saved.

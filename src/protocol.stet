@@ -78,6 +78,17 @@ pub fn help() -> Text {
     """
 }
 
+// Some clients send a byte order mark or Telnet's options before the first command. Returns the
+// rest of the line.
+pub fn skip_preamble(line: [u8]) -> [u8] {
+  var rest = line.trim_start()
+  while rest is [0xef, 0xbb, 0xbf, ..] | [0xff, 0xfb..=0xfe, _, ..] {
+    rest = rest[3..].trim_start()
+  }
+
+  rest
+}
+
 pub fn parse(line: Str) -> Request fails Refusal {
   lower = line.lower_ascii()
   match lower.words().list() {

@@ -34,7 +34,8 @@ pub fn handle_connection(edit connection: listener.Connection) {
   connection.send(greeting)
   loop {
     send_updates(edit connection, edit session)
-    line = next_line(edit connection, session) else continue
+    bytes = next_line(edit connection, session) else continue
+    line = (if is_first_line { protocol.skip_preamble(bytes) } else { bytes }).utf8_lossy()
     if line.is_blank() { continue }
 
     // `send` holds its text back if more lines have arrived, and this one may wait for the disk.
@@ -57,15 +58,14 @@ fn send_updates(edit connection: listener.Connection, edit session: Session) {
 }
 
 // Waits for a line from the player, or returns none if there's something to send first.
-fn next_line(edit connection: listener.Connection, session: Session) -> Text? {
+fn next_line(edit connection: listener.Connection, session: Session) -> List<u8>? {
   update = database.watch(state => session.is_behind(state)) catch e {
     Log.line("can't follow the news: {e}")
     fail listener.EndReason.aborted
   }
 
   connection.mark_idle()  // A shutdown doesn't wait for a connection that is between requests.
-  line = try connection.read_line_or(max_line_size, update.key, () => update.is_due())
-  line.utf8_lossy()
+  connection.read_line_or(max_line_size, update.key, () => update.is_due())
 }
 
 fn reply_to(edit session: Session, socket: net.Conn, line: Str, is_first_line: Bool) -> Reply {
