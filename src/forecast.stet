@@ -30,9 +30,14 @@ fn roof_history(home: Home, tallies: [Tally]) -> List<roofs.Change?> {
 // What would happen at each of today's ticks to that home's roof, from the state that it's in now.
 // Nothing more happens at a tick that has passed.
 fn roof_future(town: Town, home: Home, tallies: [Tally]) -> List<roofs.Change?> {
+  claim result.size == tallies.size
+    and every tick in 0..tallies.size { result[tick] == fate(town, home, tallies, tick + 1).1 }
+
   now = town.tick % sun.day_ticks
   var roof = town.roofs[Int(home)], changes = List<roofs.Change?>()
   for tick, tally in tallies {
+    invariant roof == fate(town, home, tallies, tick).0
+
     light = if tick == now and town.had_break[Int(home)] { 0 } else { tally.roofs[Int(home)] }
     changes.push(if tick < now { none } else { roof.bask(light) })
   }
@@ -164,4 +169,52 @@ pub fn the_outlook_names_all_smoke(edit town: Town, home: Home, ticks: Size) {
   }
 
   prove if town.roofs[Int(home)].is_smoking() { roofs.has_hot_spell(lights, ticks - 5) }
+}
+
+// That home's roof once so many of today's ticks are over, and what the last of them did to it.
+spec fn fate(town: Town, home: Home, tallies: [Tally], ticks: Int) -> (roofs.Roof, roofs.Change?) {
+  (i, now) = (Int(home), town.tick % 52)
+  if ticks <= now or ticks > tallies.size { return (town.roofs[i], none) }
+
+  var roof = fate(town, home, tallies, ticks - 1).0
+  light = if ticks == now + 1 and town.had_break[i] { 0 } else { tallies[ticks - 1].roofs[i] }
+  change = roof.bask(light)
+  (roof, change)
+}
+
+// If nobody touches a lens, a roof scorches today just when today's forecast found, and next begins
+// to smoke just when it found. Neither time has passed. This too is only here to be proved.
+pub fn today_is_as_forecast(edit town: Town, home: Home) -> Bool {
+  claim result
+
+  (i, now) = (Int(home), town.tick % 52)
+  tallies = light_through(town, town.today())
+  changes = roof_future(town, home, tallies)
+  (smoke, scorch) = (changes.find(:smoking), changes.find(:scorched))
+  if (smoke else now) < now or (scorch else now) < now { return false }
+
+  var has_smoked = false
+  for tick in now..48 {
+    invariant identical(town.rig, old town.rig) and town.tick == old town.tick + (tick - now)
+    invariant town.roofs[i] == fate(old town, home, tallies, tick).0
+    invariant town.had_break[i] == (tick == now and old town.had_break[i])
+    invariant has_smoked == ((smoke else tick) < tick)
+    invariant if (scorch else tick) < tick { town.roofs[i].ticks_until_mended() > 48 - tick }
+
+    prove town.tick == sun.sunrise_on((old town).today()) + tick
+    prove town.light().tally.roofs[i] == tallies[tick].roofs[i]
+    was = town.roofs[i]
+    _ = town.advance()
+    prove town.roofs[i] == fate(old town, home, tallies, tick + 1).0
+
+    scorches = town.roofs[i].is_scorched() and not was.is_scorched()
+    smokes = town.roofs[i].is_smoking() and not was.is_smoking()
+    if scorches != (scorch == tick) or (smokes and not has_smoked) != (smoke == tick) {
+      return false
+    }
+
+    has_smoked = has_smoked or smokes
+  }
+
+  true
 }
