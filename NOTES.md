@@ -1,7 +1,7 @@
 # Notes
 
 ## Open questions about the spec
-- Should an undo ever tie a hood? It does when it hoods someone else's free lens that's lighting a smoking roof, as `hood` would, so that rule 8 has no exception. But that undo also makes me the keeper, and a keeper's own hood isn't tied.
+None.
 
 ## Rules that must always hold
 1. A ray meets lenses and obstacles in the order they lie along its path. It never passes through one to reach another.
@@ -50,6 +50,7 @@
 - Only someone who could otherwise unhood or unmount a lens is told that its hood is tied. Anyone else hears that it's kept, or that their hands are full.
 - Rules 4, 5 and 8 outrank an undo. It's refused, in the same words and order as a move, if someone else keeps the lens, if the lens would be my fifth or would touch another, or if it would lose a hood that's tied on. A refused undo can be tried again later.
 - What others have done to the lens since my move doesn't otherwise stop my undo, even if the lens is already back where it was.
+- An undo ties a hood when it hoods someone else's free lens that's lighting a smoking roof, as `hood` would, even though it also makes me the keeper.
 - An undo never brings back an earlier keeper or tie, and never shortens a tie.
 - A move that changed nothing is still my last move. So is a hood on a lens whose hood is already tied. A refused move isn't, and nor is an undo. In a town that was saved before there was undo, nobody has a last move yet. A tied hood that an older server saved as a last move is still one.
 - A tie runs out without any news. Hoods that were saved before there were ties aren't tied.
@@ -57,10 +58,11 @@
 - Every move and undo is announced to the town, in the name of whoever made it.
 - The game is for people who mostly trust each other. There are no invitations, no limits on a person's names or a name's connections, and remarks aren't wrapped. Players at one address share a quota, so one of them can get another's commands refused, even `login`, though not a signed-in neighbor's `hood`.
 - A name is 1 to 12 letters and digits, in either case. Names are never removed, and a lost key can't be replaced. Nothing stops one person from joining under several names.
-- A guest can look and listen, and is disconnected after ten minutes without typing. A signed-in neighbor may stay silent.
+- A guest can look and listen, and is disconnected after ten minutes without typing. A signed-in neighbor may stay silent between lines.
+- Anyone who leaves a line half sent for five minutes is disconnected, and told that they've been quiet for a long time. A mark or an option begins a line too.
 - The connection is closed after a wrong key, a line of over 512 bytes, or a first line that isn't a command.
 - Before a connection's first command, byte order marks (EF BB BF) and Telnet's options (FF, one of FB to FE, and any byte but a line's end) are skipped without an answer. They may come in any order, among spaces and blank lines, and count toward their line's length.
 - A player who connects is told of every roof that's smoking. So is one who falls more than 1,000 lines behind the news, and they miss the older lines. `news` shows the last 20.
-- The server takes at most one connection for each 4 MB of its memory. Later arrivals are told that the valley is too crowded.
+- The server takes at most one connection for each 4 MB of its memory. When it's full, it may drop a guest who has only listened, and hasn't sent a whole line, to make room for a later arrival. Otherwise it turns that arrival away. Either is told that the valley is too crowded.
 - If the disk fails, the sun stands still until a tick can be saved.
 - Quotas: the town holds 100,000 names. A name may make 60 moves, undos or remarks at once, and then 2 a second, counting those that the game refuses. An address may send 2,000 commands at once, and then 50 a second, where a forecast counts as 20, whichever day it names, and even if that day is refused. A signed-in neighbor's `hood` counts against their name alone. An address may join 200 times, and then 60 an hour.

@@ -1295,6 +1295,18 @@ test "a guest is disconnected after ten minutes without typing, even while watch
   })
 }
 
+test "a line that's left half sent for five minutes ends even a neighbor's connection" {
+  with_server(() => {
+    _ = join("ann")
+    _ = write_bytes("ann", "loo", 1s)
+    wait(4m + 50s)
+    expect not write_bytes("ann", "", 1s).is_closed()
+    wait(20s)
+    reply = write_bytes("ann", "", 1s)
+    expect reply.bytes() == "! You've been quiet for a long time. Goodbye.\n" and reply.is_closed()
+  })
+}
+
 test "a second connection doesn't give a neighbor more moves or remarks" {
   with_server(() => {
     _ = send("again", join("ann"))
