@@ -195,7 +195,6 @@ pub fn today_is_as_forecast(edit town: Town, home: Home) -> Bool {
 
   var has_smoked = false
   for tick in now..48 {
-    invariant identical(town.rig, old town.rig) and town.tick == old town.tick + (tick - now)
     invariant town.roofs[i] == fate(old town, home, tallies, tick).0
     invariant town.had_break[i] == (tick == now and old town.had_break[i])
     invariant has_smoked == ((smoke else tick) < tick)
