@@ -172,6 +172,7 @@ pub fn the_outlook_names_all_smoke(edit town: Town, home: Home, ticks: Size) {
 }
 
 // That home's roof once so many of today's ticks are over, and what the last of them did to it.
+// This only links the forecast's loop to the town's, in the proof below.
 spec fn fate(town: Town, home: Home, tallies: [Tally], ticks: Int) -> (roofs.Roof, roofs.Change?) {
   (i, now) = (Int(home), town.tick % 52)
   if ticks <= now or ticks > tallies.size { return (town.roofs[i], none) }

@@ -20,8 +20,10 @@ import ./town { Town }
 claim never uses State.say except [Session.respond]
 claim never uses State.handle_lens except [Session.respond]
 claim never uses State.undo except [Session.respond]
-claim never uses rate.spend except [Session.respond]
 claim never uses Town.handle_lens except [State.handle_lens, State.undo]
+
+// It also proves whose quota is spent, so nothing else may spend one.
+claim never uses rate.spend except [Session.respond]
 
 // Nothing that a player sends can hurry the sun, and so use up the time to act on a warning.
 claim never uses State.advance except [move_sun]
