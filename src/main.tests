@@ -1338,6 +1338,17 @@ test "a guest who floods my address can't get my hood refused, but my own flood 
   })
 }
 
+test "other names who use up their own quotas can't get my hood refused" {
+  with_server(() => {
+    smoke_moss(burn_moss)
+    for name in ["ann", "cy"] { expect answer(name, "hood a\n".repeat(70)) == too_much }
+
+    (names, lines) = (["ann", "bo", "cy"], ["say no\n".repeat(9), "hood K", "hood a\n".repeat(9)])
+    replies = simulate(only: [], () => tasks.map_index(3, i => send(names[i], lines[i])))
+    expect replies[1].contains("Lens K {tied_for_six}")
+  })
+}
+
 test "a guest's hood, and a neighbor's other commands, still count against their address" {
   (who, line) = each(
     ("ann", "tilt K 0"),
