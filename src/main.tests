@@ -6,26 +6,12 @@ import server/scenarios {
   checkpoint, close, count_writes_containing, kill, power_loss, send_sigterm, set_disk_fault, start,
   wait, write_bytes, write_bytes_until,
 }
+import ./scenes/helpers {
+  answer, burn_moss, feed_the_town, hear_until, is_now, join, moss_warning, mount_a, no_smoke_today,
+  nothing_to_undo, pass_days, receive, send, tied_for_six, too_much, wait_ticks, with_server,
+}
 
 with scenarios
-
-// A tick takes a minute, so that the few seconds which a test's commands take don't move the sun.
-fn with_server(tick: Duration = 1m, scenario: fn()) {
-  scenarios.run(main, settings: ["--listen", "127.0.0.1:8090", "--tick", "{tick}"], scenario)
-}
-
-// Sends a line on the named connection, which stays open, and returns what comes back.
-fn send(connection: Str, line: Str) -> Text {
-  text = write_bytes(connection, "{line}\n", 1s).bytes().utf8_lossy()
-  (text.cut_text("or help.\n").1 else text).trim_end()  // without the greeting
-}
-
-fn receive(connection: Str) -> Text { send(connection, "") }
-
-// Joins on a connection of the same name, and returns the line that signs that player in again.
-fn join(name: Str) -> Text {
-  "login {send(name, "join {name}").cut_text("\n  login ").1 else panic("no key")}"
-}
 
 test "a key signs in its owner, and nobody else" {
   with_server(() => {
@@ -241,7 +227,7 @@ test "a neighbor who floods the town is slowed down" {
     _ = join("ann")
     replies = send("ann", "say hi\n".repeat(70)).lines()
     expect replies.count(line => line == "* ann says: hi") == 60
-    expect replies.last() == "! That's too much at once. Wait a little, and try again."
+    expect replies.last() == too_much
   })
 }
 
@@ -306,10 +292,6 @@ test "whatever fails, a confirmed mount is kept, and the news has it only if it 
     expect seen.contains("A catches") == seen.contains("\n  ann mounts lens A")
   })
 }
-
-const burn_moss = "mount k 2 28 43"
-const moss_warning = "* WARNING: the Moss roof is smoking, and may scorch in"
-const tied_for_six = "is hooded, and tied for 6 more ticks."
 
 test "a roof smokes, everyone is warned, and twelve ticks later it scorches" {
   with_server(() => {
@@ -398,7 +380,7 @@ test "an address that asks for too much is slowed down, but can still leave" {
     (line, ending) = each(("forecast\n", no_smoke_today), ("forecast 7\n", "No roof would smoke."))
     replies = send("guest", "{line.repeat(101)}quit")
     expect replies.count(ending) == 100
-    expect replies.ends_with("! That's too much at once. Wait a little, and try again.\nGoodbye.")
+    expect replies.ends_with("{too_much}\nGoodbye.")
   })
 }
 
@@ -609,18 +591,6 @@ fn smoke_moss(mounts: Str) {
   for name in ["ann", "bo", "cy"] { expect receive(name).contains("{moss_warning} 12 ticks.") }
 }
 
-// The last line that comes back, which follows any news.
-fn answer(connection: Str, line: Str) -> Text {
-  send(connection, line).lines().last() else panic("no answer to: {line}")
-}
-
-// One long wait would move the clock in jumps of more than a tick, which the sun doesn't make up.
-fn wait_ticks(count: Int) {
-  for _ in 0..count { wait(1m) }
-}
-
-fn is_now(date: Str) -> Bool { send("cy", "light").contains("{date}. Light entered") }
-
 test "hooding the lenses that a warning names saves the roof, though their keeper fights it" {
   with_server(() => {
     smoke_moss("{burn_moss}\nmount c 3 34 64")
@@ -742,18 +712,6 @@ test "help explains the tie" {
 }
 
 // ## Winters
-
-// Returns all that Ann hears until the end of the tick that brings these words. Each tick also
-// takes a moment to save, so over many days a count of minutes would fall behind.
-fn hear_until(words: Str) -> Text {
-  reply = write_bytes_until("ann", "", 1h, it => it.bytes().contains(words))
-  expect reply.bytes().contains(words)
-  "{reply.bytes().utf8_lossy()}{receive("ann")}".trim_end()
-}
-
-fn pass_days(count: Int) {
-  for _ in 0..count { _ = hear_until("The sun rises") }
-}
 
 test "the light that enters follows the weather, whichever winter it is" {
   with_server(() => {
@@ -878,8 +836,6 @@ test "a guest can read the almanac, and help explains the goal" {
   })
 }
 
-const feed_the_town = "mount G 1 34 28\nmount E 2 27 37\nmount F 4 33 49\nmount D 1 24 73"
-
 test "a winter with no hungry night makes supper bigger, and it never shrinks" {
   with_server(() => {
     login = join("ann")
@@ -921,10 +877,8 @@ test "a winter with no hungry night makes supper bigger, and it never shrinks" {
 
 // ## Undo
 
-const mount_a = "mount A 1 30 66"
 const a_feeds = "Lens A catches 850 and feeds Holly garden 180, Holly roof 360 and Ivy garden 90."
 const a_is_back = "* ann undoes a move. Lens A is on tower 1, 30 up, tilted 66"
-const nothing_to_undo = "! You have nothing to undo."
 
 // Ann and Bo join, and Ann types these lines. Returns the line that signs her in again.
 fn ann_types(lines: [Str]) -> Text {
@@ -1031,7 +985,7 @@ test "an undo costs as much quota as a move, and one that's too fast can be trie
     _ = ann_types([])
     replies = send("ann", "say hi\n{"{mount_a}\nundo\n".repeat(30)}")
     expect replies.count("\nLens A is on the heap.") == 29
-    expect replies.ends_with("! That's too much at once. Wait a little, and try again.")
+    expect replies.ends_with(too_much)
     wait(1s)
     expect answer("ann", "undo") == "Lens A is on the heap."
   })
@@ -1191,7 +1145,6 @@ test "whatever fails, a confirmed undo is kept, and trying again takes the move 
 
 // ## Forecasts from the roofs as they are
 
-const no_smoke_today = "No roof would smoke for the rest of today."
 const moss_trampled = "The Moss roof is scorched, so its garden is trampled until"
 
 // The lines below the table, in the forecast that Ann gets by typing this.
@@ -1311,14 +1264,11 @@ test "a second connection doesn't give a neighbor more moves or remarks" {
   with_server(() => {
     _ = send("again", join("ann"))
     _ = send("ann", "say hi\n".repeat(60))
-    expect send("again", "mount a 1 30 60")
-      .ends_with("! That's too much at once. Wait a little, and try again.")
+    expect send("again", "mount a 1 30 60").ends_with(too_much)
     wait(1s)
     expect send("again", "mount a 1 30 60").contains("Lens A catches")
   })
 }
-
-const too_much = "! That's too much at once. Wait a little, and try again."
 
 // Sends a line just after a guest at the same address has used up what's left of its quota.
 fn send_amid_flood(connection: Str, line: Str) -> Text {
@@ -1370,7 +1320,7 @@ test "an address may ask to join 200 times at once, and then once a minute" {
     _ = join("ann")
     replies = send("guest", "join ann\n".repeat(200)).lines()
     expect replies.count(line => line == "! That name is taken.") == 199
-    expect send("guest", "join bo") == "! That's too much at once. Wait a little, and try again."
+    expect send("guest", "join bo") == too_much
     wait(1m)
     expect send("guest", "join bo").contains("Welcome, bo.")
   })

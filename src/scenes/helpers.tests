@@ -1,0 +1,64 @@
+// What the scenes in this folder share. A scene runs the real main on a simulated network, disk and
+// clock. Each connection has a name, and a neighbor's has their own.
+import server/scenarios { wait, write_bytes, write_bytes_until }
+import ../main
+
+// ## Lines that players type
+
+pub const mount_a = "mount A 1 30 66"
+pub const burn_moss = "mount k 2 28 43"
+pub const feed_the_town = "mount G 1 34 28\nmount E 2 27 37\nmount F 4 33 49\nmount D 1 24 73"
+
+// ## Lines that they're sent
+
+pub const moss_warning = "* WARNING: the Moss roof is smoking, and may scorch in"
+pub const tied_for_six = "is hooded, and tied for 6 more ticks."
+pub const nothing_to_undo = "! You have nothing to undo."
+pub const no_smoke_today = "No roof would smoke for the rest of today."
+pub const too_much = "! That's too much at once. Wait a little, and try again."
+
+// ## Talking to the server
+
+// A tick takes a minute, so that the few seconds which a test's commands take don't move the sun.
+pub fn with_server(tick: Duration = 1m, scenario: fn()) {
+  scenarios.run(main.main, settings: ["--listen", "127.0.0.1:8090", "--tick", "{tick}"], scenario)
+}
+
+// Sends a line on the named connection, which stays open, and returns what comes back.
+pub fn send(connection: Str, line: Str) -> Text {
+  text = write_bytes(connection, "{line}\n", 1s).bytes().utf8_lossy()
+  (text.cut_text("or help.\n").1 else text).trim_end()  // without the greeting
+}
+
+pub fn receive(connection: Str) -> Text { send(connection, "") }
+
+// The last line that comes back, which follows any news.
+pub fn answer(connection: Str, line: Str) -> Text {
+  send(connection, line).lines().last() else panic("no answer to: {line}")
+}
+
+// Joins on a connection of the same name, and returns the line that signs that player in again.
+pub fn join(name: Str) -> Text {
+  "login {send(name, "join {name}").cut_text("\n  login ").1 else panic("no key")}"
+}
+
+// ## Time
+
+// One long wait would move the clock in jumps of more than a tick, which the sun doesn't make up.
+pub fn wait_ticks(count: Int) {
+  for _ in 0..count { wait(1m) }
+}
+
+pub fn is_now(date: Str) -> Bool { send("cy", "light").contains("{date}. Light entered") }
+
+// Returns all that Ann hears until the end of the tick that brings these words. Each tick also
+// takes a moment to save, so over many days a count of minutes would fall behind.
+pub fn hear_until(words: Str) -> Text {
+  reply = write_bytes_until("ann", "", 1h, it => it.bytes().contains(words))
+  expect reply.bytes().contains(words)
+  "{reply.bytes().utf8_lossy()}{receive("ann")}".trim_end()
+}
+
+pub fn pass_days(count: Int) {
+  for _ in 0..count { _ = hear_until("The sun rises") }
+}
