@@ -7,7 +7,8 @@ import server/scenarios {
   wait, write_bytes, write_bytes_until,
 }
 import ./scenes/helpers {
-  answer, burn_moss, feed_the_town, hear_until, is_now, join, moss_warning, mount_a, no_smoke_today,
+  ann_and_bo, ann_bo_and_cy, Crash, race, restart, set_up, sign_in, wait_for_smoke, answer,
+  burn_moss, feed_the_town, hear_until, is_now, join, moss_warning, mount_a, no_smoke_today,
   nothing_to_undo, pass_days, receive, send, tied_for_six, too_much, wait_ticks, with_server,
 }
 
@@ -15,10 +16,8 @@ with scenarios
 
 test "a key signs in its owner, and nobody else" {
   with_server(() => {
-    login = join("ann")
-    _ = join("bo")
-    power_loss()
-    start([])
+    login = set_up(ann_and_bo)[0]
+    restart(:power_loss)
 
     for i, line in [login.replace("ann", "bo"), login.replace("ann", "cy"), "{login}0"] {
       reply = write_bytes("stranger-{i}", "{line}\n{login}\n", 1s)
@@ -45,8 +44,7 @@ test "a name stays taken after a power failure" {
     expect send("first", "join Ann").contains("Welcome, ann.")
     expect send("first", "join bo") == "! You're already signed in."
 
-    power_loss()
-    start([])
+    restart(:power_loss)
     expect send("second", "join ann") == "! That name is taken."
   })
 }
@@ -211,7 +209,7 @@ test "a shutdown doesn't wait for an idle player" {
 
 test "everyone hears what a neighbor says, and a guest can only listen" {
   with_server(() => {
-    _ = join("ann")
+    set_up(["ann"])
     expect send("guest", "say hello") == "! First join NAME, or login NAME KEY."
     expect send("ann", " SAY  Good morning!") == "* ann says: Good morning!"
     expect receive("guest") == "* ann says: Good morning!"
@@ -224,7 +222,7 @@ test "everyone hears what a neighbor says, and a guest can only listen" {
 
 test "a neighbor who floods the town is slowed down" {
   with_server(() => {
-    _ = join("ann")
+    set_up(["ann"])
     replies = send("ann", "say hi\n".repeat(70)).lines()
     expect replies.count(line => line == "* ann says: hi") == 60
     expect replies.last() == too_much
@@ -252,7 +250,7 @@ test "the sun moves by itself, and carries on from where it was after a restart"
 
 test "a lens feeds a garden, and then another neighbor's lens" {
   with_server(() => {
-    _ = join("ann")
+    set_up(["ann"])
     expect send("ann", "mount A 1 30 60") == """
       * ann mounts lens A on tower 1, 30 up, tilted 60.
       Lens A catches 1000 and feeds Holly roof 360 and Ivy garden 540.
@@ -270,10 +268,9 @@ test "a lens feeds a garden, and then another neighbor's lens" {
 
 test "when two neighbors reach for one lens or one place at once, one gets it" {
   with_server(() => {
-    names = ["ann", "bo"]
-    for name in names { _ = join(name) }
+    set_up(ann_and_bo)
     lines = each(["mount a 1 30 60", "mount a 2 30 60"], ["mount a 1 30 60", "mount b 1 28 60"])
-    replies = simulate(only: [], () => tasks.map_index(2, i => send(names[i], lines[i])))
+    replies = race(ann_and_bo, lines)
     expect replies.count(reply => reply.contains(" catches ")) == 1
     expect replies.count(reply => reply.contains("\n! ")) == 1
     expect send("guest", "lenses").count("heap") == 11
@@ -282,7 +279,7 @@ test "when two neighbors reach for one lens or one place at once, one gets it" {
 
 test "whatever fails, a confirmed mount is kept, and the news has it only if it happened" {
   with_server(() => {
-    _ = join("ann")
+    set_up(["ann"])
     reply = simulate(() => send("ann", "mount a 1 30 60"))
 
     expect send("guest", "lenses").contains("A catches") or not reply.contains("Lens A")
@@ -295,8 +292,7 @@ test "whatever fails, a confirmed mount is kept, and the news has it only if it 
 
 test "a roof smokes, everyone is warned, and twelve ticks later it scorches" {
   with_server(() => {
-    _ = join("ann")
-    _ = send("ann", burn_moss)
+    set_up(["ann"], [burn_moss])
     wait(2m)
     expect receive("ann") == ""
     wait(1m)
@@ -316,8 +312,7 @@ test "a roof smokes, everyone is warned, and twelve ticks later it scorches" {
 
 test "a neighbor saves a smoking roof by hooding the lens on it, and can't hood any other" {
   with_server(() => {
-    for name in ["ann", "bo"] { _ = join(name) }
-    _ = send("ann", "{burn_moss}\nmount e 5 20 60")
+    set_up(ann_and_bo, [burn_moss, "mount e 5 20 60"])
     expect send("bo", "hood k").ends_with("! That lens is kept by ann. Ask them with say.")
 
     wait(3m)
@@ -331,8 +326,7 @@ test "a neighbor saves a smoking roof by hooding the lens on it, and can't hood 
 
 test "a flash of light as each tick ends never makes a roof smoke" {
   with_server(() => {
-    _ = join("ann")
-    _ = send("ann", "{burn_moss}\nhood k")
+    set_up(["ann"], [burn_moss, "hood k"])
     var heard = ""
     for _ in 0..16 {
       wait(50s)
@@ -348,25 +342,22 @@ test "a flash of light as each tick ends never makes a roof smoke" {
 
 test "a keeper's hood stops the smoke, even if she takes it off and the server crashes" {
   with_server(() => {
-    login = join("ann")
-    _ = send("ann", burn_moss)
+    login = set_up(["ann"], [burn_moss])[0]
     wait(14m)
     expect send("ann", "hood k").ends_with("Lens K is hooded.")
     expect send("ann", "unhood k").contains("Lens K catches ")
 
-    power_loss()
-    start([])
-    expect send("again", login).starts_with("{moss_warning} 1 tick.")
+    restart(:power_loss)
+    expect sign_in(login).starts_with("{moss_warning} 1 tick.")
     wait(1m)
-    expect receive("again") == "* The Moss roof has stopped smoking."
+    expect receive("ann") == "* The Moss roof has stopped smoking."
   })
 }
 
 test "whatever fails, a roof never smokes without a warning in the news" {
   set_time_limit(120s)
   with_server(() => {
-    _ = join("ann")
-    _ = send("ann", burn_moss)
+    set_up(["ann"], [burn_moss])
     wait(2m + 55s)
     simulate(() => wait(10s))
 
@@ -386,7 +377,7 @@ test "an address that asks for too much is slowed down, but can still leave" {
 
 test "a trace lists what a ray meets, in order" {
   with_server(() => {
-    _ = join("ann")
+    set_up(["ann"])
     expect send("ann", "trace a") == "Lens A is on the heap."
 
     // B is nearer the sun than A, and sends its beam there.
@@ -416,8 +407,7 @@ test "a watcher sees each tick until they stop" {
 
 test "a neighbor is thanked for another home's basket, but not for their own" {
   with_server(() => {
-    for name in ["ann", "bo"] { _ = join(name) }
-    _ = send("ann", "mount a 1 30 66")
+    set_up(ann_and_bo, [mount_a])
     _ = send("bo", "mount b 4 30 66")
     wait(52m)
     news = receive("ann")
@@ -498,8 +488,7 @@ test "the hash that's saved doesn't work as a key, and each player's key is diff
 
 test "the sun stands still while nothing can be saved, and doesn't hurry afterward" {
   with_server(() => {
-    _ = join("ann")
-    _ = send("ann", burn_moss)
+    set_up(["ann"], [burn_moss])
     wait(3m)
     expect receive("ann").starts_with("{moss_warning} 12 ticks.")
 
@@ -516,26 +505,23 @@ test "the sun stands still while nothing can be saved, and doesn't hurry afterwa
 
 test "a crash neither shortens a warning nor hides it from those who come back" {
   with_server(() => {
-    login = join("ann")
-    _ = send("ann", burn_moss)
+    login = set_up(["ann"], [burn_moss])[0]
     wait(5m)
     power_loss()
     wait(30m)
     start([])
-    expect send("again", login)
-      == "{moss_warning} 10 ticks. Anyone may hood lens K.\nWelcome back, ann."
+    expect sign_in(login) == "{moss_warning} 10 ticks. Anyone may hood lens K.\nWelcome back, ann."
 
     wait(9m)
-    expect receive("again") == ""
+    expect receive("ann") == ""
     wait(1m)
-    expect receive("again").starts_with("* The Moss roof is SCORCHED.")
+    expect receive("ann").starts_with("* The Moss roof is SCORCHED.")
   })
 }
 
 test "a warning reaches every connection, though one has stopped reading or is partway through a line" {
   with_server(() => {
-    _ = join("ann")
-    _ = send("ann", burn_moss)
+    set_up(["ann"], [burn_moss])
     _ = receive("silent")
     _ = write_bytes("typing", "loo", 1s)
 
@@ -551,8 +537,7 @@ test "a warning reaches every connection, though one has stopped reading or is p
 
 test "a warning isn't held back while a player's later commands are saved" {
   with_server(() => {
-    _ = join("ann")
-    _ = send("ann", burn_moss)
+    set_up(["ann"], [burn_moss])
     wait(2m + 55s)
     set_disk_fault(:slow(2s))
     _ = write_bytes("ann", "say hello\n".repeat(50), 0s)
@@ -564,14 +549,11 @@ test "a warning isn't held back while a player's later commands are saved" {
 
 test "when a keeper and two neighbors reach for a burning lens at once, it ends up hooded and still hers" {
   with_server(() => {
-    names = ["ann", "bo", "cy"]
-    for name in names { _ = join(name) }
-    _ = send("ann", burn_moss)
-    wait(3m)
+    set_up(ann_bo_and_cy, [burn_moss])
+    wait_ticks(3)
 
     // It burns the roof at either tilt, until it's hooded.
-    lines = ["tilt k 44", "hood k", "hood k"]
-    replies = simulate(only: [], () => tasks.map_index(3, i => send(names[i], lines[i])))
+    replies = race(ann_bo_and_cy, ["tilt k 44", "hood k", "hood k"])
     expect replies[0].contains("\nLens K ")
     expect replies[1..].count(reply => reply.contains("\nLens K {tied_for_six}")) == 1
     expect replies[1..].count(reply => reply.contains("! That lens is kept by ann.")) == 1
@@ -583,17 +565,10 @@ test "when a keeper and two neighbors reach for a burning lens at once, it ends 
 
 // ## Tied hoods
 
-// Ann, Bo and Cy join, and the Moss roof has just begun to smoke under the lenses that Ann mounted.
-fn smoke_moss(mounts: Str) {
-  for name in ["ann", "bo", "cy"] { _ = join(name) }
-  _ = send("ann", mounts)
-  wait(3m)
-  for name in ["ann", "bo", "cy"] { expect receive(name).contains("{moss_warning} 12 ticks.") }
-}
-
 test "hooding the lenses that a warning names saves the roof, though their keeper fights it" {
   with_server(() => {
-    smoke_moss("{burn_moss}\nmount c 3 34 64")
+    set_up(ann_bo_and_cy, [burn_moss, "mount c 3 34 64"])
+    wait_for_smoke(ann_bo_and_cy)
     for (lens, light_left) in [("K", 972), ("C", 0)] {
       expect answer("bo", "hood {lens}") == "Lens {lens} {tied_for_six}"
       expect answer("ann", "unhood {lens}") == "! That hood is tied on for 6 more ticks."
@@ -607,7 +582,8 @@ test "hooding the lenses that a warning names saves the roof, though their keepe
 
 test "a tie runs out after six ticks without any news, and the hood stays until it's taken off" {
   with_server(() => {
-    smoke_moss(burn_moss)
+    set_up(ann_bo_and_cy, [burn_moss])
+    wait_for_smoke(ann_bo_and_cy)
     _ = send("bo", "hood k")
     wait(5m)
     for line in ["unhood k", "unmount k"] {
@@ -629,22 +605,23 @@ test "a tie runs out after six ticks without any news, and the hood stays until 
 
 test "a tie is the same after the lens is moved or hooded again, and after a crash" {
   with_server(() => {
-    smoke_moss(burn_moss)
+    set_up(ann_bo_and_cy, [burn_moss])
+    wait_for_smoke(ann_bo_and_cy)
     _ = send("bo", "hood k")
     wait(2m)
     for line in ["tilt k 50", "mount k 4 30 50", "slide k 20", "hood k"] {
       expect answer("ann", line) == "Lens K is hooded, and tied for 4 more ticks."
     }
 
-    kill()
-    start([])
+    restart(:kill)
     expect answer("guest", "lenses") == "K is hooded, and tied for 4 more ticks."
   })
 }
 
 test "a keeper's own hood isn't tied, and is a break in the light however soon it comes off" {
   with_server(() => {
-    smoke_moss(burn_moss)
+    set_up(ann_bo_and_cy, [burn_moss])
+    wait_for_smoke(ann_bo_and_cy)
     expect answer("ann", "hood k") == "Lens K is hooded."
     expect answer("ann", "unhood k").starts_with("Lens K catches ")
     wait(1m)
@@ -659,7 +636,8 @@ test "a keeper's own hood isn't tied, and is a break in the light however soon i
 test "the ticks of the night count toward a tie" {
   with_server(() => {
     wait_ticks(42)
-    smoke_moss(burn_moss)
+    set_up(ann_bo_and_cy, [burn_moss])
+    wait_for_smoke(ann_bo_and_cy)
     wait(2m)
     expect is_now("Day 1, 15:50") and answer("bo", "hood k") == "Lens K {tied_for_six}"
     wait(2m)
@@ -675,7 +653,8 @@ test "the ticks of the night count toward a tie" {
 
 test "a hood on a free lens is tied too, and stays so for whoever takes the lens over" {
   with_server(() => {
-    smoke_moss(burn_moss)
+    set_up(ann_bo_and_cy, [burn_moss])
+    wait_for_smoke(ann_bo_and_cy)
     wait_ticks(218)
     expect is_now("Day 5, 10:10")  // It has just begun to smoke again.
     for name in ["bo", "cy"] { expect answer(name, "hood k") == "Lens K {tied_for_six}" }
@@ -687,7 +666,8 @@ test "a hood on a free lens is tied too, and stays so for whoever takes the lens
 
 test "a hood on a free lens isn't tied if the roof that it lights is already scorched" {
   with_server(() => {
-    smoke_moss(burn_moss)
+    set_up(ann_bo_and_cy, [burn_moss])
+    wait_for_smoke(ann_bo_and_cy)
     wait_ticks(153)
     expect is_now("Day 4, 08:00") and send("bo", "look").contains("scorched")
     expect answer("bo", "hood k") == "Lens K is hooded."
@@ -697,9 +677,9 @@ test "a hood on a free lens isn't tied if the roof that it lights is already sco
 
 test "when a neighbor hoods a burning lens as its keeper unhoods it, the hood stays on" {
   with_server(() => {
-    smoke_moss(burn_moss)
-    (names, lines) = (["bo", "ann"], ["hood k", "unhood k"])
-    replies = simulate(only: [], () => tasks.map_index(2, i => send(names[i], lines[i])))
+    set_up(ann_bo_and_cy, [burn_moss])
+    wait_for_smoke(ann_bo_and_cy)
+    replies = race(["bo", "ann"], ["hood k", "unhood k"])
     expect replies[0].contains("Lens K {tied_for_six}")
     expect answer("cy", "lenses") == "K {tied_for_six}"
   })
@@ -715,7 +695,7 @@ test "help explains the tie" {
 
 test "the light that enters follows the weather, whichever winter it is" {
   with_server(() => {
-    _ = join("ann")
+    set_up(["ann"])
     for (days, ticks, line) in [
       (0, 0, "Day 1, 08:00. Light entered: 6850"),
       (1, 1, "Day 2, 08:10. Light entered: 5069"),
@@ -751,7 +731,7 @@ test "a guest can have a forecast for any of seven days, and no other" {
     expect send("guest", "forecast 3")
       .starts_with("Light on each garden/roof through day 3 (frosty), if nothing is moved:\n")
 
-    _ = join("ann")
+    set_up(["ann"])
     pass_days(1)
     _ = hear_until("The sun sets")
     expect send("ann", "forecast") == send("ann", "forecast 3")
@@ -767,7 +747,7 @@ test "a town that does nothing eats its stores in three days, and then goes hung
     expect send("guest", "look")
       .starts_with("Day 1, 08:00. Baskets today: 0. Best day: 0. Larder: 12. Sky: clear.\n")
 
-    _ = join("ann")
+    set_up(["ann"])
     pass_days(2)
     expect hear_until("The sun sets") == """
       * The sun sets. The town picked 0 baskets.
@@ -792,8 +772,7 @@ test "a town that does nothing eats its stores in three days, and then goes hung
 
 test "the outlook names a roof that will smoke, but isn't a warning" {
   with_server(() => {
-    for name in ["ann", "bo"] { _ = join(name) }
-    _ = send("ann", "mount A 1 30 66")
+    set_up(ann_and_bo, [mount_a])
     expect hear_until("The sun sets").ends_with("""
       * The sun sets. The town picked 1 basket, its best day yet!
       * Supper takes 4 baskets, and leaves 9.
@@ -838,8 +817,7 @@ test "a guest can read the almanac, and help explains the goal" {
 
 test "a winter with no hungry night makes supper bigger, and it never shrinks" {
   with_server(() => {
-    login = join("ann")
-    _ = send("ann", feed_the_town)
+    login = set_up(["ann"], [feed_the_town])[0]
     pass_days(11)
     wait_ticks(47)
     _ = receive("ann")
@@ -851,10 +829,7 @@ test "a winter with no hungry night makes supper bigger, and it never shrinks" {
       * Tomorrow will be frosty. As the lenses stand, expect smoke at Moss.
       """
 
-    kill()
-    start([])
-    close("ann")
-    _ = send("ann", login)
+    restart(:kill, [login])
     expect send("ann", "almanac").starts_with("""
       Winter 1, day 12 of 12. Supper: 4. Hungry nights: 0.
       Larder: 3 (12 stored, 39 picked, 48 eaten).
@@ -880,18 +855,9 @@ test "a winter with no hungry night makes supper bigger, and it never shrinks" {
 const a_feeds = "Lens A catches 850 and feeds Holly garden 180, Holly roof 360 and Ivy garden 90."
 const a_is_back = "* ann undoes a move. Lens A is on tower 1, 30 up, tilted 66"
 
-// Ann and Bo join, and Ann types these lines. Returns the line that signs her in again.
-fn ann_types(lines: [Str]) -> Text {
-  login = join("ann")
-  _ = join("bo")
-  for line in lines { _ = send("ann", line) }
-  for name in ["ann", "bo"] { _ = receive(name) }
-  login
-}
-
 test "an undo needs a name, a move and no other words, and help lists it" {
   with_server(() => {
-    _ = ann_types([])
+    set_up(ann_and_bo)
     expect send("guest", "undo") == "! First join NAME, or login NAME KEY."
     expect send("ann", "undo") == nothing_to_undo
     expect send("ann", "undo A") == "! Type it like this: undo"
@@ -901,7 +867,7 @@ test "an undo needs a name, a move and no other words, and help lists it" {
 
 test "an undo takes back one move, even one that changed nothing" {
   with_server(() => {
-    _ = ann_types([mount_a, "tilt A 50"])
+    set_up(ann_and_bo, [mount_a, "tilt A 50"])
     expect send("ann", "undo") == "{a_is_back}.\n{a_feeds}" and receive("bo") == "{a_is_back}."
     expect send("ann", "undo") == nothing_to_undo
     expect answer("ann", "tilt A 50\ntilt A 50\nundo")
@@ -911,7 +877,7 @@ test "an undo takes back one move, even one that changed nothing" {
 
 test "each neighbor undoes their own last move" {
   with_server(() => {
-    _ = ann_types([mount_a])
+    set_up(ann_and_bo, [mount_a])
     _ = send("bo", "mount L 3 33 55")
     _ = receive("ann")
     expect send("ann", "undo")
@@ -923,7 +889,7 @@ test "each neighbor undoes their own last move" {
 
 test "a refused move, a remark or a forecast isn't the last move" {
   with_server(() => {
-    _ = ann_types([mount_a])
+    set_up(ann_and_bo, [mount_a])
     forecast = send("ann", "forecast 3")
     _ = send("ann", "mount A 5 20 40")
     for line in ["slide A 99", "tilt B 0", "mount B 5 21 0"] {
@@ -938,7 +904,7 @@ test "a refused move, a remark or a forecast isn't the last move" {
 
 test "an undo puts a hood back on, or takes it off" {
   with_server(() => {
-    _ = ann_types([mount_a, "hood A"])
+    set_up(ann_and_bo, [mount_a, "hood A"])
     for line in ["unmount A", "unhood A"] {
       _ = send("ann", line)
       expect send("ann", "undo") == "{a_is_back}, and hooded.\nLens A is hooded."
@@ -950,21 +916,19 @@ test "an undo puts a hood back on, or takes it off" {
 
 test "a last move outlasts a crash, and so does its undoing" {
   with_server(() => {
-    login = ann_types([mount_a, "slide A 20"])
-    kill()
-    start([])
-    expect answer("again", "{login}\nundo") == a_feeds
+    login = set_up(ann_and_bo, [mount_a, "slide A 20"])[0]
+    restart(:kill, [login])
+    expect answer("ann", "undo") == a_feeds
 
-    kill()
-    start([])
+    restart(:kill, [login])
     expect send("guest", "lenses").contains(" 1      30      66    ann\n")
-    expect answer("once-more", "{login}\nundo") == nothing_to_undo
+    expect answer("ann", "undo") == nothing_to_undo
   })
 }
 
 test "an undo doesn't take time back, and keeps the lens for three days from then" {
   with_server(() => {
-    _ = ann_types([mount_a, "hood A", "tilt A 50"])
+    set_up(ann_and_bo, [mount_a, "hood A", "tilt A 50"])
     pass_days(2)
     expect send("ann", "undo") == "{a_is_back}, and hooded.\nLens A is hooded."
     expect send("ann", "look")
@@ -982,7 +946,7 @@ test "an undo doesn't take time back, and keeps the lens for three days from the
 
 test "an undo costs as much quota as a move, and one that's too fast can be tried again" {
   with_server(() => {
-    _ = ann_types([])
+    set_up(ann_and_bo)
     replies = send("ann", "say hi\n{"{mount_a}\nundo\n".repeat(30)}")
     expect replies.count("\nLens A is on the heap.") == 29
     expect replies.ends_with(too_much)
@@ -998,7 +962,7 @@ test "an undo waits while a neighbor keeps the lens, or has another in its place
   )
 
   with_server(() => {
-    _ = ann_types([mount_a, "unmount A"])
+    set_up(ann_and_bo, [mount_a, "unmount A"])
     _ = send("bo", move)
     seen = send("guest", "lenses\nnews")
     expect answer("ann", "undo") == refusal and send("guest", "lenses\nnews") == seen
@@ -1010,7 +974,7 @@ test "an undo waits while a neighbor keeps the lens, or has another in its place
 
 test "a last move never expires, and its undo takes over a lens that has become free" {
   with_server(() => {
-    _ = ann_types([mount_a, "hood A", "unmount A"])
+    set_up(ann_and_bo, [mount_a, "hood A", "unmount A"])
     _ = send("bo", "mount A 6 12 0")
     pass_days(13)
     expect send("ann", "undo") == "{a_is_back}, and hooded.\nLens A is hooded."
@@ -1020,7 +984,7 @@ test "a last move never expires, and its undo takes over a lens that has become 
 
 test "an undo can't make a fifth lens" {
   with_server(() => {
-    _ = ann_types(["mount G 3 12 0", "mount H 4 12 0", "mount I 5 12 0", "mount J 6 12 0"])
+    set_up(ann_and_bo, ["mount G 3 12 0", "mount H 4 12 0", "mount I 5 12 0", "mount J 6 12 0"])
     _ = send("bo", "mount A 2 12 0")
     pass_days(3)
     expect answer("ann", "unmount A") == "Lens A is on the heap."
@@ -1035,7 +999,8 @@ test "nobody's undo takes a tied hood off, and afterward only the keeper's does"
   (mounts, outcome) =
     each((burn_moss, "Lens K is on the heap."), ("{burn_moss}\ntilt k 44", "Lens K catches "))
   with_server(() => {
-    smoke_moss(mounts)
+    set_up(ann_bo_and_cy, [mounts])
+    wait_for_smoke(ann_bo_and_cy)
     _ = send("bo", "hood k")
     expect answer("bo", "undo") == nothing_to_undo
     wait(5m)
@@ -1048,7 +1013,8 @@ test "nobody's undo takes a tied hood off, and afterward only the keeper's does"
 
 test "I can't undo my own tied hood on a free lens, either" {
   with_server(() => {
-    smoke_moss(burn_moss)
+    set_up(ann_bo_and_cy, [burn_moss])
+    wait_for_smoke(ann_bo_and_cy)
     wait_ticks(218)
     expect answer("bo", "hood k") == "Lens K {tied_for_six}"
     expect answer("bo", "undo") == nothing_to_undo
@@ -1060,7 +1026,8 @@ test "I can't undo my own tied hood on a free lens, either" {
 
 test "a hood that doesn't get tied can be undone, though the lens is another's or is already tied" {
   with_server(() => {
-    smoke_moss(burn_moss)
+    set_up(ann_bo_and_cy, [burn_moss])
+    wait_for_smoke(ann_bo_and_cy)
     wait_ticks(153)
     expect answer("bo", "hood k") == "Lens K is hooded."
     expect answer("bo", "undo").starts_with("Lens K catches ")
@@ -1074,15 +1041,13 @@ test "a hood that doesn't get tied can be undone, though the lens is another's o
 
 test "a hood that's tied on leaves its maker nothing to undo, even after a crash" {
   with_server(() => {
-    logins = ["ann", "bo"].map(name => join(name))
-    _ = send("ann", burn_moss)
+    logins = set_up(ann_and_bo, [burn_moss])
     _ = send("bo", "mount G 6 12 0")
     wait_ticks(3)
     expect answer("bo", "hood K") == "Lens K {tied_for_six}"
     expect answer("bo", "undo") == nothing_to_undo
 
-    kill()
-    _ = come_back(logins)
+    restart(:kill, logins)
     wait_ticks(6)
     expect is_now("Day 1, 09:30") and answer("ann", "unmount K") == "Lens K is on the heap."
     expect answer("bo", "undo") == nothing_to_undo
@@ -1095,7 +1060,8 @@ test "a hood that's tied on leaves its maker nothing to undo, even after a crash
 
 test "a hood that's undone at once is still a break in the light" {
   with_server(() => {
-    smoke_moss(burn_moss)
+    set_up(ann_bo_and_cy, [burn_moss])
+    wait_for_smoke(ann_bo_and_cy)
     expect answer("ann", "hood k\nundo").starts_with("Lens K catches ")
     wait(1m)
     expect receive("ann") == "* The Moss roof has stopped smoking."
@@ -1104,7 +1070,7 @@ test "a hood that's undone at once is still a break in the light" {
 
 test "when three of my connections undo at once, the move is taken back once" {
   with_server(() => {
-    login = ann_types([mount_a, "tilt A 50"])
+    login = set_up(ann_and_bo, [mount_a, "tilt A 50"])[0]
     for i in 0..3 { _ = send("ann-{i}", login) }
     replies = simulate(only: [], () => tasks.map_index(3, i => send("ann-{i}", "undo")))
     expect replies.count(reply => reply.contains(a_feeds)) == 1
@@ -1115,9 +1081,8 @@ test "when three of my connections undo at once, the move is taken back once" {
 
 test "when I undo as a neighbor reaches for that lens or its place, one of us gets it" {
   with_server(() => {
-    _ = ann_types([mount_a, "unmount A"])
-    (names, lines) = (["ann", "bo"], ["undo", each("mount A 2 30 60", "mount B 1 28 60")])
-    replies = simulate(only: [], () => tasks.map_index(2, i => send(names[i], lines[i])))
+    set_up(ann_and_bo, [mount_a, "unmount A"])
+    replies = race(ann_and_bo, ["undo", each("mount A 2 30 60", "mount B 1 28 60")])
     expect replies.count(reply => reply.contains(" catches ")) == 1
     expect replies.count(reply => reply.contains("\n! ")) == 1
     expect send("guest", "lenses").count("heap") == 11
@@ -1127,19 +1092,17 @@ test "when I undo as a neighbor reaches for that lens or its place, one of us ge
 test "whatever fails, a confirmed undo is kept, and trying again takes the move back just once" {
   with_server(() => {
     // The sun may move during a fault, so the lens is hooded to keep its reply the same.
-    login = ann_types([mount_a, "hood A", "slide A 20"])
+    login = set_up(ann_and_bo, [mount_a, "hood A", "slide A 20"])[0]
     reply = simulate(() => send("ann", "undo"))
-    power_loss()
-    start([])
+    restart(:power_loss, [login])
 
     seen = send("guest", "lenses\nnews")
     is_undone = seen.contains(" 30      66    ann\n")
     expect is_undone or not reply.contains("Lens A")
     expect is_undone == seen.contains("ann undoes a move.")
-    expect answer("again", "{login}\nundo")
-      == if is_undone { nothing_to_undo } else { "Lens A is hooded." }
-    expect send("again", "news").count("ann undoes a move.") == 1
-    expect send("again", "lenses").contains(" 30      66    ann\n")
+    expect answer("ann", "undo") == if is_undone { nothing_to_undo } else { "Lens A is hooded." }
+    expect send("ann", "news").count("ann undoes a move.") == 1
+    expect send("ann", "lenses").contains(" 30      66    ann\n")
   })
 }
 
@@ -1155,7 +1118,7 @@ fn forecast_says(line: Str = "forecast") -> Text {
 
 test "after a move at noon, today's forecast has this afternoon's smoke, and the whole day's table" {
   with_server(() => {
-    _ = ann_types([])
+    set_up(ann_and_bo)
     pass_days(2)
     wait_ticks(24)
     _ = send("ann", "mount K 2 31 65")
@@ -1172,7 +1135,7 @@ test "after a move at noon, today's forecast has this afternoon's smoke, and the
 
 test "today's forecast counts a move, a hood or an undo in the tick that it's made" {
   with_server(() => {
-    _ = ann_types([])
+    set_up(ann_and_bo)
     wait_ticks(24)
     _ = send("ann", burn_moss)
     expect forecast_says() == "The Moss roof would smoke at 12:30, and SCORCH at 14:30."
@@ -1187,7 +1150,7 @@ test "today's forecast counts a move, a hood or an undo in the tick that it's ma
 
 test "today's forecast says whether a smoking roof would scorch" {
   with_server(() => {
-    _ = ann_types([burn_moss])
+    set_up(ann_and_bo, [burn_moss])
     wait_ticks(13)
     expect is_now("Day 1, 10:10")
     expect forecast_says() == "The Moss roof is smoking, and would SCORCH at 10:30."
@@ -1198,7 +1161,7 @@ test "today's forecast says whether a smoking roof would scorch" {
 
 test "today's forecast waits for a scorched roof to be mended, and has no smoke at night" {
   with_server(() => {
-    _ = ann_types([burn_moss])
+    set_up(ann_and_bo, [burn_moss])
     _ = hear_until("The sun sets")
     expect forecast_says("forecast 1") == "{no_smoke_today}\n{moss_trampled} 10:30 on day 2."
     expect forecast_says() == forecast_says("forecast 2")
@@ -1213,7 +1176,7 @@ test "today's forecast waits for a scorched roof to be mended, and has no smoke 
 
 test "a forecast says how long a garden is trampled, and help says that growth leaves that out" {
   with_server(() => {
-    _ = ann_types([])
+    set_up(ann_and_bo)
     wait_ticks(30)
     _ = send("ann", burn_moss)
     wait_ticks(17)
@@ -1236,7 +1199,7 @@ test "a forecast says how long a garden is trampled, and help says that growth l
 
 test "a guest is disconnected after ten minutes without typing, even while watching, and a neighbor isn't" {
   with_server(() => {
-    _ = join("ann")
+    set_up(["ann"])
     _ = send("guest", "watch")
     wait(9m + 50s)
     expect not write_bytes("guest", "", 1s).is_closed()
@@ -1250,7 +1213,7 @@ test "a guest is disconnected after ten minutes without typing, even while watch
 
 test "a line that's left half sent for five minutes ends even a neighbor's connection" {
   with_server(() => {
-    _ = join("ann")
+    set_up(["ann"])
     _ = write_bytes("ann", "loo", 1s)
     wait(4m + 50s)
     expect not write_bytes("ann", "", 1s).is_closed()
@@ -1279,7 +1242,8 @@ fn send_amid_flood(connection: Str, line: Str) -> Text {
 
 test "a guest who floods my address can't get my hood refused, but my own flood can" {
   with_server(() => {
-    smoke_moss(burn_moss)
+    set_up(ann_bo_and_cy, [burn_moss])
+    wait_for_smoke(ann_bo_and_cy)
     expect send_amid_flood("bo", "hood K") == "* bo hoods lens K.\nLens K {tied_for_six}"
 
     wait(1s)  // His name's quota is full again.
@@ -1290,11 +1254,11 @@ test "a guest who floods my address can't get my hood refused, but my own flood 
 
 test "other names who use up their own quotas can't get my hood refused" {
   with_server(() => {
-    smoke_moss(burn_moss)
+    set_up(ann_bo_and_cy, [burn_moss])
+    wait_for_smoke(ann_bo_and_cy)
     for name in ["ann", "cy"] { expect answer(name, "hood a\n".repeat(70)) == too_much }
 
-    (names, lines) = (["ann", "bo", "cy"], ["say no\n".repeat(9), "hood K", "hood a\n".repeat(9)])
-    replies = simulate(only: [], () => tasks.map_index(3, i => send(names[i], lines[i])))
+    replies = race(ann_bo_and_cy, ["say no\n".repeat(9), "hood K", "hood a\n".repeat(9)])
     expect replies[1].contains("Lens K {tied_for_six}")
   })
 }
@@ -1309,7 +1273,7 @@ test "a guest's hood, and a neighbor's other commands, still count against their
     ("stranger", "hood K"),
   )
   with_server(() => {
-    _ = ann_types([burn_moss])
+    set_up(ann_and_bo, [burn_moss])
     _ = receive(who)
     expect send_amid_flood(who, line) == too_much
   })
@@ -1317,7 +1281,7 @@ test "a guest's hood, and a neighbor's other commands, still count against their
 
 test "an address may ask to join 200 times at once, and then once a minute" {
   with_server(() => {
-    _ = join("ann")
+    set_up(["ann"])
     replies = send("guest", "join ann\n".repeat(200)).lines()
     expect replies.count(line => line == "! That name is taken.") == 199
     expect send("guest", "join bo") == too_much
@@ -1420,16 +1384,9 @@ const opening: List<Step> = [
   :move(:bo, :b, :mount(3)),
 ]
 
-// Starts the server again, and returns what each player is told as they sign in.
-fn come_back(logins: [Text]) -> List<Text> {
-  start([])
-  for player in Player.all { close(player.name) }
-  Player.all.map(player => send(player.name, logins[Int(player)]))
-}
-
 fn play_against_model(steps: [Step]) {
   with_server(() => {
-    logins = Player.all.map(player => join(player.name))
+    logins = set_up(ann_and_bo)
     var model = Map<Few, Placed>(), last_moves = Map<Player, (Few, Placed?)>()
     for step in opening + steps {
       if step is :move(who, lens, move) {
@@ -1449,9 +1406,9 @@ fn play_against_model(steps: [Step]) {
           expect reply.starts_with("! ")
         }
       } else {
-        if step is :kill { kill() } else { power_loss() }
+        restart(if step is :kill { :kill } else { :power_loss })
         close("guest")
-        for i, reply in come_back(logins) { expect reply == "Welcome back, {Player.all[i].name}." }
+        for i, login in logins { expect sign_in(login) == "Welcome back, {ann_and_bo[i]}." }
       }
 
       expect_lenses(model)
@@ -1554,7 +1511,7 @@ test "a hood is tied for just as long as README.md says, through any moves and c
 ) {
   // These ticks are long enough for all of the commands to fit in one.
   with_server(5m, () => {
-    logins = Player.all.map(player => join(player.name))
+    logins = set_up(ann_and_bo)
     var model = LensK {}, is_burning = false
     for step in rescue + steps {
       match step {
@@ -1567,10 +1524,7 @@ test "a hood is tied for just as long as README.md says, through any moves and c
           for _ in 0..ticks { wait(5m) }
           model.tie = max(model.tie - ticks, 0)
         }
-        :power_loss => {
-          power_loss()
-          _ = come_back(logins)
-        }
+        :power_loss => restart(:power_loss, logins)
       }
 
       // The model doesn't trace light, so the server says whether K is burning the roof.
@@ -1588,9 +1542,9 @@ test "whatever fails, a basket and a supper are each counted once, along with th
   set_time_limit(120s)
   with_server(() => {
     // Mounted now, the lens ripens Holly's crop one tick before sunset.
-    _ = join("ann")
+    set_up(["ann"])
     wait_ticks(11)
-    _ = send("ann", "mount a 1 30 66")
+    _ = send("ann", mount_a)
     wait_ticks(35)
     wait(55s)
     simulate(() => wait(70s))
@@ -1644,17 +1598,14 @@ fn Ledger.account(self) -> Text {
 
 test "the larder follows the news for a winter, though the server crashes after each piece of it" {
   set_time_limit(120s)
-  (lenses, is_power_lost) = each((feed_the_town, true), ("mount a 1 30 66", false))
+  (lenses, crash) = each((feed_the_town, Crash.power_loss), (mount_a, Crash.kill))
   with_server(() => {
-    login = join("ann")
-    _ = send("ann", lenses)
+    login = set_up(["ann"], [lenses])[0]
     var ledger = Ledger {}
     while ledger.day <= 13 {
       ledger.hear(hear_until("* "))
-      if is_power_lost { power_loss() } else { kill() }
-      start([])
-      close("ann")
-      expect send("ann", "{login}\nalmanac").contains(ledger.account())
+      restart(crash, [login])
+      expect send("ann", "almanac").contains(ledger.account())
     }
 
     expect ledger.supper == if lenses == feed_the_town { 5 } else { 4 }

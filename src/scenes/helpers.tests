@@ -1,7 +1,11 @@
 // What the scenes in this folder share. A scene runs the real main on a simulated network, disk and
 // clock. Each connection has a name, and a neighbor's has their own.
-import server/scenarios { wait, write_bytes, write_bytes_until }
+import tasks
+import server/scenarios { close, kill, power_loss, start, wait, write_bytes, write_bytes_until }
 import ../main
+
+pub const ann_and_bo: List<Str> = ["ann", "bo"]
+pub const ann_bo_and_cy: List<Str> = ["ann", "bo", "cy"]
 
 // ## Lines that players type
 
@@ -37,9 +41,45 @@ pub fn answer(connection: Str, line: Str) -> Text {
   send(connection, line).lines().last() else panic("no answer to: {line}")
 }
 
+// Each connection sends its line at once. The scene is run in many orders of the server's tasks.
+pub fn race(connections: [Str], lines: [Str]) -> List<Text> {
+  simulate(only: [], () => tasks.map_index(connections.size, i => send(connections[i], lines[i])))
+}
+
+// ## Setting up a town, and crashing it
+
+// These neighbors join in this order, the first of them makes these moves, and all of them read the
+// news. Returns the lines that sign them in again.
+pub fn set_up(names: [Str], moves: [Str] = []) -> ignorable List<Text> {
+  logins = names.map(name => join(name))
+  for move in moves { _ = send(names[0], move) }
+  for name in names { _ = receive(name) }
+  logins
+}
+
 // Joins on a connection of the same name, and returns the line that signs that player in again.
 pub fn join(name: Str) -> Text {
   "login {send(name, "join {name}").cut_text("\n  login ").1 else panic("no key")}"
+}
+
+// Signs in on a new connection of the player's own name, and returns what they're told.
+pub fn sign_in(login: Str) -> Text {
+  name = login.words().get(1) else panic("no name")
+  close(name)
+  send(name, login)
+}
+
+pub type Crash = kill | power_loss
+
+// Crashes the server, starts it again, and signs in with each of these lines.
+pub fn restart(crash: Crash, logins: [Text] = []) {
+  match crash {
+    :kill => kill()
+    :power_loss => power_loss()
+  }
+
+  start([])
+  for login in logins { expect sign_in(login).contains("Welcome back, ") }
 }
 
 // ## Time
@@ -47,6 +87,12 @@ pub fn join(name: Str) -> Text {
 // One long wait would move the clock in jumps of more than a tick, which the sun doesn't make up.
 pub fn wait_ticks(count: Int) {
   for _ in 0..count { wait(1m) }
+}
+
+// Waits the three ticks that `burn_moss` takes to make smoke, which these neighbors are warned of.
+pub fn wait_for_smoke(names: [Str]) {
+  wait_ticks(3)
+  for name in names { expect receive(name).contains("{moss_warning} 12 ticks.") }
 }
 
 pub fn is_now(date: Str) -> Bool { send("cy", "light").contains("{date}. Light entered") }
