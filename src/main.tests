@@ -8,8 +8,9 @@ import server/scenarios {
 }
 import ./scenes/helpers {
   ann_and_bo, ann_bo_and_cy, Crash, race, restart, set_up, sign_in, wait_for_smoke, answer,
-  burn_moss, feed_the_town, hear_until, is_now, join, moss_warning, mount_a, no_smoke_today,
-  nothing_to_undo, pass_days, receive, send, tied_for_six, too_much, wait_ticks, with_server,
+  burn_moss, feed_the_town, hear_until, date_now, wait_until, join, moss_warning, mount_a,
+  no_smoke_today, nothing_to_undo, pass_days, receive, send, tied_for_six, too_much, wait_ticks,
+  with_server,
 }
 
 with scenarios
@@ -343,7 +344,7 @@ test "a flash of light as each tick ends never makes a roof smoke" {
 test "a keeper's hood stops the smoke, even if she takes it off and the server crashes" {
   with_server(() => {
     login = set_up(["ann"], [burn_moss])[0]
-    wait(14m)
+    wait_until("Day 1, 10:20")  // The roof would scorch as this tick ends.
     expect send("ann", "hood k").ends_with("Lens K is hooded.")
     expect send("ann", "unhood k").contains("Lens K catches ")
 
@@ -409,7 +410,7 @@ test "a neighbor is thanked for another home's basket, but not for their own" {
   with_server(() => {
     set_up(ann_and_bo, [mount_a])
     _ = send("bo", "mount b 4 30 66")
-    wait(52m)
+    wait_until("Day 2, 08:00")
     news = receive("ann")
     expect news.contains("* The Holly garden gives a basket of kale, thanks to ann.")
     expect news.contains("* The Rowan garden gives a basket of parsnips, thanks to bo.")
@@ -599,7 +600,7 @@ test "a tie runs out after six ticks without any news, and the hood stays until 
     wait(2m)
     expect receive("ann") == ""
     wait(1m)
-    expect receive("ann").starts_with("{moss_warning} 12 ticks.") and is_now("Day 1, 10:00")
+    expect receive("ann").starts_with("{moss_warning} 12 ticks.") and date_now() == "Day 1, 10:00"
   })
 }
 
@@ -629,22 +630,22 @@ test "a keeper's own hood isn't tied, and is a break in the light however soon i
     wait(2m)
     expect receive("ann") == ""
     wait(1m)
-    expect receive("ann").starts_with("{moss_warning} 12 ticks.") and is_now("Day 1, 09:10")
+    expect receive("ann").starts_with("{moss_warning} 12 ticks.") and date_now() == "Day 1, 09:10"
   })
 }
 
 test "the ticks of the night count toward a tie" {
   with_server(() => {
-    wait_ticks(42)
+    wait_until("Day 1, 15:00")
     set_up(ann_bo_and_cy, [burn_moss])
     wait_for_smoke(ann_bo_and_cy)
     wait(2m)
-    expect is_now("Day 1, 15:50") and answer("bo", "hood k") == "Lens K {tied_for_six}"
+    expect date_now() == "Day 1, 15:50" and answer("bo", "hood k") == "Lens K {tied_for_six}"
     wait(2m)
-    expect is_now("Day 1, night")
+    expect date_now() == "Day 1, night"
     expect answer("bo", "trace k") == "Lens K is hooded, and tied for 4 more ticks."
     wait(3m)
-    expect is_now("Day 2, 08:00")
+    expect date_now() == "Day 2, 08:00"
     expect answer("ann", "unhood k") == "! That hood is tied on for 1 more tick."
     wait(1m)
     expect answer("ann", "unhood k").starts_with("Lens K catches ")
@@ -655,8 +656,7 @@ test "a hood on a free lens is tied too, and stays so for whoever takes the lens
   with_server(() => {
     set_up(ann_bo_and_cy, [burn_moss])
     wait_for_smoke(ann_bo_and_cy)
-    wait_ticks(218)
-    expect is_now("Day 5, 10:10")  // It has just begun to smoke again.
+    wait_until("Day 5, 10:10")  // The roof has just begun to smoke again.
     for name in ["bo", "cy"] { expect answer(name, "hood k") == "Lens K {tied_for_six}" }
     expect answer("cy", "tilt k 50") == "Lens K {tied_for_six}"
     expect send("cy", "lenses").contains("50    cy\n")
@@ -668,8 +668,8 @@ test "a hood on a free lens isn't tied if the roof that it lights is already sco
   with_server(() => {
     set_up(ann_bo_and_cy, [burn_moss])
     wait_for_smoke(ann_bo_and_cy)
-    wait_ticks(153)
-    expect is_now("Day 4, 08:00") and send("bo", "look").contains("scorched")
+    wait_until("Day 4, 08:00")
+    expect send("bo", "look").contains("scorched")
     expect answer("bo", "hood k") == "Lens K is hooded."
     expect answer("cy", "unhood k").starts_with("Lens K catches ")
   })
@@ -696,23 +696,24 @@ test "help explains the tie" {
 test "the light that enters follows the weather, whichever winter it is" {
   with_server(() => {
     set_up(["ann"])
-    for (days, ticks, line) in [
-      (0, 0, "Day 1, 08:00. Light entered: 6850"),
-      (1, 1, "Day 2, 08:10. Light entered: 5069"),
-      (1, 24, "Day 3, 12:00. Light entered: 19180"),
-      (2, 0, "Day 5, 08:00. Light entered: 3425"),
-      (8, 0, "Day 13, 08:00. Light entered: 9590"),
+    for (sunrises, date, light) in [
+      (0, "Day 1, 08:00", 6850),
+      (1, "Day 2, 08:10", 5069),
+      (1, "Day 3, 12:00", 19180),
+      (2, "Day 5, 08:00", 3425),
+      (8, "Day 13, 08:00", 9590),
     ] {
-      pass_days(days)
-      wait_ticks(ticks)
-      expect send("ann", "light").starts_with("{line}\n")
+      pass_days("ann", sunrises)
+      wait_until(date)
+      expect send("ann", "light").starts_with("{date}. Light entered: {light}\n")
     }
   })
 }
 
 test "a night has the sky of the day before, and its forecast is for the day after" {
   with_server(() => {
-    wait_ticks(51)
+    wait_until("Day 1, 15:50")
+    wait_ticks(4)  // to the night's last tick
     expect send("guest", "look").lines()[0].ends_with(" Sky: clear.")
     expect send("guest", "forecast")
       .starts_with("Light on each garden/roof through day 2 (hazy), if nothing is moved:\n")
@@ -732,8 +733,8 @@ test "a guest can have a forecast for any of seven days, and no other" {
       .starts_with("Light on each garden/roof through day 3 (frosty), if nothing is moved:\n")
 
     set_up(["ann"])
-    pass_days(1)
-    _ = hear_until("The sun sets")
+    pass_days("ann", 1)
+    hear_until("ann", "The sun sets")
     expect send("ann", "forecast") == send("ann", "forecast 3")
     expect send("ann", "forecast 1") == "! A day is a whole number from 2 to 8."
     for day in [2, 8] {
@@ -748,15 +749,15 @@ test "a town that does nothing eats its stores in three days, and then goes hung
       .starts_with("Day 1, 08:00. Baskets today: 0. Best day: 0. Larder: 12. Sky: clear.\n")
 
     set_up(["ann"])
-    pass_days(2)
-    expect hear_until("The sun sets") == """
+    pass_days("ann", 2)
+    expect hear_until("ann", "The sun sets") == """
       * The sun sets. The town picked 0 baskets.
       * Supper takes 4 baskets, and leaves 0.
       * Tomorrow will be hazy.
       """
 
-    pass_days(9)
-    expect hear_until("The sun sets") == """
+    pass_days("ann", 9)
+    expect hear_until("ann", "The sun sets") == """
       * The sun sets. The town picked 0 baskets.
       * The town goes hungry, 4 baskets short.
       * Winter 1 is over. Hungry nights: 9.
@@ -764,7 +765,7 @@ test "a town that does nothing eats its stores in three days, and then goes hung
       """
 
     expect send("ann", "look").contains(" Larder: 0. ")
-    expect hear_until("The sun rises")
+    expect hear_until("ann", "The sun rises")
       == "* The sun rises behind the ridge.\n* Winter 2 begins. Supper is 4 baskets."
     expect send("ann", "look").contains(" Larder: 12. ")
   })
@@ -773,13 +774,13 @@ test "a town that does nothing eats its stores in three days, and then goes hung
 test "the outlook names a roof that will smoke, but isn't a warning" {
   with_server(() => {
     set_up(ann_and_bo, [mount_a])
-    expect hear_until("The sun sets").ends_with("""
+    expect hear_until("ann", "The sun sets").ends_with("""
       * The sun sets. The town picked 1 basket, its best day yet!
       * Supper takes 4 baskets, and leaves 9.
       * Tomorrow will be hazy.
       """)
 
-    expect hear_until("The sun sets").ends_with("""
+    expect hear_until("ann", "The sun sets").ends_with("""
       * Supper takes 4 baskets, and leaves 6.
       * Tomorrow will be frosty. As the lenses stand, expect smoke at Holly.
       """)
@@ -787,13 +788,14 @@ test "the outlook names a roof that will smoke, but isn't a warning" {
     expect answer("bo", "hood A") == "! That lens is kept by ann. Ask them with say."
     expect answer("ann", "forecast") == "The Holly roof would smoke at 09:30, and SCORCH at 11:30."
 
-    _ = hear_until("* WARNING: the Holly roof is smoking, and may scorch in 12 ticks.")
-    expect send("ann", "light").starts_with("Day 3, 09:30.")
-    _ = hear_until("* The Holly roof is SCORCHED.")
-    expect send("ann", "light").starts_with("Day 3, 11:30.")
+    hear_until("ann", "* WARNING: the Holly roof is smoking, and may scorch in 12 ticks.")
+    expect date_now() == "Day 3, 09:30"
+    hear_until("ann", "* The Holly roof is SCORCHED.")
+    expect date_now() == "Day 3, 11:30"
 
-    pass_days(1)
-    expect hear_until("The sun sets").contains("\n* The town goes hungry, 2 baskets short.\n")
+    pass_days("ann", 1)
+    expect hear_until("ann", "The sun sets")
+      .contains("\n* The town goes hungry, 2 baskets short.\n")
   })
 }
 
@@ -818,10 +820,10 @@ test "a guest can read the almanac, and help explains the goal" {
 test "a winter with no hungry night makes supper bigger, and it never shrinks" {
   with_server(() => {
     login = set_up(["ann"], [feed_the_town])[0]
-    pass_days(11)
-    wait_ticks(47)
+    pass_days("ann", 11)
+    wait_until("Day 12, 15:50")
     _ = receive("ann")
-    expect hear_until("The sun sets") == """
+    expect hear_until("ann", "The sun sets") == """
       * The Sloe garden gives a basket of sprouts, thanks to ann.
       * The sun sets. The town picked 4 baskets.
       * Supper takes 4 baskets, and leaves 3.
@@ -837,16 +839,16 @@ test "a winter with no hungry night makes supper bigger, and it never shrinks" {
       Day 13: frosty, sun 8 to 15 degrees.
       """)
 
-    expect hear_until("The sun rises")
+    expect hear_until("ann", "The sun rises")
       == "* The sun rises behind the ridge.\n* Winter 2 begins. Supper is 5 baskets."
     expect send("ann", "almanac").starts_with("""
       Winter 2, day 1 of 12. Supper: 5. Hungry nights: 0.
       Larder: 12 (12 stored, 0 picked, 0 eaten).
       """)
 
-    pass_days(11)
-    expect hear_until("The sun sets").contains("\n* Winter 2 is over. Hungry nights: 4.\n")
-    expect hear_until("The sun rises").ends_with("\n* Winter 3 begins. Supper is 5 baskets.")
+    pass_days("ann", 11)
+    expect hear_until("ann", "The sun sets").contains("\n* Winter 2 is over. Hungry nights: 4.\n")
+    expect hear_until("ann", "The sun rises").ends_with("\n* Winter 3 begins. Supper is 5 baskets.")
   })
 }
 
@@ -929,17 +931,16 @@ test "a last move outlasts a crash, and so does its undoing" {
 test "an undo doesn't take time back, and keeps the lens for three days from then" {
   with_server(() => {
     set_up(ann_and_bo, [mount_a, "hood A", "tilt A 50"])
-    pass_days(2)
+    pass_days("ann", 2)
     expect send("ann", "undo") == "{a_is_back}, and hooded.\nLens A is hooded."
     expect send("ann", "look")
       .starts_with("Day 3, 08:00. Baskets today: 0. Best day: 0. Larder: 4.")
 
-    pass_days(2)
-    wait_ticks(47)
-    expect is_now("Day 5, 15:50")
+    pass_days("ann", 2)
+    wait_until("Day 5, 15:50")
     expect answer("bo", "tilt A 40") == "! That lens is kept by ann. Ask them with say."
-    pass_days(1)
-    expect send("ann", "light").starts_with("Day 6, 08:00.")
+    pass_days("ann", 1)
+    expect date_now() == "Day 6, 08:00"
     expect answer("bo", "tilt A 40") == "Lens A is hooded."
   })
 }
@@ -976,7 +977,7 @@ test "a last move never expires, and its undo takes over a lens that has become 
   with_server(() => {
     set_up(ann_and_bo, [mount_a, "hood A", "unmount A"])
     _ = send("bo", "mount A 6 12 0")
-    pass_days(13)
+    pass_days("ann", 13)
     expect send("ann", "undo") == "{a_is_back}, and hooded.\nLens A is hooded."
     expect answer("bo", "undo") == "! That lens is kept by ann. Ask them with say."
   })
@@ -986,7 +987,7 @@ test "an undo can't make a fifth lens" {
   with_server(() => {
     set_up(ann_and_bo, ["mount G 3 12 0", "mount H 4 12 0", "mount I 5 12 0", "mount J 6 12 0"])
     _ = send("bo", "mount A 2 12 0")
-    pass_days(3)
+    pass_days("ann", 3)
     expect answer("ann", "unmount A") == "Lens A is on the heap."
     expect answer("ann", "undo") == "! You already keep 4 lenses. Unmount one first."
 
@@ -1015,7 +1016,7 @@ test "I can't undo my own tied hood on a free lens, either" {
   with_server(() => {
     set_up(ann_bo_and_cy, [burn_moss])
     wait_for_smoke(ann_bo_and_cy)
-    wait_ticks(218)
+    wait_until("Day 5, 10:10")  // The lens is free, and the roof has just begun to smoke again.
     expect answer("bo", "hood k") == "Lens K {tied_for_six}"
     expect answer("bo", "undo") == nothing_to_undo
     wait_ticks(6)
@@ -1028,12 +1029,11 @@ test "a hood that doesn't get tied can be undone, though the lens is another's o
   with_server(() => {
     set_up(ann_bo_and_cy, [burn_moss])
     wait_for_smoke(ann_bo_and_cy)
-    wait_ticks(153)
+    wait_until("Day 4, 08:00")  // The lens is free, and the roof is scorched.
     expect answer("bo", "hood k") == "Lens K is hooded."
     expect answer("bo", "undo").starts_with("Lens K catches ")
 
-    wait_ticks(65)
-    expect is_now("Day 5, 10:10")  // It has just begun to smoke again.
+    wait_until("Day 5, 10:10")  // The roof has just begun to smoke again.
     for name in ["cy", "bo"] { expect answer(name, "hood k") == "Lens K {tied_for_six}" }
     expect answer("bo", "undo") == "Lens K {tied_for_six}"
   })
@@ -1048,11 +1048,11 @@ test "a hood that's tied on leaves its maker nothing to undo, even after a crash
     expect answer("bo", "undo") == nothing_to_undo
 
     restart(:kill, logins)
-    wait_ticks(6)
-    expect is_now("Day 1, 09:30") and answer("ann", "unmount K") == "Lens K is on the heap."
+    wait_until("Day 1, 09:30")
+    expect answer("ann", "unmount K") == "Lens K is on the heap."
     expect answer("bo", "undo") == nothing_to_undo
-    expect answer("cy", "trace K") == "Lens K is on the heap."
-    expect send("cy", "lenses").contains(" 6      12      0     bo\n")
+    expect answer("guest", "trace K") == "Lens K is on the heap."
+    expect send("guest", "lenses").contains(" 6      12      0     bo\n")
 
     expect answer("bo", "tilt G 5\nundo").starts_with("Lens G ")
   })
@@ -1119,29 +1119,29 @@ fn forecast_says(line: Str = "forecast") -> Text {
 test "after a move at noon, today's forecast has this afternoon's smoke, and the whole day's table" {
   with_server(() => {
     set_up(ann_and_bo)
-    pass_days(2)
-    wait_ticks(24)
+    pass_days("ann", 2)
+    wait_until("Day 3, 12:00")
     _ = send("ann", "mount K 2 31 65")
     expect forecast_says() == "The Ivy roof would smoke at 13:40, and SCORCH at 15:40."
     expect send("ann", "forecast").lines()[4].words().list()[..3] == ["10:00", "0/0", "0/2592"]
 
-    _ = hear_until("* WARNING: the Ivy roof is smoking")
-    expect send("ann", "light").starts_with("Day 3, 13:40.")
+    hear_until("ann", "* WARNING: the Ivy roof is smoking")
+    expect date_now() == "Day 3, 13:40"
     expect forecast_says() == "The Ivy roof is smoking, and would SCORCH at 15:40."
-    _ = hear_until("* The Ivy roof is SCORCHED.")
-    expect send("ann", "light").starts_with("Day 3, 15:40.")
+    hear_until("ann", "* The Ivy roof is SCORCHED.")
+    expect date_now() == "Day 3, 15:40"
   })
 }
 
 test "today's forecast counts a move, a hood or an undo in the tick that it's made" {
   with_server(() => {
     set_up(ann_and_bo)
-    wait_ticks(24)
+    wait_until("Day 1, 12:00")
     _ = send("ann", burn_moss)
     expect forecast_says() == "The Moss roof would smoke at 12:30, and SCORCH at 14:30."
 
-    wait_ticks(3)
-    expect is_now("Day 1, 12:30") and answer("ann", "hood K") == "Lens K is hooded."
+    wait_until("Day 1, 12:30")
+    expect answer("ann", "hood K") == "Lens K is hooded."
     expect forecast_says() == no_smoke_today
     expect answer("ann", "undo").starts_with("Lens K catches ")
     expect forecast_says() == "The Moss roof would smoke at 13:10, and SCORCH at 15:10."
@@ -1151,8 +1151,7 @@ test "today's forecast counts a move, a hood or an undo in the tick that it's ma
 test "today's forecast says whether a smoking roof would scorch" {
   with_server(() => {
     set_up(ann_and_bo, [burn_moss])
-    wait_ticks(13)
-    expect is_now("Day 1, 10:10")
+    wait_until("Day 1, 10:10")
     expect forecast_says() == "The Moss roof is smoking, and would SCORCH at 10:30."
     _ = send("ann", "tilt K 44")
     expect forecast_says() == "The Moss roof is smoking, but wouldn't scorch."
@@ -1162,11 +1161,11 @@ test "today's forecast says whether a smoking roof would scorch" {
 test "today's forecast waits for a scorched roof to be mended, and has no smoke at night" {
   with_server(() => {
     set_up(ann_and_bo, [burn_moss])
-    _ = hear_until("The sun sets")
+    hear_until("ann", "The sun sets")
     expect forecast_says("forecast 1") == "{no_smoke_today}\n{moss_trampled} 10:30 on day 2."
     expect forecast_says() == forecast_says("forecast 2")
 
-    pass_days(1)
+    pass_days("ann", 1)
     expect forecast_says() == """
       The Moss roof would smoke at 11:00, and SCORCH at 13:00.
       {moss_trampled} 10:30 on day 2.
@@ -1177,10 +1176,9 @@ test "today's forecast waits for a scorched roof to be mended, and has no smoke 
 test "a forecast says how long a garden is trampled, and help says that growth leaves that out" {
   with_server(() => {
     set_up(ann_and_bo)
-    wait_ticks(30)
+    wait_until("Day 1, 13:00")
     _ = send("ann", burn_moss)
-    wait_ticks(17)
-    expect send("ann", "light").contains("Day 1, 15:50.")
+    wait_until("Day 1, 15:50")
     _ = send("ann", "mount K 2 28 52")
 
     trampled = "{moss_trampled} 15:30 on day 2."
@@ -1189,8 +1187,8 @@ test "a forecast says how long a garden is trampled, and help says that growth l
     expect forecast_says("forecast 1") == "{no_smoke_today}\n{trampled}"
     expect not forecast_says("forecast 3").contains("trampled")
 
-    _ = hear_until("* The Moss roof is mended.")
-    expect send("ann", "light").starts_with("Day 2, 15:30.") and forecast_says() == no_smoke_today
+    hear_until("ann", "* The Moss roof is mended.")
+    expect date_now() == "Day 2, 15:30" and forecast_says() == no_smoke_today
     expect send("ann", "help").contains("growth is for a garden that's never trampled")
   })
 }
@@ -1543,9 +1541,9 @@ test "whatever fails, a basket and a supper are each counted once, along with th
   with_server(() => {
     // Mounted now, the lens ripens Holly's crop one tick before sunset.
     set_up(["ann"])
-    wait_ticks(11)
+    wait_until("Day 1, 09:50")
     _ = send("ann", mount_a)
-    wait_ticks(35)
+    wait_until("Day 1, 15:40")
     wait(55s)
     simulate(() => wait(70s))
 
@@ -1603,7 +1601,7 @@ test "the larder follows the news for a winter, though the server crashes after 
     login = set_up(["ann"], [lenses])[0]
     var ledger = Ledger {}
     while ledger.day <= 13 {
-      ledger.hear(hear_until("* "))
+      ledger.hear(hear_until("ann", "* "))
       restart(crash, [login])
       expect send("ann", "almanac").contains(ledger.account())
     }

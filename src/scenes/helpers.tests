@@ -1,7 +1,9 @@
 // What the scenes in this folder share. A scene runs the real main on a simulated network, disk and
 // clock. Each connection has a name, and a neighbor's has their own.
 import tasks
-import server/scenarios { close, kill, power_loss, start, wait, write_bytes, write_bytes_until }
+import server/scenarios {
+  becomes_true, close, kill, power_loss, start, wait, write_bytes, write_bytes_until,
+}
 import ../main
 
 pub const ann_and_bo: List<Str> = ["ann", "bo"]
@@ -84,9 +86,31 @@ pub fn restart(crash: Crash, logins: [Text] = []) {
 
 // ## Time
 
+// Such as "Day 2, 08:10" or "Day 2, night". It's asked for on a connection that nothing else uses.
+pub fn date_now() -> Text {
+  reply = send("clock", "light")
+  close("clock")
+  line = reply.lines().first_where(it => it.contains(". Light entered")) else panic("no date")
+  line.cut('.').0
+}
+
+// Counts the ticks from the first sunrise to a date in the daytime. A day has 52, and begins at 8.
+fn ticks_to(date: Str) -> Int {
+  [day, hour, minute] = date.split_in(ascii_set(" ,:")).filter_map(word => word.to_int())
+    else panic("not in the daytime: {date}")
+  (day - 1) * 52 + (hour - 8) * 6 + minute / 10
+}
+
 // One long wait would move the clock in jumps of more than a tick, which the sun doesn't make up.
 pub fn wait_ticks(count: Int) {
   for _ in 0..count { wait(1m) }
+}
+
+// Waits from one date in the daytime to another. Each tick also takes a moment to save, so the last
+// may be a little late, and over a whole winter this would fall behind. Use `pass_days` for that.
+pub fn wait_until(date: Str) {
+  wait_ticks(ticks_to(date) - ticks_to(date_now()))
+  expect becomes_true(1s, () => date_now() == date)
 }
 
 // Waits the three ticks that `burn_moss` takes to make smoke, which these neighbors are warned of.
@@ -95,16 +119,14 @@ pub fn wait_for_smoke(names: [Str]) {
   for name in names { expect receive(name).contains("{moss_warning} 12 ticks.") }
 }
 
-pub fn is_now(date: Str) -> Bool { send("cy", "light").contains("{date}. Light entered") }
-
-// Returns all that Ann hears until the end of the tick that brings these words. Each tick also
-// takes a moment to save, so over many days a count of minutes would fall behind.
-pub fn hear_until(words: Str) -> Text {
-  reply = write_bytes_until("ann", "", 1h, it => it.bytes().contains(words))
+// Returns all that the neighbor hears until the end of the tick that brings these words.
+pub fn hear_until(name: Str, words: Str) -> ignorable Text {
+  reply = write_bytes_until(name, "", 1h, it => it.bytes().contains(words))
   expect reply.bytes().contains(words)
-  "{reply.bytes().utf8_lossy()}{receive("ann")}".trim_end()
+  "{reply.bytes().utf8_lossy()}{receive(name)}".trim_end()
 }
 
-pub fn pass_days(count: Int) {
-  for _ in 0..count { _ = hear_until("The sun rises") }
+// Waits until the neighbor has heard of this many sunrises.
+pub fn pass_days(name: Str, count: Int) {
+  for _ in 0..count { hear_until(name, "The sun rises") }
 }
