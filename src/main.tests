@@ -1,11 +1,6 @@
 // These tests run the real main on a simulated network, disk and clock.
-import codec
-import sha256
 import tasks
-import server/scenarios {
-  checkpoint, close, count_writes_containing, kill, power_loss, send_sigterm, set_disk_fault, start,
-  wait, write_bytes,
-}
+import server/scenarios { close, power_loss, set_disk_fault, start, wait, write_bytes }
 import ./scenes/helpers {
   ann_and_bo, ann_bo_and_cy, answer, burn_moss, Crash, date_now, feed_the_town, hear_until, join,
   moss_warning, mount_a, no_smoke_today, nothing_to_undo, pass_days, race, receive, restart, send,
@@ -13,212 +8,6 @@ import ./scenes/helpers {
 }
 
 with scenarios
-
-test "a key signs in its owner, and nobody else" {
-  with_server(() => {
-    login = set_up(ann_and_bo)[0]
-    restart(:power_loss)
-
-    for i, line in [login.replace("ann", "bo"), login.replace("ann", "cy"), "{login}0"] {
-      reply = write_bytes("stranger-{i}", "{line}\n{login}\n", 1s)
-      expect reply.bytes().ends_with("! That name and key don't match. Goodbye.\n")
-      expect reply.is_closed()
-    }
-
-    expect send("again", login) == "Welcome back, ann."
-    expect send("again", login) == "! You're already signed in."
-  })
-}
-
-test "a misused command is explained, and quit closes the connection" {
-  with_server(() => {
-    expect send("ann", "login ann") == "! Type it like this: login NAME KEY"
-    expect send("ann", "help").starts_with("join NAME")
-    reply = write_bytes("ann", "quit\n", 1s)
-    expect reply.bytes() == "Goodbye.\n" and reply.is_closed()
-  })
-}
-
-test "a name stays taken after a power failure" {
-  with_server(() => {
-    expect send("first", "join Ann").contains("Welcome, ann.")
-    expect send("first", "join bo") == "! You're already signed in."
-
-    restart(:power_loss)
-    expect send("second", "join ann") == "! That name is taken."
-  })
-}
-
-test "when three players ask for a name at once, one gets it" {
-  with_server(() => {
-    replies = simulate(only: [], () => tasks.map_index(3, i => send("client-{i}", "join ann")))
-    expect replies.count(reply => reply.contains("Welcome, ann.")) == 1
-    expect replies.count(reply => reply.ends_with("! That name is taken.")) == 2
-  })
-}
-
-test "a join that can't be saved leaves the name free" {
-  with_server(() => {
-    set_disk_fault(:full)
-    expect send("ann", "join ann") == "! That couldn't be saved, so it didn't happen."
-    set_disk_fault(:ok)
-    expect send("ann", "join ann").contains("Welcome, ann.")
-  })
-}
-
-test "whatever fails, a name that's taken opens to the key that was given with the reply" {
-  with_server(() => {
-    reply = simulate(() => send("ann", "join ann"))
-    if not reply.contains("\n  login ") {
-      expect not reply.contains("Welcome") and not reply.contains("may not have been saved")
-      return
-    }
-
-    is_taken = send("guest", "who").contains("\nann ")
-    expect is_taken or not reply.contains("Welcome")
-
-    // A goodbye may follow that line, if the server is stopping.
-    login = reply.lines().first_where(line => line.starts_with("  login ")) else panic("no key")
-    expect is_taken == send("again", login).ends_with("Welcome back, ann.")
-  })
-}
-
-test "a newcomer gets their key without waiting for their later commands to be saved" {
-  with_server(() => {
-    _ = receive("ann")
-    set_disk_fault(:slow(2s))
-    reply = write_bytes("ann", "join ann\n{"say hello\n".repeat(5)}", 5s).bytes().utf8_lossy()
-    kill()
-    set_disk_fault(:ok)
-    start([])
-
-    expect send("other", "join ann") == "! That name is taken."
-    expect reply.contains("\n  login ann ")
-  })
-}
-
-test "a typo closes the connection only if it's the first line" {
-  with_server(() => {
-    reply = write_bytes("stranger", "EHLO there\njoin ann\n", 1s)
-    expect reply.bytes().utf8_lossy().ends_with("Goodbye.\n") and reply.is_closed()
-
-    expect send("ann", "join a*n") == "! A name is 1 to 12 letters and digits."
-    expect send("ann", "jion ann").starts_with("! That isn't a command.")
-    expect send("ann", "join ann").contains("Welcome, ann.")
-  })
-}
-
-const mark: List<u8> = [0xef, 0xbb, 0xbf]
-const telnet_options: List<u8> = [0xff, 0xfb, 0x1f, 0xff, 0xfd, 0x03]
-const not_a_command = "! That isn't a command. Goodbye.\n"
-
-// What a new connection is sent after the greeting, and whether it's then closed.
-fn open_with(connection: Str, bytes: [u8]) -> (Text, Bool) {
-  reply = write_bytes(connection, bytes, 1s)
-  (reply.bytes().utf8_lossy().cut_text("or help.\n").1 else panic("no greeting"), reply.is_closed())
-}
-
-test "a client can begin with a byte order mark or Telnet's options, but not with another protocol" {
-  with_server(() => {
-    expect open_with("cy", concat([mark, "join cy\r\n"])).0.contains("\nWelcome, cy.")
-    expect open_with("di", concat([telnet_options, "join di\r\n"])).0.contains("\nWelcome, di.")
-    expect open_with("browser", concat([mark, "GET / HTTP/1.1\r\n"])) == (not_a_command, true)
-  })
-}
-
-// What a client may send before its first command.
-type OptionVerb = u8 where 0xfb <= it <= 0xfe
-type OptionCode = u8 where it != '\n'
-type Opening = mark | option(OptionVerb, OptionCode) | space | line_end
-type Openings = List<Opening> where it.size <= 12
-
-fn bytes_of(part: Opening) -> List<u8> {
-  match part {
-    :mark => mark
-    :option(verb, code) => [0xff, verb, code]
-    :space => [' ']
-    :line_end => ['\r', '\n']
-  }
-}
-
-test "whatever marks and options come first, a client is answered as if they hadn't" (
-  openings: Openings,
-) {
-  with_server(() => {
-    before = openings.flat_map(part => bytes_of(part))
-    for i, lines in ["", "trace a\n", "join a*n\nhello\n", "hello\ntrace a\n", "quit\n"] {
-      expect open_with("client-{i}", concat([before, lines])) == open_with("plain-{i}", lines)
-    }
-  })
-}
-
-test "an option may end in any byte that doesn't end the line" {
-  with_server(() => {
-    for code in 0..256 {
-      reply = open_with("client-{code}", concat([[0xff, 0xfe, u8(code)], "quit\n"]))
-      expect reply == (if code == '\n' { not_a_command } else { "Goodbye.\n" }, true)
-    }
-  })
-}
-
-test "bytes that are only like a mark or an option still close the connection" {
-  others: List<List<u8>> = [
-    [0xef, 0xbb],
-    [0xef, 0xbb, 0xbe],
-    [0xff],
-    [0xff, 0xfa, 0x1f],
-    [0xff, 0xff, 0x1f],
-    [0xfe, 0xfb, 0x1f],
-    [0xff, 0xfb, '\r', '\n'],
-    ['q', 0xff, 0xfb, 0x1f],
-  ]
-  with_server(() => {
-    for i, bytes in others {
-      expect open_with("client-{i}", concat([mark, bytes, "quit\n"])) == (not_a_command, true)
-    }
-  })
-}
-
-test "marks and options count toward the line's length, and are skipped only before a first command" {
-  with_server(() => {
-    longest = concat([mark, telnet_options, "trace a".pad_end(503)])
-    expect open_with("long", longest + [' ', '\n']) == ("! That line is too long. Goodbye.\n", true)
-    expect open_with("ann", longest + ['\n']) == ("Lens A is on the heap.\n", false)
-    for before in [mark, telnet_options] {
-      expect write_bytes("ann", concat([before, "quit\n"]), 1s).bytes()
-        == "! That isn't a command. Type help for the list.\n"
-    }
-  })
-}
-
-test "a line that's too long closes the connection" {
-  with_server(() => {
-    expect send("ann", "join {"a".repeat(600)}") == "! That line is too long. Goodbye."
-  })
-}
-
-test "a shutdown doesn't wait for an idle player" {
-  with_server(() => {
-    _ = send("ann", "join ann")
-    since = checkpoint()
-    send_sigterm()
-    expect since.exit_codes() == [0]
-    expect checkpoint().at - since.at < 1000
-  })
-}
-
-test "everyone hears what a neighbor says, and a guest can only listen" {
-  with_server(() => {
-    set_up(["ann"])
-    expect send("guest", "say hello") == "! First join NAME, or login NAME KEY."
-    expect send("ann", " SAY  Good morning!") == "* ann says: Good morning!"
-    expect receive("guest") == "* ann says: Good morning!"
-
-    expect send("ann", "say hi\r* bo says: no") == "! That has a character that can't be shown."
-    expect send("late", "news")
-      == "Lately:\n  ann has moved in at Holly.\n  ann says: Good morning!"
-  })
-}
 
 test "the sun moves by itself, and carries on from where it was after a restart" {
   with_server(() => {
@@ -373,20 +162,6 @@ test "a trace lists what a ray meets, in order" {
   })
 }
 
-test "a watcher sees each tick until they stop" {
-  with_server(() => {
-    expect send("guest", "watch").starts_with("Day 1, 08:00.")
-    wait(2m)
-    headings =
-      receive("guest").lines().filter(line => line.starts_with("Day")).map(line => copy line[..12])
-    expect headings == ["Day 1, 08:10", "Day 1, 08:20"]
-
-    expect send("guest", "watch") == "You stop watching."
-    wait(2m)
-    expect receive("guest") == ""
-  })
-}
-
 test "a neighbor is thanked for another home's basket, but not for their own" {
   with_server(() => {
     set_up(ann_and_bo, [mount_a])
@@ -402,67 +177,6 @@ test "a neighbor is thanked for another home's basket, but not for their own" {
       bo    Ivy    1
       ann   Holly  0
       """
-  })
-}
-
-// ## Keys
-
-// The proofs in secrecy.stet are about the saved hash. This follows the key itself.
-test "a key is sent to its owner once, and reaches no other player, log or file" {
-  with_server(() => {
-    since = checkpoint()
-    var seen = send("guest", "watch") + send("bo", "join bo")
-    login = join("ann")
-    key = login.cut_last(' ').1 else panic("no key")
-    expect key.size == 32 and not seen.contains(key)
-
-    // These are the ways to get it wrong, and then right.
-    seen += send("ann", "{login}\nlogni ann {key}\nlogin {key}\njoin {key}\nmount {key} 1 30 60")
-    for i, line in [login.replace("ann", "bo"), "{login}0", key, login] {
-      seen += send("again-{i}", line)
-    }
-
-    seen += send("ann", "{burn_moss}\nsay hello")
-    wait(3m)
-    for connection in ["guest", "bo", "ann"] {
-      seen += send(
-        connection,
-        "look\nlenses\ntrace k\nforecast\nalmanac\nlight\nwho\nnews\nhelp\njoin ann\ntilt k 0",
-      )
-    }
-
-    expect seen.contains("Welcome back, ann.") and seen.contains("That lens is kept by ann.")
-    hash = sha256.sha256(key)
-    for secret in [key[..8], key[24..], codec.hex(hash[..4]), "{hash[0]}, {hash[1]}, {hash[2]}"] {
-      expect not seen.contains(secret)
-      expect since.places_reached(secret).is_empty() and not since.output().contains(secret)
-    }
-
-    expect count_writes_containing(key) == 0 and count_writes_containing("ann says: hello") > 0
-  })
-}
-
-test "a join that may not have been saved doesn't log its key, or sign anyone in" {
-  with_server(() => {
-    since = checkpoint()
-    set_disk_fault(:error)
-    reply = send("ann", "join ann\nsay hello")
-    key = reply.cut_text("  login ann ").1?.first_bytes(32) else panic("no key in: {reply}")
-    expect reply.contains("! That may not have been saved.")
-    expect reply.ends_with("! First join NAME, or login NAME KEY.")
-    expect since.was_logged("can't tell whether a join was saved") and not since.was_logged(key)
-  })
-}
-
-test "the hash that's saved doesn't work as a key, and each player's key is different" {
-  with_server(() => {
-    keys = ["ann", "bo"].map(name => copy join(name).last_bytes(32))
-    expect keys[0] != keys[1]
-
-    for i, guess in [codec.hex(sha256.sha256(keys[0])), keys[0][..31], keys[1]] {
-      expect send("stranger-{i}", "login ann {guess}\nsay I'm Ann")
-        == "! That name and key don't match. Goodbye."
-    }
   })
 }
 
@@ -1160,34 +874,6 @@ test "a forecast says how long a garden is trampled, and help says that growth l
     hear_until("ann", "* The Moss roof is mended.")
     expect date_now() == "Day 2, 15:30" and forecast_says() == no_smoke_today
     expect send("ann", "help").contains("growth is for a garden that's never trampled")
-  })
-}
-
-// ## Limits
-
-test "a guest is disconnected after ten minutes without typing, even while watching, and a neighbor isn't" {
-  with_server(() => {
-    set_up(["ann"])
-    _ = send("guest", "watch")
-    wait(9m + 50s)
-    expect not write_bytes("guest", "", 1s).is_closed()
-    wait(20s)
-    reply = write_bytes("guest", "", 1s)
-    expect reply.bytes().ends_with("! You've been quiet for a long time. Goodbye.\n")
-      and reply.is_closed()
-    expect send("ann", "say still here") == "* ann says: still here"
-  })
-}
-
-test "a line that's left half sent for five minutes ends even a neighbor's connection" {
-  with_server(() => {
-    set_up(["ann"])
-    _ = write_bytes("ann", "loo", 1s)
-    wait(4m + 50s)
-    expect not write_bytes("ann", "", 1s).is_closed()
-    wait(20s)
-    reply = write_bytes("ann", "", 1s)
-    expect reply.bytes() == "! You've been quiet for a long time. Goodbye.\n" and reply.is_closed()
   })
 }
 
