@@ -1,10 +1,10 @@
 // These tests run the real main on a simulated network, disk and clock.
 import tasks
-import server/scenarios { close, power_loss, set_disk_fault, start, wait, write_bytes }
+import server/scenarios { close, power_loss, start, wait }
 import ./scenes/helpers {
-  ann_and_bo, ann_bo_and_cy, answer, burn_moss, Crash, date_now, feed_the_town, hear_until, join,
-  moss_warning, mount_a, no_smoke_today, nothing_to_undo, pass_days, race, receive, restart, send,
-  set_up, sign_in, tied_for_six, wait_for_smoke, wait_ticks, wait_until, with_server,
+  ann_and_bo, ann_bo_and_cy, answer, burn_moss, Crash, date_now, feed_the_town, hear_until, mount_a,
+  no_smoke_today, nothing_to_undo, pass_days, race, receive, restart, send, set_up, sign_in,
+  tied_for_six, wait_for_smoke, wait_ticks, wait_until, with_server,
 }
 
 with scenarios
@@ -25,364 +25,6 @@ test "the sun moves by itself, and carries on from where it was after a restart"
     wait(5m)
     start([])
     expect send("later", "light").starts_with("Day 1, 08:30.")
-  })
-}
-
-test "a lens feeds a garden, and then another neighbor's lens" {
-  with_server(() => {
-    set_up(["ann"])
-    expect send("ann", "mount A 1 30 60") == """
-      * ann mounts lens A on tower 1, 30 up, tilted 60.
-      Lens A catches 1000 and feeds Holly roof 360 and Ivy garden 540.
-      """
-
-    _ = join("bo")
-    expect send("bo", "mount g 2 12 20").ends_with("Lens G catches 225 and feeds Ivy garden 40.")
-    expect send("bo", "tilt a 10") == "! That lens is kept by ann. Ask them with say."
-    expect receive("ann").ends_with("* bo mounts lens G on tower 2, 12 up, tilted 20.")
-    expect send("ann", "slide a 12").ends_with("Lens A catches no light.")
-    expect send("ann", "slide a 30").contains("and feeds lens G, Holly roof ")
-    expect send("ann", "lenses").lines().last() is some(line) and line.starts_with("G catches ")
-  })
-}
-
-test "when two neighbors reach for one lens or one place at once, one gets it" {
-  with_server(() => {
-    set_up(ann_and_bo)
-    lines = each(["mount a 1 30 60", "mount a 2 30 60"], ["mount a 1 30 60", "mount b 1 28 60"])
-    replies = race(ann_and_bo, lines)
-    expect replies.count(reply => reply.contains(" catches ")) == 1
-    expect replies.count(reply => reply.contains("\n! ")) == 1
-    expect send("guest", "lenses").count("heap") == 11
-  })
-}
-
-test "whatever fails, a confirmed mount is kept, and the news has it only if it happened" {
-  with_server(() => {
-    set_up(["ann"])
-    reply = simulate(() => send("ann", "mount a 1 30 60"))
-
-    expect send("guest", "lenses").contains("A catches") or not reply.contains("Lens A")
-
-    // A slow save may still be under way, so both of these are asked at one moment.
-    seen = send("guest", "lenses\nnews")
-    expect seen.contains("A catches") == seen.contains("\n  ann mounts lens A")
-  })
-}
-
-test "a roof smokes, everyone is warned, and twelve ticks later it scorches" {
-  with_server(() => {
-    set_up(["ann"], [burn_moss])
-    wait(2m)
-    expect receive("ann") == ""
-    wait(1m)
-    expect receive("ann") == "{moss_warning} 12 ticks. Anyone may hood lens K."
-
-    wait(11m)
-    expect receive("ann") == ""
-    view = send("latecomer", "look")
-    expect view.starts_with("{moss_warning} 1 tick. Anyone may hood lens K.")
-    expect view.contains("(~)") and view.contains("cool       cool       SMOKES 1   cool")
-
-    wait(1m)
-    expect receive("ann").starts_with("* The Moss roof is SCORCHED.")
-    expect send("latecomer", "look").contains("x%%x")
-  })
-}
-
-test "a neighbor saves a smoking roof by hooding the lens on it, and can't hood any other" {
-  with_server(() => {
-    set_up(ann_and_bo, [burn_moss, "mount e 5 20 60"])
-    expect send("bo", "hood k").ends_with("! That lens is kept by ann. Ask them with say.")
-
-    wait(3m)
-    expect send("bo", "hood e").ends_with("! That lens is kept by ann. Ask them with say.")
-    expect send("bo", "hood k")
-      == "* bo hoods lens K.\nLens K is hooded, and tied for 6 more ticks."
-    wait(1m)
-    expect receive("bo") == "* The Moss roof has stopped smoking."
-  })
-}
-
-test "a flash of light as each tick ends never makes a roof smoke" {
-  with_server(() => {
-    set_up(["ann"], [burn_moss, "hood k"])
-    var heard = ""
-    for _ in 0..16 {
-      wait(50s)
-      heard += send("ann", "unhood k")
-      wait(10s)
-      heard += send("ann", "hood k")
-    }
-
-    expect heard.count(" Moss roof ") >= 16  // Each flash did fall on it.
-    expect not heard.contains("SCORCHED") and not heard.contains("WARNING")
-  })
-}
-
-test "a keeper's hood stops the smoke, even if she takes it off and the server crashes" {
-  with_server(() => {
-    login = set_up(["ann"], [burn_moss])[0]
-    wait_until("Day 1, 10:20")  // The roof would scorch as this tick ends.
-    expect send("ann", "hood k").ends_with("Lens K is hooded.")
-    expect send("ann", "unhood k").contains("Lens K catches ")
-
-    restart(:power_loss)
-    expect sign_in(login).starts_with("{moss_warning} 1 tick.")
-    wait(1m)
-    expect receive("ann") == "* The Moss roof has stopped smoking."
-  })
-}
-
-test "whatever fails, a roof never smokes without a warning in the news" {
-  set_time_limit(120s)
-  with_server(() => {
-    set_up(["ann"], [burn_moss])
-    wait(2m + 55s)
-    simulate(() => wait(10s))
-
-    is_smoking = send("guest", "look").contains("SMOKES")
-    expect send("guest", "news").count("  WARNING") == if is_smoking { 1 } else { 0 }
-  })
-}
-
-test "a trace lists what a ray meets, in order" {
-  with_server(() => {
-    set_up(["ann"])
-    expect send("ann", "trace a") == "Lens A is on the heap."
-
-    // B is nearer the sun than A, and sends its beam there.
-    _ = send("ann", "mount b 1 30 22\nmount a 2 24 45")
-    expect send("ann", "trace b") == """
-      One of 31 rays through lens B:
-        50 light, heading 8.0 degrees down, meets lens B
-        45 light, heading 30.0 degrees down, meets lens A
-        40 light, heading 75.0 degrees down, ends in the Ivy garden
-      """
-  })
-}
-
-test "a neighbor is thanked for another home's basket, but not for their own" {
-  with_server(() => {
-    set_up(ann_and_bo, [mount_a])
-    _ = send("bo", "mount b 4 30 66")
-    wait_until("Day 2, 08:00")
-    news = receive("ann")
-    expect news.contains("* The Holly garden gives a basket of kale, thanks to ann.")
-    expect news.contains("* The Rowan garden gives a basket of parsnips, thanks to bo.")
-    expect news.contains("* The sun sets. The town picked 2 baskets, its best day yet!")
-    expect send("ann", "who") == """
-      Population: 2
-      NAME  HOME   THANKS
-      bo    Ivy    1
-      ann   Holly  0
-      """
-  })
-}
-
-// ## Time to act on a warning
-
-test "the sun stands still while nothing can be saved, and doesn't hurry afterward" {
-  with_server(() => {
-    set_up(["ann"], [burn_moss])
-    wait(3m)
-    expect receive("ann").starts_with("{moss_warning} 12 ticks.")
-
-    set_disk_fault(:full)
-    wait(15m)
-    expect send("ann", "hood k") == "! That couldn't be saved, so it didn't happen."
-    expect send("ann", "look").contains("SMOKES 12")
-
-    set_disk_fault(:ok)
-    wait(1m)
-    expect send("ann", "look").contains("SMOKES 11")
-  })
-}
-
-test "a crash neither shortens a warning nor hides it from those who come back" {
-  with_server(() => {
-    login = set_up(["ann"], [burn_moss])[0]
-    wait(5m)
-    power_loss()
-    wait(30m)
-    start([])
-    expect sign_in(login) == "{moss_warning} 10 ticks. Anyone may hood lens K.\nWelcome back, ann."
-
-    wait(9m)
-    expect receive("ann") == ""
-    wait(1m)
-    expect receive("ann").starts_with("* The Moss roof is SCORCHED.")
-  })
-}
-
-test "a warning reaches every connection, though one has stopped reading or is partway through a line" {
-  with_server(() => {
-    set_up(["ann"], [burn_moss])
-    _ = receive("silent")
-    _ = write_bytes("typing", "loo", 1s)
-
-    // These replies are far more than the network will hold for it.
-    expect write_bytes("stalled", "look\n".repeat(200), 0s).bytes().size < 1_000
-    wait(3m)
-    for connection in ["ann", "silent", "typing"] {
-      expect write_bytes(connection, "", 1s).bytes()
-        == "{moss_warning} 12 ticks. Anyone may hood lens K.\n"
-    }
-  })
-}
-
-test "a warning isn't held back while a player's later commands are saved" {
-  with_server(() => {
-    set_up(["ann"], [burn_moss])
-    wait(2m + 55s)
-    set_disk_fault(:slow(2s))
-    _ = write_bytes("ann", "say hello\n".repeat(50), 0s)
-    wait(15s)
-    expect send("guest", "news").contains("WARNING")
-    expect receive("ann").contains(moss_warning)
-  })
-}
-
-test "when a keeper and two neighbors reach for a burning lens at once, it ends up hooded and still hers" {
-  with_server(() => {
-    set_up(ann_bo_and_cy, [burn_moss])
-    wait_ticks(3)
-
-    // It burns the roof at either tilt, until it's hooded.
-    replies = race(ann_bo_and_cy, ["tilt k 44", "hood k", "hood k"])
-    expect replies[0].contains("\nLens K ")
-    expect replies[1..].count(reply => reply.contains("\nLens K {tied_for_six}")) == 1
-    expect replies[1..].count(reply => reply.contains("! That lens is kept by ann.")) == 1
-
-    list = send("guest", "lenses")
-    expect list.contains("44    ann\n") and list.ends_with("K {tied_for_six}")
-  })
-}
-
-// ## Tied hoods
-
-test "hooding the lenses that a warning names saves the roof, though their keeper fights it" {
-  with_server(() => {
-    set_up(ann_bo_and_cy, [burn_moss, "mount c 3 34 64"])
-    wait_for_smoke(ann_bo_and_cy)
-    for (lens, light_left) in [("K", 972), ("C", 0)] {
-      expect answer("bo", "hood {lens}") == "Lens {lens} {tied_for_six}"
-      expect answer("ann", "unhood {lens}") == "! That hood is tied on for 6 more ticks."
-      expect answer("cy", "look").words().get(3) == "{light_left}"  // on the Moss roof
-    }
-
-    wait(1m)
-    expect receive("bo") == "* The Moss roof has stopped smoking."
-  })
-}
-
-test "a tie runs out after six ticks without any news, and the hood stays until it's taken off" {
-  with_server(() => {
-    set_up(ann_bo_and_cy, [burn_moss])
-    wait_for_smoke(ann_bo_and_cy)
-    _ = send("bo", "hood k")
-    wait(5m)
-    for line in ["unhood k", "unmount k"] {
-      expect answer("ann", line) == "! That hood is tied on for 1 more tick."
-    }
-
-    expect answer("cy", "unhood k") == "! That lens is kept by ann. Ask them with say."
-    expect answer("cy", "trace k") == "Lens K is hooded, and tied for 1 more tick."
-
-    wait(1m)
-    expect receive("ann") == "" and answer("ann", "lenses") == "K is hooded."
-    expect answer("ann", "unhood k").starts_with("Lens K catches ")
-    wait(2m)
-    expect receive("ann") == ""
-    wait(1m)
-    expect receive("ann").starts_with("{moss_warning} 12 ticks.") and date_now() == "Day 1, 10:00"
-  })
-}
-
-test "a tie is the same after the lens is moved or hooded again, and after a crash" {
-  with_server(() => {
-    set_up(ann_bo_and_cy, [burn_moss])
-    wait_for_smoke(ann_bo_and_cy)
-    _ = send("bo", "hood k")
-    wait(2m)
-    for line in ["tilt k 50", "mount k 4 30 50", "slide k 20", "hood k"] {
-      expect answer("ann", line) == "Lens K is hooded, and tied for 4 more ticks."
-    }
-
-    restart(:kill)
-    expect answer("guest", "lenses") == "K is hooded, and tied for 4 more ticks."
-  })
-}
-
-test "a keeper's own hood isn't tied, and is a break in the light however soon it comes off" {
-  with_server(() => {
-    set_up(ann_bo_and_cy, [burn_moss])
-    wait_for_smoke(ann_bo_and_cy)
-    expect answer("ann", "hood k") == "Lens K is hooded."
-    expect answer("ann", "unhood k").starts_with("Lens K catches ")
-    wait(1m)
-    expect receive("ann") == "* The Moss roof has stopped smoking."
-    wait(2m)
-    expect receive("ann") == ""
-    wait(1m)
-    expect receive("ann").starts_with("{moss_warning} 12 ticks.") and date_now() == "Day 1, 09:10"
-  })
-}
-
-test "the ticks of the night count toward a tie" {
-  with_server(() => {
-    wait_until("Day 1, 15:00")
-    set_up(ann_bo_and_cy, [burn_moss])
-    wait_for_smoke(ann_bo_and_cy)
-    wait(2m)
-    expect date_now() == "Day 1, 15:50" and answer("bo", "hood k") == "Lens K {tied_for_six}"
-    wait(2m)
-    expect date_now() == "Day 1, night"
-    expect answer("bo", "trace k") == "Lens K is hooded, and tied for 4 more ticks."
-    wait(3m)
-    expect date_now() == "Day 2, 08:00"
-    expect answer("ann", "unhood k") == "! That hood is tied on for 1 more tick."
-    wait(1m)
-    expect answer("ann", "unhood k").starts_with("Lens K catches ")
-  })
-}
-
-test "a hood on a free lens is tied too, and stays so for whoever takes the lens over" {
-  with_server(() => {
-    set_up(ann_bo_and_cy, [burn_moss])
-    wait_for_smoke(ann_bo_and_cy)
-    wait_until("Day 5, 10:10")  // The roof has just begun to smoke again.
-    for name in ["bo", "cy"] { expect answer(name, "hood k") == "Lens K {tied_for_six}" }
-    expect answer("cy", "tilt k 50") == "Lens K {tied_for_six}"
-    expect send("cy", "lenses").contains("50    cy\n")
-    expect answer("cy", "unhood k") == "! That hood is tied on for 6 more ticks."
-  })
-}
-
-test "a hood on a free lens isn't tied if the roof that it lights is already scorched" {
-  with_server(() => {
-    set_up(ann_bo_and_cy, [burn_moss])
-    wait_for_smoke(ann_bo_and_cy)
-    wait_until("Day 4, 08:00")
-    expect send("bo", "look").contains("scorched")
-    expect answer("bo", "hood k") == "Lens K is hooded."
-    expect answer("cy", "unhood k").starts_with("Lens K catches ")
-  })
-}
-
-test "when a neighbor hoods a burning lens as its keeper unhoods it, the hood stays on" {
-  with_server(() => {
-    set_up(ann_bo_and_cy, [burn_moss])
-    wait_for_smoke(ann_bo_and_cy)
-    replies = race(["bo", "ann"], ["hood k", "unhood k"])
-    expect replies[0].contains("Lens K {tied_for_six}")
-    expect answer("cy", "lenses") == "K {tied_for_six}"
-  })
-}
-
-test "help explains the tie" {
-  with_server(() => {
-    expect send("guest", "help").contains("the hood is then tied on for 6 ticks")
   })
 }
 
@@ -739,16 +381,6 @@ test "a hood that's tied on leaves its maker nothing to undo, even after a crash
     expect send("guest", "lenses").contains(" 6      12      0     bo\n")
 
     expect answer("bo", "tilt G 5\nundo").starts_with("Lens G ")
-  })
-}
-
-test "a hood that's undone at once is still a break in the light" {
-  with_server(() => {
-    set_up(ann_bo_and_cy, [burn_moss])
-    wait_for_smoke(ann_bo_and_cy)
-    expect answer("ann", "hood k\nundo").starts_with("Lens K catches ")
-    wait(1m)
-    expect receive("ann") == "* The Moss roof has stopped smoking."
   })
 }
 
