@@ -1,6 +1,6 @@
 // What a connection may send, what it hears, and how it ends.
-import server/scenarios { checkpoint, send_sigterm, wait, write_bytes }
-import ./helpers { receive, send, set_up, with_server }
+import server/scenarios { checkpoint, run_command, send_sigterm, wait, write_bytes }
+import ./helpers { ann_and_bo, receive, send, set_up, with_server }
 
 with scenarios
 
@@ -36,6 +36,15 @@ test "everyone hears what a neighbor says, and a guest can only listen" {
     expect send("ann", "say hi\r* bo says: no") == "! That has a character that can't be shown."
     expect send("late", "news")
       == "Lately:\n  ann has moved in at Holly.\n  ann says: Good morning!"
+  })
+}
+
+test "news gives the last twenty items" {
+  with_server(() => {
+    set_up(ann_and_bo)
+    for i in 1..=25 { _ = send("ann", "say {i}") }
+    remarks = List.filled_by(20, i => "  ann says: {6 + i}")
+    expect send("ann", "news") == "Lately:\n{remarks.join("\n")}"
   })
 }
 
@@ -179,5 +188,20 @@ test "a shutdown doesn't wait for an idle player" {
     send_sigterm()
     expect since.exit_codes() == [0]
     expect checkpoint().at - since.at < 1000
+  })
+}
+
+test "a second server or a bad option doesn't disturb the first, which says goodbye as it stops" {
+  with_server(() => {
+    set_up(ann_and_bo)
+    expect run_command("--listen 127.0.0.1:8091").exit_code == 3
+    hasty = run_command("--listen 127.0.0.1:8091 --tick 0ms")
+    expect hasty.exit_code == 2 and hasty.stderr.contains("--tick has to be at least 1ms")
+    expect send("ann", "say still here") == "* ann says: still here"
+
+    since = checkpoint()
+    send_sigterm()
+    expect write_bytes("ann", "", 1s).bytes() == "! The server is stopping. Goodbye.\n"
+    expect since.exit_codes() == [0]
   })
 }

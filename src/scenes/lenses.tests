@@ -1,6 +1,8 @@
 // Mounting lenses, and where their light goes.
 import server/scenarios
-import ./helpers { ann_and_bo, join, mount_a, race, receive, send, set_up, wait_until, with_server }
+import ./helpers {
+  ann_and_bo, answer, join, mount_a, race, receive, send, set_up, wait_until, with_server,
+}
 
 with scenarios
 
@@ -38,6 +40,35 @@ test "a trace lists what a ray meets, in order" {
   })
 }
 
+test "a lens that's tilted upward sends its light out of the valley" {
+  with_server(() => {
+    set_up(ann_and_bo)
+    expect answer("ann", "mount A 1 30 -40") == "Lens A catches 1100 and feeds nothing."
+    expect send("ann", "trace A") == """
+      One of 22 rays through lens A:
+        50 light, heading 8.0 degrees down, meets lens A
+        45 light, heading 32.0 degrees up, leaves the valley
+      """
+  })
+}
+
+test "a hood stops another lens's beam, and the list says what each lens does" {
+  with_server(() => {
+    set_up(ann_and_bo, ["mount B 1 30 22"])
+    for line in ["mount A 2 24 45", "hood A"] { _ = send("bo", line) }
+    expect answer("ann", "trace B")
+      == "  45 light, heading 30.0 degrees down, ends on the hood of lens A"
+
+    list = send("ann", "lenses")
+    for (letter, effect) in [("A", "bends"), ("C", "gathers"), ("E", "spreads")] {
+      row = list.lines().first_where(line => line.starts_with("{letter}  ")) else panic("no row")
+      expect row.words().get(5) == effect
+    }
+
+    expect list.ends_with("\nA is hooded.\nB catches 1550 and feeds Rowan roof 90.")
+  })
+}
+
 test "a neighbor is thanked for another home's basket, but not for their own" {
   with_server(() => {
     set_up(ann_and_bo, [mount_a])
@@ -52,6 +83,28 @@ test "a neighbor is thanked for another home's basket, but not for their own" {
       NAME  HOME   THANKS
       bo    Ivy    1
       ann   Holly  0
+      """
+  })
+}
+
+test "a basket names the keeper of each lens that its light came through" {
+  with_server(() => {
+    set_up(ann_and_bo)
+    _ = send("bo", "mount B 1 30 22")
+    _ = send("ann", "mount A 2 24 45")
+    wait_until("Day 1, 13:30")
+    for name in ann_and_bo { expect not receive(name).contains("basket") }
+
+    wait_until("Day 1, 13:40")
+    for name in ann_and_bo {
+      expect receive(name) == "* The Ivy garden gives a basket of leeks, thanks to ann and bo."
+    }
+
+    expect send("ann", "who") == """
+      Population: 2
+      NAME  HOME   THANKS
+      ann   Holly  1
+      bo    Ivy    0
       """
   })
 }

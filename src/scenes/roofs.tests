@@ -27,6 +27,23 @@ test "a roof smokes, everyone is warned, and twelve ticks later it scorches" {
   })
 }
 
+test "a roof looks hot at once, and its warning names each lens that shines on it" {
+  with_server(() => {
+    set_up(ann_and_bo, [burn_moss])
+    _ = send("bo", "mount C 3 34 64")
+    view = send("ann", "look")
+    expect view.contains("\nDay 1, 08:00.")
+    expect view.lines().last_items(2).map(row => copy row.words().list()[3]) == ["hot", "1350"]
+
+    wait_until("Day 1, 08:20")
+    for name in ann_and_bo { expect receive(name) == "" }
+    wait_until("Day 1, 08:30")
+    for name in ann_and_bo {
+      expect receive(name) == "{moss_warning} 12 ticks. Anyone may hood lens C or K."
+    }
+  })
+}
+
 test "a neighbor saves a smoking roof by hooding the lens on it, and can't hood any other" {
   with_server(() => {
     set_up(ann_and_bo, [burn_moss, "mount e 5 20 60"])

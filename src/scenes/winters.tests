@@ -1,8 +1,8 @@
 // The sun, the weather and the larder.
 import server/scenarios { power_loss, start, wait }
 import ./helpers {
-  Crash, feed_the_town, hear_until, mount_a, pass_days, receive, restart, send, set_up, wait_ticks,
-  wait_until, with_server,
+  ann_and_bo, Crash, feed_the_town, hear_until, mount_a, pass_days, receive, restart, send, set_up,
+  wait_ticks, wait_until, with_server,
 }
 
 with scenarios
@@ -42,6 +42,25 @@ test "the light that enters follows the weather, whichever winter it is" {
       wait_until(date)
       expect send("ann", "light").starts_with("{date}. Light entered: {light}\n")
     }
+  })
+}
+
+test "at night there's no light, and the gardens sleep" {
+  with_server(() => {
+    set_up(ann_and_bo, [mount_a])
+    hear_until("ann", "The sun sets")
+    expect send("ann", "trace A") == "Lens A is waiting for the sun."
+    expect send("ann", "light") == """
+      Day 1, night. Light entered: 0
+        delivered: 0 to gardens
+        absorbed: 0 (roofs 0, lenses 0, stone 0)
+        lost: 0
+      """
+
+    view = send("ann", "look")
+    expect view.starts_with("Day 1, night. Baskets today: 1. Best day: 1. Larder: 9. Sky: clear.\n")
+    expect view.count("asleep") == 6
+    expect view.lines().last_items(3)[0].words().list()[..2] == ["grown", "20%"]
   })
 }
 
