@@ -6,4 +6,4 @@ limits src/main.stet
   may read $BACKUP_SENT
   may edit $--data, data
   nobody may use saved_state.Tx.skip_proof
-  only src/secrecy may use src/state.State.with_key
+  only src/promises/secrecy may use src/state.State.with_key

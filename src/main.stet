@@ -10,7 +10,7 @@ import server/listener
 import server/rate
 import server/rules
 import server/saved_state
-import ./secrecy
+import ./promises/secrecy
 import ./session { Session }
 import ./state { database, State }
 import ./talk

@@ -148,7 +148,7 @@ pub fn Session.respond(edit self, socket: net.Conn, request: Request) -> Text {
   }
 }
 
-// secrecy.stet proves that no answer depends on anyone's key.
+// promises/secrecy.stet proves that no answer depends on anyone's key.
 pub fn Session.answer(edit self, state: State, question: Question) -> Text {
   town = state.town
   match question {

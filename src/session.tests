@@ -23,7 +23,7 @@ test "a long list of neighbors is cut short, but includes the player" {
   expect list.lines()[22].words().list() == ["n11", "Ivy", "0"]
 }
 
-// The proofs in secrecy.stet leave out the order of ties.
+// The proofs in promises/secrecy.stet leave out the order of ties.
 test "neighbors with equal thanks are listed by name, whatever their keys" (
   keys: [state.KeyHash; 24],
 ) {

@@ -1,5 +1,5 @@
 // All that's saved.
-part change_rules
+part change_rules, promises/undo
 
 import sha256
 import server/saved_state
@@ -238,7 +238,8 @@ pub fn State.accepts_key(self, name: Name, key_hash: KeyHash) -> Bool {
   sha256.constant_time_eq(neighbor.key_hash, key_hash)
 }
 
-// Only the proofs in secrecy.stet call this. The rules would refuse to save what it returns.
+// Only the proofs in promises/secrecy.stet call this. The rules would refuse to save what it
+// returns.
 pub fn State.with_key(self, name: Name, key_hash: KeyHash) -> State {
   claim if @key_hash_of(name) is not none { result.key_hash_of(name) == key_hash }
 
@@ -332,88 +333,4 @@ pub fn State.news_from(self, first: Int) -> List<Text> {
   }
 
   @news.all().from(first).values().map(item => item.text)
-}
-
-// ## What undo means over time
-
-// Anything that can happen to a State while the server runs.
-pub type Step = move(Name, Lens, Move) | undo(Name) | say(Name, Text) | join(Name, KeyHash) | tick
-
-// Returns whether the step was a move of mine that wasn't refused.
-fn undergo(edit state: State, step: Step, me: Name) -> Bool {
-  match step {
-    :move(who, lens, move) => state.handle_lens(who, lens, move) catch _ { return false }
-    :undo(who) => _ = state.undo(who) catch _ { return false }
-    :say(who, words) => state.say(who, words)
-    :join(name, key_hash) => state.join(name, key_hash) catch _ {}
-    :tick => state.advance()
-  }
-
-  step is :move(who, _, _) and who == me
-}
-
-// Whatever has happened since my last move, an undo that goes through leaves that lens where and
-// how it stood before it. Nothing calls this code, which is here to be proved.
-pub fn an_undo_puts_the_lens_back(
-  edit state: State,
-  me: Name,
-  lens: Lens,
-  move: Move,
-  steps: [Step],
-) -> Bool {
-  spec was = old state.town.rig.mounts[Int(lens)]
-  claim if succeeds and result {
-    place = state.town.rig.mounts[Int(lens)]
-    place?.pose == was?.pose and place?.is_hooded == was?.is_hooded
-  }
-
-  state.handle_lens(me, lens, move)
-  for step in steps {
-    invariant if state.last_move_of(me) is some(last) {
-      last.lens == lens and rig.stands_as(was, last.before)
-    }
-
-    if undergo(edit state, step, me) { return false }
-  }
-
-  _ = state.undo(me)
-  true
-}
-
-// After an undo, no other of mine goes through until I've made another move, whatever anyone does.
-// This too is only here to be proved.
-pub fn no_move_is_undone_twice(edit state: State, me: Name, steps: [Step]) -> Bool {
-  claim if succeeds { not result }
-
-  _ = state.undo(me)
-  for step in steps {
-    invariant state.last_move_of(me) is none
-
-    if undergo(edit state, step, me) { return false }
-  }
-
-  _ = state.undo(me)
-  true
-}
-
-// Once I've hooded someone else's lens to save a smoking roof, no undo of mine goes through until
-// I've made another move, whatever anyone does. This too is only here to be proved.
-pub fn a_rescue_leaves_nothing_to_undo(
-  edit state: State,
-  me: Name,
-  lens: Lens,
-  steps: [Step],
-) -> Bool {
-  require state.town.is_burning(lens), state.town.rig.mount_of(lens)?.keeper != me
-  claim if succeeds { not result }
-
-  state.handle_lens(me, lens, :hood)
-  for step in steps {
-    invariant state.last_move_of(me) is none
-
-    if undergo(edit state, step, me) { return false }
-  }
-
-  _ = state.undo(me)
-  true
 }

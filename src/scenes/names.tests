@@ -87,7 +87,7 @@ test "a key signs in its owner, and nobody else" {
   })
 }
 
-// The proofs in secrecy.stet are about the saved hash. This follows the key itself.
+// The proofs in promises/secrecy.stet are about the saved hash. This follows the key itself.
 test "a key is sent to its owner once, and reaches no other player, log or file" {
   with_server(() => {
     since = checkpoint()

@@ -1,13 +1,13 @@
 // Proves that what players are sent doesn't depend on anyone's key. Each proof does something
 // twice, with `owner`'s key replaced the second time. Nothing calls this code, and main.stet
 // imports it so that it's proved.
-import ./lenses { Lens }
-import ./names { Name }
-import ./protocol { Question }
-import ./refusal { Refusal }
-import ./rig { Move }
-import ./session { neighbor_list_size, Session }
-import ./state { KeyHash, State }
+import ../lenses { Lens }
+import ../names { Name }
+import ../protocol { Question }
+import ../refusal { Refusal }
+import ../rig { Move }
+import ../session { neighbor_list_size, Session }
+import ../state { KeyHash, State }
 
 pub fn key_changes_no_answer(
   session: Session,
