@@ -1,5 +1,5 @@
 // All that's saved.
-part change_rules, promises/undo
+part change_rules, promises/steps, promises/undo
 
 import sha256
 import server/saved_state
@@ -236,16 +236,6 @@ pub fn State.accepts_key(self, name: Name, key_hash: KeyHash) -> Bool {
 
   neighbor = @neighbors.get(name) else return false
   sha256.constant_time_eq(neighbor.key_hash, key_hash)
-}
-
-// Only the proofs in promises/secrecy.stet call this. The rules would refuse to save what it
-// returns.
-pub fn State.with_key(self, name: Name, key_hash: KeyHash) -> State {
-  claim if @key_hash_of(name) is not none { result.key_hash_of(name) == key_hash }
-
-  var other = copy self
-  _ = other.neighbors.update(name, neighbor => neighbor.key_hash = key_hash)
-  other
 }
 
 // A basket earns each helper one thanks, unless it's their own home's.

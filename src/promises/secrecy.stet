@@ -1,13 +1,11 @@
 // Proves that what players are sent doesn't depend on anyone's key. Each proof does something
-// twice, with `owner`'s key replaced the second time. Nothing calls this code, and main.stet
-// imports it so that it's proved.
-import ../lenses { Lens }
+// twice, with `owner`'s key replaced the second time. This is only proved, and never runs.
+// main.stet imports it so that it's proved with the program.
 import ../names { Name }
 import ../protocol { Question }
 import ../refusal { Refusal }
-import ../rig { Move }
 import ../session { neighbor_list_size, Session }
-import ../state { KeyHash, State }
+import ../state { KeyHash, State, Step }
 
 pub fn key_changes_no_answer(
   session: Session,
@@ -51,24 +49,6 @@ pub fn key_changes_no_update(
     and one == other
 }
 
-// Every way for a player to change the State. Add a case for each new one.
-pub type Change = join(Name, KeyHash) | handle_lens(Name, Lens, Move) | undo(Name) | say(Name, Text)
-
-fn make(edit state: State, change: Change) -> Refusal? {
-  {
-    match change {
-      :join(name, key_hash) => state.join(name, key_hash)
-      :handle_lens(who, lens, move) => state.handle_lens(who, lens, move)
-      :undo(who) => _ = state.undo(who)
-      :say(who, words) => state.say(who, words)
-    }
-  } catch refusal {
-    return refusal
-  }
-
-  none
-}
-
 // Whether two states are the same in all but their keys.
 spec fn look_alike(one: State, other: State) -> Bool {
   identical(one.town, other.town)
@@ -81,19 +61,22 @@ spec fn look_alike(one: State, other: State) -> Bool {
     }
 }
 
-// A change neither names a key in its refusal, nor copies one to where it could be seen.
+// No step names a key in its refusal, or copies one to where it could be seen.
 pub fn key_changes_no_outcome(
   edit state: State,
-  change: Change,
+  step: Step,
   owner: Name,
   other_key: KeyHash,
 ) -> ProofOnly<Bool> fails nothing {
   claim result
 
+  // A tick is never refused, and is easier to prove by itself.
+  if step is :tick { return key_changes_no_tick(edit state, owner, other_key) }
+
   var changed = state.with_key(owner, other_key)
 
   // allow(lost-edit): the second run is only for comparison.
-  is_same = make(edit state, change) == make(edit changed, change)
+  is_same = state.undergo(step) == changed.undergo(step)
   proof_only(is_same and look_alike(state, changed))
 }
 
@@ -121,6 +104,6 @@ pub fn new_key_changes_nothing(
   var other = copy state
 
   // allow(lost-edit): the second run is only for comparison.
-  is_same = make(edit state, :join(name, key)) == make(edit other, :join(name, other_key))
+  is_same = state.undergo(:join(name, key)) == other.undergo(:join(name, other_key))
   proof_only(is_same and look_alike(state, other))
 }

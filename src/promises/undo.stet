@@ -1,21 +1,7 @@
 // What undo means over time. This is only proved, and never runs.
 part of state
 
-// Anything that can happen to a State while the server runs.
-pub type Step = move(Name, Lens, Move) | undo(Name) | say(Name, Text) | join(Name, KeyHash) | tick
-
-// Returns whether the step was a move of mine that wasn't refused.
-fn undergo(edit state: State, step: Step, me: Name) -> Bool {
-  match step {
-    :move(who, lens, move) => state.handle_lens(who, lens, move) catch _ { return false }
-    :undo(who) => _ = state.undo(who) catch _ { return false }
-    :say(who, words) => state.say(who, words)
-    :join(name, key_hash) => state.join(name, key_hash) catch _ {}
-    :tick => state.advance()
-  }
-
-  step is :move(who, _, _) and who == me
-}
+fn Step.is_move_by(self, name: Name) -> Bool { self is :move(who, _, _) and who == name }
 
 // Whatever has happened since my last move, an undo that goes through leaves that lens where and
 // how it stood before it.
@@ -38,7 +24,7 @@ pub fn an_undo_puts_the_lens_back(
       last.lens == lens and rig.stands_as(was, last.before)
     }
 
-    if undergo(edit state, step, me) { return false }
+    if state.undergo(step) is none and step.is_move_by(me) { return false }
   }
 
   _ = state.undo(me)
@@ -53,7 +39,7 @@ pub fn no_move_is_undone_twice(edit state: State, me: Name, steps: [Step]) -> Bo
   for step in steps {
     invariant state.last_move_of(me) is none
 
-    if undergo(edit state, step, me) { return false }
+    if state.undergo(step) is none and step.is_move_by(me) { return false }
   }
 
   _ = state.undo(me)
@@ -75,7 +61,7 @@ pub fn a_rescue_leaves_nothing_to_undo(
   for step in steps {
     invariant state.last_move_of(me) is none
 
-    if undergo(edit state, step, me) { return false }
+    if state.undergo(step) is none and step.is_move_by(me) { return false }
   }
 
   _ = state.undo(me)
