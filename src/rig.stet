@@ -170,8 +170,16 @@ pub spec fn Rig.is_possible(self, who: Name, lens: Lens, action: Action, now: Ti
   pose_asked(place, action) is some(pose) and @has_room(who, lens, pose)
 }
 
-// `is_burning` says whether any of the lens's light falls on a smoking roof.
-pub fn Rig.apply(edit self, who: Name, lens: Lens, action: Action, now: Tick, is_burning: Bool) {
+// `is_burning` says whether any of the lens's light falls on a smoking roof. Returns whether
+// the action was a rescue, which puts a hood on someone else's burning lens and ties it there.
+pub fn Rig.apply(
+  edit self,
+  who: Name,
+  lens: Lens,
+  action: Action,
+  now: Tick,
+  is_burning: Bool,
+) -> ignorable Bool {
   claim if fails { identical(self, old self) }
   claim every i in 0..lens_count {
     if i != Int(lens) { @mounts[i] == old @mounts[i] }
@@ -213,51 +221,59 @@ pub fn Rig.apply(edit self, who: Name, lens: Lens, action: Action, now: Tick, is
     if not (action is :hood and is_burning) { fail Refusal.kept_by(mount.keeper) }
   }
 
-  changed = after_action(place, action, who, now, is_burning)
+  var changed = after_action(place, action, who, now)
   if changed is some(mount) { @check_room(lens, mount) }
 
   // This comes last, since waiting out the tie wouldn't help anyone who's refused above.
-  if action.takes_hood_off() and place is some(mount) and mount.tie_left(now) is some(ticks) {
+  if action.hooding() is :off and place is some(mount) and mount.tie_left(now) is some(ticks) {
     fail Refusal.tied(ticks)
   }
 
+  is_rescue = action.hooding() is :on and is_burning and place is some(was) and was.keeper != who
+  if is_rescue and edit changed is some(mount) { mount.tied_until = now + ticks_tied }
   @mounts[Int(lens)] = changed
+  is_rescue
 }
 
-fn Action.takes_hood_off(self) -> Bool {
+// What an action does with the lens's hood. A lens on the heap has none.
+type Hooding = on | off | left_alone
+
+fn Action.hooding(self) -> Hooding {
   match self {
-    :unhood | :unmount | :restore(none) => true
-    :restore(some(setting)) => not setting.is_hooded
-    :mount(_) | :slide(_) | :tilt(_) | :hood => false
+    :hood => :on
+    :unhood | :unmount => :off
+    :mount(_) | :slide(_) | :tilt(_) => :left_alone
+    :restore(setting) => if setting?.is_hooded == true { :on } else { :off }
   }
 }
 
-fn after_action(place: Mount?, action: Action, who: Name, now: Tick, is_burning: Bool) -> Mount? {
-  mount = place else return match action {
-    :mount(pose) => Mount { pose, keeper: who, tended: now }
-    :restore(some(Setting { pose, is_hooded })) => {
-      Mount { pose, keeper: who, tended: now, is_hooded }
-    }
-    :restore(none) => none
-    else => fail Refusal.not_mounted
+// Where the action puts a lens that's now in `place`, or none for the heap.
+fn Action.pose_from(self, place: Mount?) -> Pose? {
+  match self {
+    :mount(pose) => pose
+    :slide(height) => Pose { ..mounted_pose(place), height }
+    :tilt(tilt) => Pose { ..mounted_pose(place), tilt }
+    :hood | :unhood => mounted_pose(place)
+    :unmount => if place is none { fail Refusal.not_mounted } else { none }
+    :restore(setting) => setting?.pose
+  }
+}
+
+fn mounted_pose(place: Mount?) -> Pose { place?.pose else fail Refusal.not_mounted }
+
+// The lens as the action leaves it, with any tie that it already had.
+fn after_action(place: Mount?, action: Action, who: Name, now: Tick) -> Mount? {
+  // Hooding a lens doesn't make you its keeper.
+  if action is :hood and place is some(mount) { return Mount { ..mount, is_hooded: true } }
+
+  pose = try action.pose_from(place)
+  is_hooded = match action.hooding() {
+    :on => true
+    :off => false
+    :left_alone => place?.is_hooded == true
   }
 
-  tended = Mount { ..mount, keeper: who, tended: now }
-
-  // If the action puts a hood on, it's tied until then.
-  tied_until = if is_burning and who != mount.keeper { now + ticks_tied } else { mount.tied_until }
-  match action {
-    :mount(pose) => Mount { ..tended, pose }
-    :slide(height) => Mount { ..tended, pose: Pose { ..mount.pose, height } }
-    :tilt(tilt) => Mount { ..tended, pose: Pose { ..mount.pose, tilt } }
-    :hood => Mount { ..mount, is_hooded: true, tied_until }
-    :unhood => Mount { ..tended, is_hooded: false }
-    :restore(some(Setting { pose, is_hooded: true })) => {
-      Mount { ..tended, pose, is_hooded: true, tied_until }
-    }
-    :restore(some(Setting { pose, is_hooded: false })) => Mount { ..tended, pose, is_hooded: false }
-    :unmount | :restore(none) => none
-  }
+  Mount { pose, keeper: who, tended: now, is_hooded, tied_until: place?.tied_until else 0 }
 }
 
 fn Rig.check_room(self, lens: Lens, mount: Mount) {

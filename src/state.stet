@@ -131,9 +131,8 @@ pub fn State.handle_lens(edit self, who: Name, lens: Lens, move: Move) {
   // Unless it's refused, it becomes their last move, but a hood that gets tied on leaves them with
   // none. Nobody else's changes.
   claim if succeeds {
-    after = @town.rig.mounts[Int(lens)]
-    if move is :hood and before?.is_hooded == false and (after?.tied_until else 0) > @town.tick {
-      @last_move_of(who) is none
+    if move is :hood and was_burning and before?.keeper != who {
+      @last_move_of(who) is none and @town.rig.mounts[Int(lens)]?.tied_until == @town.tick + 6
     } else {
       @last_move_of(who) is some(last) and last.lens == lens and rig.stands_as(before, last.before)
     }
@@ -146,11 +145,10 @@ pub fn State.handle_lens(edit self, who: Name, lens: Lens, move: Move) {
   claim if succeeds { respects_keepers(old self, self) }  // for the proof of that saved rule
 
   setting = @town.rig.setting_of(lens)
-  @act(who, lens, move)
+  is_rescue = @act(who, lens, move)
 
   // Taking back a rescue would make the lens theirs, and heat the roof again.
-  is_tied = @town.rig.mount_of(lens)?.tie_left(@town.tick) is not none
-  if move is :hood and setting?.is_hooded == false and is_tied {
+  if is_rescue {
     @last_moves.remove(who)
   } else {
     @last_moves.put(who, LastMove { lens, before: setting })
@@ -201,7 +199,8 @@ pub fn State.undo(edit self, who: Name) -> Lens {
   last.lens
 }
 
-fn State.act(edit self, who: Name, lens: Lens, action: Action) {
+// Returns whether the action was a rescue.
+fn State.act(edit self, who: Name, lens: Lens, action: Action) -> ignorable Bool {
   // The rules for saved changes can tell from the news who made the move.
   spec before = old @town.rig.mounts[Int(lens)]
   claim if succeeds { is_moved_by(old self, self, lens, who) }
@@ -209,9 +208,10 @@ fn State.act(edit self, who: Name, lens: Lens, action: Action) {
     not is_moved_by(old self, self, lens, was.keeper)
   }
 
-  @town.handle_lens(who, lens, action)
+  is_rescue = @town.handle_lens(who, lens, action)
   proof names.begins_with_one_name(reports.action(who, lens, action), who, before?.keeper else who)
   @announce(reports.action(who, lens, action))
+  is_rescue
 }
 
 // ## Neighbors

@@ -88,7 +88,8 @@ pub spec fn Town.burns_a_roof(self, light: Light, lens: Lens) -> Bool {
   }
 }
 
-pub fn Town.handle_lens(edit self, who: Name, lens: Lens, action: Action) {
+// Returns whether the action was a rescue, whose hood is now tied on.
+pub fn Town.handle_lens(edit self, who: Name, lens: Lens, action: Action) -> ignorable Bool {
   spec before = old @rig.mounts[Int(lens)]
   spec was_burning = (old self).burns_a_roof((old self).light(), lens)
   claim identical(self, Town { ..old self, rig: @rig, had_break: @had_break })
@@ -123,8 +124,9 @@ pub fn Town.handle_lens(edit self, who: Name, lens: Lens, action: Action) {
 
   // This is the light from before the move. The next move or the tick's end sees what it leaves.
   tally = @light().tally
-  @rig.apply(who, lens, action, @tick, @is_burning(lens))
+  is_rescue = @rig.apply(who, lens, action, @tick, @is_burning(lens))
   @note_breaks(tally)
+  is_rescue
 }
 
 // The new sky mustn't undo a break that a roof was having when its town was saved. Until then,
