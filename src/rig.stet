@@ -1,4 +1,6 @@
 // Where each lens is, who keeps it, and who may change that.
+part promises/keepers
+
 import server/store
 import ./geometry { Segment }
 import ./lenses { Glass, Lens, lens_count, Tilt }
@@ -189,32 +191,13 @@ pub fn Rig.apply(
     is_as_asked(old @mounts[Int(lens)], @mounts[Int(lens)], who, action, now, is_burning)
   }
 
-  // A move is refused only for a reason.
-  claim if not is_anothers(old @mounts[Int(lens)], who, now) {
-    succeeds == (old self).is_possible(who, lens, action, now)
-  }
-
-  // For three days, the most that anyone else can do to my lens is to hood it when it burns a roof.
-  claim if old @mounts[Int(lens)] is some(mine) and mine.keeper != who {
-    if succeeds and now < mine.tended + 3 * 52 {
-      is_burning
-        and @mounts[Int(lens)] is some(hooded)
-        and hooded == Mount { ..mine, is_hooded: true, tied_until: hooded.tied_until }
+  // Someone else's lens can only be hooded as it burns a roof. Any other is refused for a reason.
+  claim succeeds
+    == if is_anothers(old @mounts[Int(lens)], who, now) {
+      action is :hood and is_burning
+    } else {
+      (old self).is_possible(who, lens, action, now)
     }
-  }
-
-  // Anyone can hood a lens that burns a roof. Its keeper can always tilt it, and can take it down
-  // unless its hood is tied on.
-  claim if old @mounts[Int(lens)] is some(mount) {
-    match action {
-      :hood => if is_burning { succeeds and @mounts[Int(lens)]?.is_hooded == true }
-      :tilt(tilt) => if mount.keeper == who { succeeds and @mounts[Int(lens)]?.pose.tilt == tilt }
-      :unmount => if mount.keeper == who and now >= mount.tied_until {
-        succeeds and @mounts[Int(lens)] is none
-      }
-      else => true
-    }
-  }
 
   place = @mount_of(lens)
   if place is some(mount) and mount.keeper != who and not mount.is_abandoned(now) {
