@@ -116,20 +116,21 @@ pub fn Session.respond(edit self, socket: net.Conn, request: Request) -> Text {
     }
   }
 
-  // A neighbor's hood counts against their name's quota alone, which nobody else can spend. Unless
-  // that has run out, the hood is passed on to the town.
-  spec is_neighbors_hood = old @name is not none and request is :handle_lens(_, :hood)
+  // Once a player is signed in, their `hood` of any lens counts against their name's quota alone,
+  // which nobody else can spend. Unless that has run out, the hood is passed on to the town.
+  spec is_signed_in_hood = old @name is not none and request is :handle_lens(_, :hood)
   claim before rate.spend(quota, key, _) {
-    if quota.name == changes_per_name.name { old @name == key } else { not is_neighbors_hood }
+    if quota.name == changes_per_name.name { old @name == key } else { not is_signed_in_hood }
   }
 
-  claim if is_neighbors_hood {
+  claim if is_signed_in_hood {
     rate.spend returned false or saved_state.Database.change called
   }
 
-  // Others share this address, and mustn't be able to hold up a rescue.
-  may_be_rescue = @name is not none and request is :handle_lens(_, :hood)
-  if not may_be_rescue and not rate.spend(requests_per_address, @address, cost_of(request)) {
+  // Others share this address, and mustn't be able to hold up a rescue. Only the town can tell
+  // whether a hood is one, so they're all let through.
+  skips_address_quota = @name is not none and request is :handle_lens(_, :hood)
+  if not skips_address_quota and not rate.spend(requests_per_address, @address, cost_of(request)) {
     fail Refusal.too_fast
   }
 
