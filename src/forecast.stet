@@ -1,4 +1,7 @@
 // What a whole day would bring, if the lenses were left as they are.
+//
+// A `tick` is always counted from the first sunrise. A `time` is counted in ticks from its own
+// day's sunrise, and is the index into that day's lists.
 part promises/forecasts
 
 import unicode
@@ -15,33 +18,33 @@ pub fn usual_day(now: Tick) -> Day {
   sun.day_of(now) + if sun.is_night(now) { 1 } else { 0 }
 }
 
-// The light at each tick from that day's sunrise to its sunset.
+// The light at each time from that day's sunrise to its sunset.
 fn light_through(town: Town, day: Day) -> List<Tally> {
-  claim result.size == 48 and every tick in 0..48 {
-    identical(result[tick], town.light_at(sun.sunrise_on(day) + tick).tally)
+  claim result.size == 48 and every time in 0..48 {
+    identical(result[time], town.light_at(sun.sunrise_on(day) + time).tally)
   }
 
-  List.filled_by(sun.daylight_ticks, tick => town.light_at(sun.sunrise_on(day) + tick).tally)
+  List.filled_by(sun.daylight_ticks, time => town.light_at(sun.sunrise_on(day) + time).tally)
 }
 
-// What would happen at each tick to that home's roof, if it began the day cool.
-fn roof_history(home: Home, tallies: [Tally]) -> List<roofs.Change?> {
+// What would happen at each time of a day to that home's roof, if it began the day cool.
+fn changes_from_cool(home: Home, tallies: [Tally]) -> List<roofs.Change?> {
   roofs.history(tallies.map(tally => tally.roofs[Int(home)]))
 }
 
-// What would happen at each of today's ticks to that home's roof, from the state that it's in now.
-// Nothing more happens at a tick that has passed.
-fn roof_future(town: Town, home: Home, tallies: [Tally]) -> List<roofs.Change?> {
+// What would happen at each time today to that home's roof, from the state that it's in now.
+// Nothing more happens at a time that has passed.
+fn changes_from_now(town: Town, home: Home, tallies: [Tally]) -> List<roofs.Change?> {
   claim result.size == tallies.size
-    and every tick in 0..tallies.size { result[tick] == fate(town, home, tallies, tick + 1).1 }
+    and every time in 0..tallies.size { result[time] == fate(town, home, tallies, time + 1).1 }
 
-  now = town.tick % sun.day_ticks
+  now = sun.since_sunrise(town.tick)
   var roof = town.roofs[Int(home)], changes = List<roofs.Change?>()
-  for tick, tally in tallies {
-    invariant roof == fate(town, home, tallies, tick).0
+  for time, tally in tallies {
+    invariant roof == fate(town, home, tallies, time).0
 
-    light = if tick == now and town.had_break[Int(home)] { 0 } else { tally.roofs[Int(home)] }
-    changes.push(if tick < now { none } else { roof.bask(light) })
+    light = if time == now and town.had_break[Int(home)] { 0 } else { tally.roofs[Int(home)] }
+    changes.push(if time < now { none } else { roof.bask(light) })
   }
 
   changes
@@ -51,18 +54,19 @@ fn roof_future(town: Town, home: Home, tallies: [Tally]) -> List<roofs.Change?> 
 pub fn smoke_expected(town: Town, day: Day) -> List<Home> {
   claim every home: Home {
     lights = light_through(town, day).map(tally => tally.roofs[Int(home)])
-    result.has(home) == any at in 0..48 { roofs.has_hot_spell(lights, at) }
+    result.has(home) == any time in 0..48 { roofs.has_hot_spell(lights, time) }
   }
 
   tallies = light_through(town, day)
-  Home.all.filter(home => roof_history(home, tallies).has(:smoking))
+  Home.all.filter(home => changes_from_cool(home, tallies).has(:smoking))
 }
 
 pub fn report(town: Town, day: Day) -> Text {
   tallies = light_through(town, day)
   var rows: List<List<Text>> = [[Text()] + Home.all.map(home => copy home.title)]
-  for tick in 0..sun.daylight_ticks by sun.ticks_per_hour {
-    rows.push([sun.clock(tick)] + Home.all.map(home => cell(tallies[tick], Int(home))))
+  for time in 0..sun.daylight_ticks by sun.ticks_per_hour {
+    hour = sun.clock(sun.sunrise_on(day) + time)
+    rows.push([hour] + Home.all.map(home => cell(tallies[time], Int(home))))
   }
 
   rows.push([Text("growth")] + Home.all.map(home => growth(home, tallies)))
@@ -71,7 +75,7 @@ pub fn report(town: Town, day: Day) -> Text {
   lines = [
     "Light on each garden/roof through day {day} ({weather.name}), if nothing is moved:",
     unicode.format_table(rows, []).trim_end(),
-    if day == town.today() { smoke_today(town, tallies) } else { smoke_on_later_day(tallies) },
+    smoke_lines(town, day, tallies),
   ]
   (lines + Home.all.filter_map(home => trampling(town, home, day))).join("\n")
 }
@@ -84,32 +88,43 @@ fn growth(home: Home, tallies: [Tally]) -> Text {
   if percent > 0 { "+{percent}%" } else { "{percent}%" }
 }
 
-fn smoke_on_later_day(tallies: [Tally]) -> Text {
-  dangers = Home.all.filter_map(home => danger(home, roof_history(home, tallies)))
-  if dangers.is_empty() { "No roof would smoke." } else { dangers.join("\n") }
+// Today's smoke is told from the roofs as they are, and a later day's from cool ones.
+fn smoke_lines(town: Town, day: Day, tallies: [Tally]) -> Text {
+  is_today = day == town.today()
+  dangers = Home.all.filter_map(home => {
+    changes = if is_today {
+      changes_from_now(town, home, tallies)
+    } else {
+      changes_from_cool(home, tallies)
+    }
+
+    danger(home, day, changes, is_smoking: is_today and keeps_smoking(town, home, changes))
+  })
+
+  if not dangers.is_empty() { return dangers.join("\n") }
+  if is_today { "No roof would smoke for the rest of today." } else { "No roof would smoke." }
 }
 
-fn smoke_today(town: Town, tallies: [Tally]) -> Text {
-  dangers = Home.all.filter_map(home => danger_today(town, home, roof_future(town, home, tallies)))
-  if dangers.is_empty() { "No roof would smoke for the rest of today." } else { dangers.join("\n") }
-}
-
-fn danger(home: Home, changes: [roofs.Change?]) -> Text? {
-  smoke = try changes.find(:smoking)
-  start = "The {home.title} roof would smoke at {end_of(smoke)}"
-  scorch = changes.find(:scorched) else return "{start}, but not scorch."
-  "{start}, and SCORCH at {end_of(scorch)}."
-}
-
-fn danger_today(town: Town, home: Home, changes: [roofs.Change?]) -> Text? {
-  keeps_smoking = town.roofs[Int(home)].is_smoking()
+// Whether the roof is smoking, and won't stop as this tick ends. The changes are today's.
+fn keeps_smoking(town: Town, home: Home, changes: [roofs.Change?]) -> Bool {
+  town.roofs[Int(home)].is_smoking()
     and not sun.is_night(town.tick)
-    and changes[town.tick % sun.day_ticks] != :cooled
-  if not keeps_smoking { return danger(home, changes) }
+    and changes[sun.since_sunrise(town.tick)] != :cooled
+}
 
-  start = "The {home.title} roof is smoking"
-  scorch = changes.find(:scorched) else return "{start}, but wouldn't scorch."
-  "{start}, and would SCORCH at {end_of(scorch)}."
+// The line about one roof, unless it would have no smoke.
+fn danger(home: Home, day: Day, changes: [roofs.Change?], is_smoking: Bool) -> Text? {
+  sunrise = sun.sunrise_on(day)
+  (smokes, scorches, survives): (Text, Str, Str) = if is_smoking {
+    ("is smoking", "would SCORCH", "wouldn't scorch")
+  } else {
+    time = try changes.find(:smoking)
+    ("would smoke at {end_of(sunrise + time)}", "SCORCH", "not scorch")
+  }
+
+  start = "The {home.title} roof {smokes}"
+  time = changes.find(:scorched) else return "{start}, but {survives}."
+  "{start}, and {scorches} at {end_of(sunrise + time)}."
 }
 
 // The growth figures leave this out, so it's given with every day that it reaches into.
@@ -120,11 +135,11 @@ fn trampling(town: Town, home: Home, day: Day) -> Text? {
   last_tick = town.tick + roof.ticks_until_mended() - 1
   if sun.day_of(last_tick) < day { return none }
 
-  until = "{end_of(last_tick % sun.day_ticks)} on day {sun.day_of(last_tick)}"
+  until = "{end_of(last_tick)} on day {sun.day_of(last_tick)}"
   "The {home.title} roof is scorched, so its garden is trampled until {until}."
 }
 
 // A tick's light does its work as the tick ends.
-fn end_of(tick: Int) -> Text {
-  if tick + 1 == sun.daylight_ticks { "sunset" } else { sun.clock(tick + 1) }
+fn end_of(tick: Tick) -> Text {
+  if sun.since_sunrise(tick + 1) == sun.daylight_ticks { "sunset" } else { sun.clock(tick + 1) }
 }

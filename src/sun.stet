@@ -15,11 +15,14 @@ pub fn day_of(tick: Tick) -> Day { tick / day_ticks + 1 }
 
 pub fn sunrise_on(day: Day) -> Tick { (day - 1) * day_ticks }
 
-pub fn is_night(tick: Tick) -> Bool { tick % day_ticks >= daylight_ticks }
+// The time of day, as the number of ticks since that day's sunrise.
+pub fn since_sunrise(tick: Tick) -> Size { tick % day_ticks }
+
+pub fn is_night(tick: Tick) -> Bool { since_sunrise(tick) >= daylight_ticks }
 
 pub fn clock(tick: Tick) -> Text {
   if is_night(tick) { return "night" }
-  minutes = sunrise_hour * 60 + tick % day_ticks * 60 / ticks_per_hour
+  minutes = sunrise_hour * 60 + since_sunrise(tick) * 60 / ticks_per_hour
   "{(minutes / 60).zero_pad(2)}:{(minutes % 60).zero_pad(2)}"
 }
 
@@ -34,18 +37,18 @@ pub fn heights_on(day: Day) -> (Int, Int) {
 
 pub fn at(tick: Tick) -> Sun? {
   if is_night(tick) { return none }
-  (day, since_sunrise) = (day_of(tick), tick % day_ticks)
+  (day, time) = (day_of(tick), since_sunrise(tick))
   (low, high) = heights_on(day)
   Sun {
-    heading: rise_and_fall(since_sunrise, low * degree, high * degree),
-    power: rise_and_fall(since_sunrise, 50, 100) * seasons.weather_on(day).percent / 100,
+    heading: rise_and_fall(time, low * degree, high * degree),
+    power: rise_and_fall(time, 50, 100) * seasons.weather_on(day).percent / 100,
   }
 }
 
 // A parabola that's `low` at sunrise and sunset, and `high` at noon.
-fn rise_and_fall(since_sunrise: Int, low: Int, high: Int) -> Int {
+fn rise_and_fall(time: Int, low: Int, high: Int) -> Int {
   noon = daylight_ticks / 2
-  low + (high - low) * since_sunrise * (daylight_ticks - since_sunrise) / (noon * noon)
+  low + (high - low) * time * (daylight_ticks - time) / (noon * noon)
 }
 
 // The rays enter at the left edge, from just under the ridge's top to above the highest lens.

@@ -1,4 +1,6 @@
 // What a forecast promises. This is only proved, and never runs.
+//
+// The claims spell out that a day has 52 ticks, of which 48 are light.
 part of forecast
 
 // If nobody touches a lens, then at every tick of its day the light is just what was forecast, in
@@ -29,7 +31,7 @@ pub fn the_outlook_names_all_smoke(edit town: Town, home: Home, ticks: Size) {
     invariant identical(town.rig, old town.rig) and town.tick == old town.tick + done
     invariant if done > 0 {
       heat = 15 - town.roofs[Int(home)].ticks_left()
-      heat <= max(done - 4, 0) and every tick in done - 4 - heat..done - 4 { lights[tick] > 800 }
+      heat <= max(done - 4, 0) and every time in done - 4 - heat..done - 4 { lights[time] > 800 }
     }
 
     now = town.light()
@@ -43,14 +45,14 @@ pub fn the_outlook_names_all_smoke(edit town: Town, home: Home, ticks: Size) {
   prove if town.roofs[Int(home)].is_smoking() { roofs.has_hot_spell(lights, ticks - 5) }
 }
 
-// That home's roof once so many of today's ticks are over, and what the last of them did to it.
+// That home's roof at that time today, and what the tick just before then did to it.
 // This only links the forecast's loop to the town's, in the proof below.
-spec fn fate(town: Town, home: Home, tallies: [Tally], ticks: Int) -> (roofs.Roof, roofs.Change?) {
+spec fn fate(town: Town, home: Home, tallies: [Tally], time: Int) -> (roofs.Roof, roofs.Change?) {
   (i, now) = (Int(home), town.tick % 52)
-  if ticks <= now or ticks > tallies.size { return (town.roofs[i], none) }
+  if time <= now or time > tallies.size { return (town.roofs[i], none) }
 
-  var roof = fate(town, home, tallies, ticks - 1).0
-  light = if ticks == now + 1 and town.had_break[i] { 0 } else { tallies[ticks - 1].roofs[i] }
+  var roof = fate(town, home, tallies, time - 1).0
+  light = if time == now + 1 and town.had_break[i] { 0 } else { tallies[time - 1].roofs[i] }
   change = roof.bask(light)
   (roof, change)
 }
@@ -62,26 +64,26 @@ pub fn today_is_as_forecast(edit town: Town, home: Home) -> Bool {
 
   (i, now) = (Int(home), town.tick % 52)
   tallies = light_through(town, town.today())
-  changes = roof_future(town, home, tallies)
+  changes = changes_from_now(town, home, tallies)
   (smoke, scorch) = (changes.find(:smoking), changes.find(:scorched))
   if (smoke else now) < now or (scorch else now) < now { return false }
 
   var has_smoked = false
-  for tick in now..48 {
-    invariant town.roofs[i] == fate(old town, home, tallies, tick).0
-    invariant town.had_break[i] == (tick == now and old town.had_break[i])
-    invariant has_smoked == ((smoke else tick) < tick)
-    invariant if (scorch else tick) < tick { town.roofs[i].ticks_until_mended() > 48 - tick }
+  for time in now..48 {
+    invariant town.roofs[i] == fate(old town, home, tallies, time).0
+    invariant town.had_break[i] == (time == now and old town.had_break[i])
+    invariant has_smoked == ((smoke else time) < time)
+    invariant if (scorch else time) < time { town.roofs[i].ticks_until_mended() > 48 - time }
 
-    prove town.tick == sun.sunrise_on((old town).today()) + tick
-    prove town.light().tally.roofs[i] == tallies[tick].roofs[i]
+    prove town.tick == sun.sunrise_on((old town).today()) + time
+    prove town.light().tally.roofs[i] == tallies[time].roofs[i]
     was = town.roofs[i]
     _ = town.advance()
-    prove town.roofs[i] == fate(old town, home, tallies, tick + 1).0
+    prove town.roofs[i] == fate(old town, home, tallies, time + 1).0
 
     scorches = town.roofs[i].is_scorched() and not was.is_scorched()
     smokes = town.roofs[i].is_smoking() and not was.is_smoking()
-    if scorches != (scorch == tick) or (smokes and not has_smoked) != (smoke == tick) {
+    if scorches != (scorch == time) or (smokes and not has_smoked) != (smoke == time) {
       return false
     }
 
