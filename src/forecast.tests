@@ -1,9 +1,10 @@
 import ./lenses { Lens }
 import ./reports
 import ./rig { Pose }
-import ./town { Event }
+import ./town { mount_all }
 
-fn town_with(lens: Lens, pose: Pose) -> Town {
+// A new town, in which Ann has mounted this one lens.
+fn anns_town(lens: Lens, pose: Pose) -> Town {
   var town = Town()
   town.handle_lens("ann", lens, :mount(pose))
   town
@@ -11,76 +12,14 @@ fn town_with(lens: Lens, pose: Pose) -> Town {
 
 test "a forecast lists each hour, and when a roof would scorch" {
   lines =
-    report(town_with(:k, Pose { tower: 2, height: 28, tilt: 43 }), 1).lines().map(line => copy line)
+    report(anns_town(:k, Pose { tower: 2, height: 28, tilt: 43 }), 1).lines().map(line => copy line)
   expect lines.size == 12
   expect lines[1].words().list() == ["Holly", "Ivy", "Moss", "Rowan", "Sloe", "Yew"]
   expect lines[2].words().list() == ["08:00", "0/0", "0/0", "0/900", "585/0", "0/0", "0/0"]
   expect lines[11] == "The Moss roof would smoke at 08:30, and SCORCH at 10:30."
 }
 
-test "the day turns out as forecast" {
-  var town = town_with(each(Lens.a, :k), Pose { tower: 2, height: 28, tilt: each(38, 43, 50, 60) })
-  forecast = report(town, 1)
-
-  var events = List<Event>()
-  for _ in 0..sun.daylight_ticks { events += town.advance() }
-  expect forecast.contains("SCORCH") == events.any(event => event is :roof(_, :scorched))
-  expect forecast.contains("No roof") != events.any(event => event is :roof(_, :smoking))
-}
-
-test "each roof first smokes and scorches at the time that's forecast" {
-  var endings = Set<Text>()
-  for tilt in 25..75 {
-    var town = town_with(:k, Pose { tower: 2, height: 28, tilt })
-    forecast = report(town, 1)
-    var times = Map<(Home, roofs.Change), Text>()
-    for _ in 0..sun.daylight_ticks {
-      for event in town.advance() {
-        time: Text = if sun.is_night(town.tick) { "sunset" } else { sun.clock(town.tick) }
-        if event is :roof(home, change) { _ = times.get_or_insert((home, change), time) }
-      }
-    }
-
-    expect forecast.count("roof would smoke at") == times.count((key, _) => key.1 is :smoking)
-    for home in Home.all {
-      smoke = times.get((home, :smoking)) else continue
-      ending: Text = if times.get((home, :scorched)) is some(time) {
-        "and SCORCH at {time}"
-      } else {
-        "but not scorch"
-      }
-
-      expect forecast.contains("The {home.title} roof would smoke at {smoke}, {ending}.")
-      endings.add(ending[..3])
-    }
-  }
-
-  expect endings.size == 2  // Some of those roofs scorched, and some only smoked.
-}
-
-test "a forecast counts the heat that a roof already has" {
-  var town = town_with(:k, Pose { tower: 2, height: 28, tilt: 43 })
-  for _ in 0..13 { _ = town.advance() }
-  town.handle_lens("ann", :k, :tilt(36))
-  forecast = report(town, 1)
-
-  expect (town.advance() + town.advance()).has(:roof(:moss, :scorched))
-  expect sun.clock(town.tick) == "10:30" and forecast.contains("SCORCH at 10:30.")
-}
-
-test "a roof that has had a break, or is about to cool, isn't forecast to scorch at its old time" {
-  var town = town_with(:k, Pose { tower: 2, height: 28, tilt: 43 })
-  for _ in 0..13 { _ = town.advance() }
-  expect report(town, 1).ends_with("%\nThe Moss roof is smoking, and would SCORCH at 10:30.")
-
-  (actions, line): (List<rig.Action>, Text) = each(
-    ([:hood, :unhood], "The Moss roof would smoke at 10:50, and SCORCH at 12:50."),
-    ([:tilt(44)], "The Moss roof is smoking, but wouldn't scorch."),
-    ([:tilt(0)], "No roof would smoke for the rest of today."),
-  )
-  for action in actions { town.handle_lens("ann", :k, action) }
-  expect report(town, 1).ends_with("%\n{line}")
-}
+// ## Today's smoke and any day's trampling, against what then happens
 
 // What happened to a roof as one tick ended.
 data Seen { home: Home, change: roofs.Change, tick: Tick }
@@ -141,10 +80,48 @@ fn expect_rest_of_day_as_told(town: Town) {
   expect report(town, town.today()).lines()[11..].join("\n") == lines.join("\n")
 }
 
+test "from sunrise, each roof smokes and scorches just when today's forecast says" {
+  var forecasts = ""
+  lens = each(Lens.a, :k)
+  for tilt in 25..75 {
+    town = anns_town(lens, Pose { tower: 2, height: 28, tilt })
+    expect_rest_of_day_as_told(town)
+    forecasts += report(town, 1)
+  }
+
+  // Under the burning glass, some of those roofs scorched, and some only smoked.
+  if lens is :k {
+    expect forecasts.contains("and SCORCH") and forecasts.contains("but not scorch")
+  }
+}
+
+test "a forecast counts the heat that a roof already has, unless it has had a break or will cool" {
+  var town = anns_town(:k, Pose { tower: 2, height: 28, tilt: 43 })
+  for _ in 0..13 { _ = town.advance() }
+  expect report(town, 1).ends_with("%\nThe Moss roof is smoking, and would SCORCH at 10:30.")
+
+  (actions, line): (List<rig.Action>, Text) = each(
+    ([:tilt(36)], "The Moss roof is smoking, and would SCORCH at 10:30."),
+    ([:hood, :unhood], "The Moss roof would smoke at 10:50, and SCORCH at 12:50."),
+    ([:tilt(44)], "The Moss roof is smoking, but wouldn't scorch."),
+    ([:tilt(0)], "No roof would smoke for the rest of today."),
+  )
+  for action in actions { town.handle_lens("ann", :k, action) }
+  expect report(town, 1).ends_with("%\n{line}")
+  expect_rest_of_day_as_told(town)
+}
+
+test "only today's forecast says that a roof is smoking" {
+  var town = anns_town(:k, Pose { tower: 2, height: 28, tilt: 43 })
+  for _ in 0..13 { _ = town.advance() }
+  day = each(1..=7)
+  expect report(town, day).contains("is smoking") == (day == 1)
+}
+
 // Each of these tilts is too much for the Moss roof at some time of day.
 test "whenever a lens was moved, roofs smoke and scorch just when today's forecast says" {
   set_time_limit(120s)
-  var town = town_with(:k, Pose { tower: 2, height: 28, tilt: each(36, 42, 44) })
+  var town = anns_town(:k, Pose { tower: 2, height: 28, tilt: each(36, 42, 44) })
   for _ in 0..each(0..sun.day_ticks) { _ = town.advance() }
   town.handle_lens("ann", :k, :tilt(each(36, 41, 45)))
   expect_rest_of_day_as_told(town)
@@ -213,12 +190,7 @@ test "a roof that scorches at sunset is forecast to trample its garden until the
   for day in town.today()..=3 { expect_trampling_as_told(town, day) }
 }
 
-test "only today's forecast says that a roof is smoking" {
-  var town = town_with(:k, Pose { tower: 2, height: 28, tilt: 43 })
-  for _ in 0..13 { _ = town.advance() }
-  day = each(1..=7)
-  expect report(town, day).contains("is smoking") == (day == 1)
-}
+// ## A whole day's light and growth
 
 // The cells of the row that has this label.
 fn row(forecast: Str, label: Str) -> List<Text> {
@@ -227,7 +199,7 @@ fn row(forecast: Str, label: Str) -> List<Text> {
 }
 
 test "a forecast has its own day's light, growth and smoke" {
-  town = town_with(:a, Pose { tower: 1, height: 30, tilt: 66 })
+  town = anns_town(:a, Pose { tower: 1, height: 30, tilt: 66 })
   today = report(town, 1)
   expect row(today, "12:00")[0] == "1350/450"
   expect today.ends_with("\nNo roof would smoke for the rest of today.")
@@ -242,7 +214,7 @@ test "a forecast has its own day's light, growth and smoke" {
 }
 
 test "growth that comes to nothing has no sign" {
-  lit = town_with(:a, Pose { tower: 1, height: 30, tilt: 66 }).light_at(24).tally
+  lit = anns_town(:a, Pose { tower: 1, height: 30, tilt: 66 }).light_at(24).tally
   expect growth(:holly, List.filled(12, lit) + List.filled(36, Town().light().tally)) == "0%"
 }
 
@@ -253,9 +225,7 @@ type Date = Int where 1 <= it <= 60  // The sun and the weather repeat together 
 fn expect_day_as_told(poses: [(Lens, Pose)], eve: Date) {
   var town = Town()
   for _ in 0..(eve - 1) * 52 { _ = town.advance() }
-  for (lens, pose) in poses {
-    town.handle_lens(lens.name, lens, :mount(pose)) catch :would_touch(_) {}
-  }
+  mount_all(edit town, poses)
 
   forecast = report(town, eve + 1)
   for _ in 0..48 { _ = town.advance() }
@@ -263,10 +233,10 @@ fn expect_day_as_told(poses: [(Lens, Pose)], eve: Date) {
   for _ in 0..4 { _ = town.advance() }
 
   var steps = [0; 6]
-  for tick in 0..48 {
+  for time in 0..48 {
     tally = town.light().tally
-    if tick % 6 == 0 {
-      expect row(forecast, sun.clock(tick))
+    if time % 6 == 0 {
+      expect row(forecast, sun.clock(town.tick))
         == List.filled_by(6, i => "{tally.gardens[i]}/{tally.roofs[i]}")
     }
 

@@ -1,4 +1,5 @@
 import ./rig { Pose }
+import ./town { town_with }
 
 const expected: Str = embed "pictures/morning.txt"
 
@@ -11,11 +12,7 @@ test "the picture shows sunlight, a beam on a thriving garden, and a hooded lens
 }
 
 test "any arrangement fits an 80-column terminal" (poses: List<(Lens, Pose)>, tick: u16) {
-  var town = Town()
-  for (lens, pose) in poses {
-    town.handle_lens(lens.name, lens, :mount(pose)) catch _ {}
-  }
-
+  town = town_with(poses)
   lines = draw(town, town.light_at(tick)).lines()
   expect lines.size == 21 and lines.all(line => line.size < 80)
 }

@@ -5,6 +5,19 @@ fn Town.mount(edit self, who: Name, lens: Lens, tower: Int, height: Int, tilt: I
   @handle_lens(who, lens, :mount(Pose { tower, height, tilt }))
 }
 
+// Mounts each lens that fits, in the name of its own letter, so that nobody's hands are ever full.
+pub fn mount_all(edit town: Town, poses: [(Lens, Pose)]) {
+  for (lens, pose) in poses {
+    town.handle_lens(lens.name, lens, :mount(pose)) catch :would_touch(_) {}
+  }
+}
+
+pub fn town_with(poses: [(Lens, Pose)]) -> Town {
+  var town = Town()
+  mount_all(edit town, poses)
+  town
+}
+
 fn Town.pass(edit self, ticks: Int) -> List<Event> {
   var events = List<Event>()
   for _ in 0..ticks { events += @advance() }
@@ -109,15 +122,6 @@ test "a town from before there was weather keeps a break that a roof was having,
 }
 
 // ## Checks on any arrangement, which use none of the tracing code's own arithmetic
-
-fn town_with(poses: [(Lens, Pose)]) -> Town {
-  var town = Town()
-  for (lens, pose) in poses {
-    town.handle_lens(lens.name, lens, :mount(pose)) catch :would_touch(_) {}
-  }
-
-  town
-}
 
 // How far a point is to one side of a line, in hundredths of a yard.
 fn offset(line: Segment, point: Point) -> F64 {
