@@ -61,18 +61,14 @@ fn roofs_follow_light(before: Town, after: Town) -> Bool {
 }
 
 fn remembers_breaks(before: Town, after: Town) -> Bool {
-  // This happens just once, as a town from before there was weather leaves the sky of day 1.
   if after.predates_weather != before.predates_weather {
-    return before.predates_weather
-      and after.tick == before.tick
-      and after.rig.mounts == before.rig.mounts
-      and after.notes_breaks(before, before.tick % 52)
+    return leaves_old_sky_fairly(before, after)
   }
 
   if after.tick != before.tick { return not after.had_break.has(true) }
 
   (after.rig.mounts == before.rig.mounts and after.had_break == before.had_break)
-    or after.notes_breaks(before, before.tick)
+    or after.has_breaks_due_from(before, before.tick)
 }
 
 fn larder_follows_ticks(before: Town, after: Town) -> Bool {

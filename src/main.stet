@@ -45,9 +45,7 @@ fn move_sun(tick: Duration) {
 }
 
 fn serve(address: net.Address, tick: Duration) {
-  if database.state().town.predates_weather {
-    database.change(rules.no_caller(), (state, _) => state.take_up_weather())
-  }
+  state.update_town_from_before_weather()
 
   has_listened = listener.serve(
     address.host,

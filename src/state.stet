@@ -1,7 +1,8 @@
 // All that's saved.
-part change_rules, promises/steps, promises/undo
+part before_weather, change_rules, promises/steps, promises/undo
 
 import sha256
+import server/rules
 import server/saved_state
 import server/store
 import ./homes { Home, home_count }
@@ -12,6 +13,7 @@ import ./refusal { Refusal }
 import ./reports
 import ./rig { Action, Mount, Move, Setting }
 import ./roofs
+import ./sun
 import ./town { Event, Town }
 
 const max_neighbors = 100_000
@@ -110,8 +112,6 @@ pub fn State.advance(edit self) {
     if event is :harvest(home, helpers) { @thank(helpers, home) }
   }
 }
-
-pub fn State.take_up_weather(edit self) { @town.take_up_weather() }
 
 pub spec fn State.last_move_of(self, name: Name) -> LastMove? { @last_moves.row(name) }
 

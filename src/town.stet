@@ -28,7 +28,7 @@ pub type Town {
   // Whether each roof was hot when this tick began, and has had safe light at some moment since.
   pub readonly had_break: [Bool; home_count] = [false; home_count],
 
-  // Only a town that was saved before there was weather has this default, until it's next opened.
+  // Only a town that was saved without this field has the default. See before_weather.stet.
   pub readonly predates_weather: Bool = true,
 }
   // Only the passing of time changes a roof.
@@ -120,30 +120,25 @@ pub fn Town.handle_lens(edit self, who: Name, lens: Lens, action: Action) -> ign
     succeeds == (@tick >= was.tied_until)
   }
 
-  claim if succeeds { @notes_breaks(old self, @tick) }
+  claim if succeeds { @has_breaks_due_from(old self, @tick) }
 
   // This is the light from before the move. The next move or the tick's end sees what it leaves.
   tally = @light().tally
   is_rescue = @rig.apply(who, lens, action, @tick, @is_burning(lens))
-  @note_breaks(tally)
+  @record_breaks(tally)
   is_rescue
 }
 
-// The new sky mustn't undo a break that a roof was having when its town was saved. Until then,
-// every day had the sky of day 1.
-pub fn Town.take_up_weather(edit self) {
+// Only before_weather.stet calls this, and it says why.
+pub fn Town.take_up_weather(edit self, old_sun: Tick) {
   claim identical(self, Town { ..old self, had_break: @had_break, predates_weather: false })
-  claim if old @predates_weather {
-    @notes_breaks(old self, @tick % 52)
-  } else {
-    @had_break == old @had_break
-  }
+  claim @has_breaks_due_from(old self, old_sun)
 
-  if @predates_weather { @note_breaks(@light_at(@tick % sun.day_ticks).tally) }
+  @record_breaks(@light_at(old_sun).tally)
   @predates_weather = false
 }
 
-fn Town.note_breaks(edit self, tally: Tally) {
+fn Town.record_breaks(edit self, tally: Tally) {
   for i, roof in @roofs {
     if roof.is_hot() and tally.roofs[i] <= roofs.safe_light { @had_break[i] = true }
   }
@@ -151,7 +146,7 @@ fn Town.note_breaks(edit self, tally: Tally) {
 
 // The rule for breaks, to which every saved move is held: those of `before` stand, and there's one
 // for each hot roof whose light was safe there, under that tick's sun.
-pub fn Town.notes_breaks(self, before: Town, tick: Tick) -> Bool {
+pub fn Town.has_breaks_due_from(self, before: Town, tick: Tick) -> Bool {
   tally = before.light_at(tick).tally
   every i in 0..home_count {
     @had_break[i] == (before.had_break[i] or (before.roofs[i].is_hot() and tally.roofs[i] <= 800))

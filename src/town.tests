@@ -18,6 +18,9 @@ pub fn town_with(poses: [(Lens, Pose)]) -> Town {
   town
 }
 
+// Makes it as it would be read, if it had been saved before there was weather.
+pub fn backdate(edit town: Town) { town.predates_weather = true }
+
 fn Town.pass(edit self, ticks: Int) -> List<Event> {
   var events = List<Event>()
   for _ in 0..ticks { events += @advance() }
@@ -105,20 +108,6 @@ test "the town feasts once a day when every garden thrives" {
     expect events.count(event => event is :feast) == feasts
     expect not events.any(event => event is :roof(_, _))
   }
-}
-
-test "a town from before there was weather keeps a break that a roof was having, and gains none" {
-  var town = Town()
-  _ = town.pass(2 * sun.day_ticks + 9)
-  town.mount("ann", :k, 2, 28, 40)
-  _ = town.pass(14)
-
-  // Both tilts are too much on this frosty day, but 44 was safe under the old sky.
-  (tilt, outcome) = each((44, roofs.Change.cooled), (43, roofs.Change.scorched))
-  town.handle_lens("ann", :k, :tilt(tilt))
-  town.predates_weather = true
-  town.take_up_weather()
-  expect town.advance() == [:roof(:moss, outcome)] and not town.predates_weather
 }
 
 // ## Checks on any arrangement, which use none of the tracing code's own arithmetic
