@@ -26,10 +26,10 @@ pub fn safe_light_saves_a_roof(edit town: Town, home: Home, moves: [(Name, Lens,
 // unless it gives Town another way to change.
 pub type TownEdit = action(Name, Lens, Action) | tick
 
-fn Town.try_edit(edit self, change: TownEdit) {
+fn try_edit(edit town: Town, change: TownEdit) {
   match change {
-    :action(who, lens, action) => @handle_lens(who, lens, action) catch _ {}
-    :tick => _ = @advance()
+    :action(who, lens, action) => town.handle_lens(who, lens, action) catch _ {}
+    :tick => _ = town.advance()
   }
 }
 
@@ -50,7 +50,7 @@ pub fn a_neighbors_hood_holds(edit town: Town, me: Name, lens: Lens, edits: [Tow
       town.is_hooded(lens) and town.rig.mounts[Int(lens)]?.tied_until == old town.tick + 6
     }
 
-    town.try_edit(change)
+    try_edit(edit town, change)
   }
 
   town.light()
@@ -66,7 +66,7 @@ pub fn a_neighbors_hood_comes_off(edit town: Town, me: Name, lens: Lens, edits: 
   for change in edits {
     invariant town.is_hooded(lens) and town.rig.mounts[Int(lens)]?.tied_until == old town.tick + 6
 
-    town.try_edit(change)
+    try_edit(edit town, change)
     if town.rig.mount_of(lens)?.is_hooded != true { return }
   }
 
