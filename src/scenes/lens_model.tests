@@ -53,7 +53,7 @@ fn try_move(edit model: Map<Few, Placed>, who: Player, lens: Few, move: Move) ->
   try_place(edit model, lens, placed)
 }
 
-// Puts the lens back as it was, or on the heap, if README.md allows it.
+// Puts the lens back as it was, or on the heap, if README.md and NOTES.md allow it.
 fn try_undo(edit model: Map<Few, Placed>, who: Player, lens: Few, was: Placed?) -> Bool {
   if model.get(lens) is some(it) and it.keeper != who { return false }
   if was is some(placed) { return try_place(edit model, lens, placed) }

@@ -35,7 +35,7 @@ fn LensK.ticks_left(self) -> Text {
   if @tie == 1 { "1 more tick" } else { "{@tie} more ticks" }
 }
 
-// Does what README.md says, and returns the refusal if there is one.
+// Does what README.md and NOTES.md say, and returns the refusal if there is one.
 fn LensK.act(edit self, who: Player, act: Act, is_burning: Bool) -> Text? {
   undone = @before_last_move[Int(who)]
   if act is :undo and undone is none { return nothing_to_undo }
